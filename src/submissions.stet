@@ -1,7 +1,8 @@
 // The words that catalogers submit.
 import json { Json }
-import server/http { Created, Reply, Request, Response, SignedIn }
+import server/http { Created, Reply, Request, Response }
 import server/verbs { Verbs }
+import ./access { Cataloger }
 import ./letters { Word }
 import ./state { database, stamp, Submission }
 
@@ -10,8 +11,8 @@ pub fn add_routes(edit router: http.Router<Text>) { router.write("POST /submissi
 data NewSubmission is Json { text: Word }
 data SubmissionView is Json { id: Text, text: Text }
 
-fn submit(caller: SignedIn<Text>, request: Request, new: NewSubmission) -> Response {
-  database.write(request, caller, (state, tx) => {
+fn submit(cataloger: Cataloger, request: Request, new: NewSubmission) -> Response {
+  database.write(request, cataloger.caller, (state, tx) => {
     id = tx.new_id()
     state.submissions.insert(id, Submission { text: new.text, submitted: stamp(tx) })
     Created(SubmissionView { id, text: new.text }).respond()
