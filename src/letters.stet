@@ -1,4 +1,25 @@
 // Words and their letters.
+import unicode
 
 // A romanized word, as someone wrote it.
 pub type Word = Text where 1 <= it.char_count() <= 64
+
+// The form in which words, rules and spellings are compared, so that it doesn't matter how a letter
+// such as ö was typed. It's never stored in place of what someone wrote.
+pub fn normalized(text: Str) -> Text { unicode.nfc(unicode.lower(text)) }
+
+pub fn letters_of(text: Str) -> List<Char> { normalized(text).char_list() }
+
+// Whether a finished spelling may have this character. Some suffixes follow a space or a hyphen.
+pub fn is_spelling_letter(letter: Char) -> Bool {
+  letter is '\u{400}'..='\u{481}' | '\u{48a}'..='\u{4ff}' | ' ' | '-'
+}
+
+test normalized {
+  "Mongγol"     => "mongγol"
+  "KO\u{308}ke" => "köke"
+  "Өдөр"        => "өдөр"
+}
+
+expect "абвгдеёжзийклмноөпрстуүфхцчшщъыьэюя -".char_list().all(letter => is_spelling_letter(letter))
+expect not "aoyγəö1".char_list().any(letter => is_spelling_letter(letter))
