@@ -1,0 +1,79 @@
+// A rulebook that has been checked, with its patterns parsed.
+import error
+import ./derivation { Cost }
+import ./letters { letters_of }
+import ./pattern { Classes, Pattern }
+import ./rulebook { Alternative, Rule, Rulebook }
+
+pub data Grammar { rewrites: List<Rewrite> }
+
+// What a rule may write. A rule's first output is its usual one, and costs nothing.
+pub data Output { letters: List<Char>, cost: Cost }
+
+pub data Rewrite { name: Text, left: Pattern, from: Pattern, right: Pattern, outputs: List<Output> }
+
+// Fails with a 400 that names the field at fault, such as rules[2].left.
+pub fn compile(book: Rulebook) -> Grammar {
+  classes = compile_classes(book)
+  check_names("rules", book.rules.map(rule => rule.name))
+
+  var grammar = Grammar { rewrites: [] }
+  for at, rule in book.rules {
+    grammar.rewrites.push(compile_rule("rules[{at}]", rule, classes))
+  }
+
+  grammar
+}
+
+fn invalid(field: Str, reason: Literal) -> error.Error {
+  error.with_field(error.bad_request("{reason}", code: "invalid_rulebook"), field)
+}
+
+// A step names its rule, so no two in a list may share a name.
+fn check_names(list: Str, names: [Text]) {
+  var seen = Set<Text>()
+  for at, name in names {
+    if not seen.add(name) { fail invalid("{list}[{at}].name", "is already in use") }
+  }
+}
+
+fn compile_classes(book: Rulebook) -> Classes {
+  var classes = Classes()
+  for name, members in book.classes {
+    if rulebook.Name.of(name) is none { fail invalid("classes", "has a name that isn't allowed") }
+    classes[name] = plain_letters("classes.{name}", members)
+  }
+
+  classes
+}
+
+// The notation's own signs are refused here, where they'd be taken for letters.
+fn plain_letters(field: Str, text: Str) -> List<Char> {
+  if text.bytes.any(b => b is '#' | '<' | '>') { fail invalid(field, "can only have letters") }
+  letters_of(text)
+}
+
+fn parsed(field: Str, parse: fn() -> Pattern fails pattern.Problem) -> Pattern {
+  parse() catch problem { fail invalid(field, problem.reason) }
+}
+
+fn compile_outputs(field: Str, usual: Str, alternatives: [Alternative]) -> List<Output> {
+  var outputs: List<Output> = [Output { letters: plain_letters("{field}.to", usual), cost: 0 }]
+  for at, other in alternatives {
+    letters = plain_letters("{field}.alternatives[{at}].to", other.to)
+    outputs.push(Output { letters, cost: other.cost })
+  }
+
+  outputs
+}
+
+fn compile_rule(field: Str, rule: Rule, classes: Classes) -> Rewrite {
+  if rule.from.is_empty() { fail invalid("{field}.from", "can't be empty") }
+  Rewrite {
+    name: rule.name,
+    left: parsed("{field}.left", () => pattern.parse_left(rule.left, classes)),
+    from: parsed("{field}.from", () => pattern.parse(rule.from, classes)),
+    right: parsed("{field}.right", () => pattern.parse_right(rule.right, classes)),
+    outputs: compile_outputs(field, rule.to, rule.alternatives),
+  }
+}

@@ -1,0 +1,32 @@
+// The rules as scholars write them. grammar.stet checks them and makes them ready to apply.
+import json { Json }
+import ./derivation { Cost }
+
+pub type Name = Text where 1 <= it.char_count() <= 64 and not it.bytes.any(b => b is '/' | '<' | '>'),
+  "must have 1 to 64 characters, and no /, < or >"
+
+// Letters, or a pattern (see pattern.stet).
+pub type Notation = Text where it.char_count() <= 64
+pub type ClassLetters = Text where 1 <= it.char_count() <= 128
+pub type Note = Text where it.char_count() <= 1_000
+
+pub data Rulebook { classes: ClassList = Map(), rules: RuleList = [] }
+pub Rulebook is Json
+
+pub type ClassList = Map<Text, ClassLetters> where it.size <= 200
+pub type RuleList = List<Rule> where it.size <= 1_000
+
+// Rewrites `from` as `to` wherever it stands between `left` and `right` in a stem.
+pub data Rule {
+  name: Name,
+  from: Notation,
+  to: Notation,
+  left: Notation = "",
+  right: Notation = "",
+  alternatives: Alternatives = [],
+  note: Note = "",
+}
+
+// Another way to read the same letters. The usual way costs nothing.
+pub data Alternative { to: Notation, cost: Cost = 1 }
+pub type Alternatives = List<Alternative> where it.size <= 7
