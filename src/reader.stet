@@ -1,0 +1,63 @@
+// Works out one reading of a word. Wherever a rule has alternatives, it's told which to take.
+import ./derivation { Derivation, Kind }
+import ./grammar { Grammar, Output, Rewrite }
+
+// A few rules that each double a letter would fill any memory, so a reading is given up when it
+// would pass one of these.
+pub const max_letters = 256
+pub const max_steps = 256
+
+// A place where a rule had alternatives, with the cost of each output.
+pub data Fork { costs: List<Int> }
+
+// The derivation is none if it was given up.
+pub data Attempt { derivation: Derivation?, forks: List<Fork> }
+
+type Reader { derivation: Derivation, picks: [Int], forks: List<Fork> = [] }
+type TooLong {}
+
+// `picks` says which output to take at each of the first forks. Later ones take the usual output.
+pub fn attempt(grammar: Grammar, word: [Char], picks: [Int]) -> Attempt {
+  var reader = Reader { derivation: Derivation(word), picks }
+  reader.run(grammar) catch _ { return Attempt { derivation: none, forks: reader.forks } }
+  Attempt { derivation: reader.derivation, forks: reader.forks }
+}
+
+fn Reader.run(edit self, grammar: Grammar) {
+  for rule in grammar.rewrites { @rewrite(rule) }
+}
+
+// Goes from left to right, and doesn't rewrite what this rule has just written.
+fn Reader.rewrite(edit self, rule: Rewrite) {
+  var at = 0
+  while at < @derivation.letters.size {
+    if applies_at(rule, @derivation.letters, at) {
+      at = @write(at, at + rule.from.slots.size, rule.outputs, :rewrite, rule.name)
+    } else {
+      at += 1
+    }
+  }
+}
+
+fn applies_at(rule: Rewrite, stem: [Char], at: Int) -> Bool {
+  rule.from.begins(stem[at..])
+    and rule.left.ends(stem[..at])
+    and rule.right.begins(stem[at + rule.from.slots.size..])
+}
+
+// Replaces `start..end` with one of the outputs, and returns where that ends.
+fn Reader.write(edit self, start: Int, end: Int, outputs: [Output], kind: Kind, rule: Str) -> Int {
+  output = outputs[@pick(outputs)]
+  size = @derivation.letters.size - (end - start) + output.letters.size
+  if size > max_letters or @derivation.steps.size == max_steps { fail TooLong {} }
+
+  @derivation.replace(start, end, output.letters, kind, rule, output.cost)
+  start + output.letters.size
+}
+
+fn Reader.pick(edit self, outputs: [Output]) -> Int {
+  if outputs.size == 1 { return 0 }
+  fork = @forks.size
+  @forks.push(Fork { costs: outputs.map(output => output.cost) })
+  if fork < @picks.size { @picks[fork] } else { 0 }
+}

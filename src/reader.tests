@@ -1,0 +1,40 @@
+import ./samples { grammar_of }
+
+// The forms that a word passes through.
+fn forms(book: Str, word: Str, picks: [Int] = []) -> Text {
+  derivation = attempt(grammar_of(book), word.char_list(), picks).derivation
+  (derivation else return "given up").forms().join(" ")
+}
+
+test "rules apply in order, each to what the earlier ones left" {
+  book = `
+    {"classes":{"vowel":"au"},"rules":[
+      {"name":"silent","from":"γ","to":"","left":"<vowel>","right":"<vowel>"},
+      {"name":"long","from":"au","to":"уу"},
+      {"name":"final","from":"<vowel>","to":"","right":"#"},
+      {"name":"g","from":"γ","to":"г"}]}
+    `
+  expect forms(book, "aγula") == "aγula aula ууla ууl"
+  expect forms(book, "γal") == "γal гal"
+}
+
+test "a rule skips its own output, but sees it as a left context" {
+  expect forms(`{"rules":[{"name":"r","from":"a","to":"aa"}]}`, "aa") == "aa aaa aaaa"
+  expect forms(`{"rules":[{"name":"r","from":"a","to":"b","left":"b"}]}`, "baa") == "baa bba bbb"
+  expect forms(`{"rules":[{"name":"r","from":"a","to":"","left":"#"}]}`, "aab") == "aab ab b"
+}
+
+test "each fork takes the output that was picked for it, or else the usual one" {
+  book = `{"rules":[{"name":"o","from":"o","to":"о","alternatives":[{"to":"у"}]}]}`
+  expect forms(book, "ooo", [0, 1]) == "ooo оoo оуo оуо"
+}
+
+test "a reading is given up past 256 letters or 256 steps" {
+  long = `{"rules":[{"name":"r","from":"a","to":"аааа"}]}`
+  expect forms(long, "a".repeat(64)).ends_with("а".repeat(256))
+  expect forms(long, "a".repeat(64) + "b") == "given up"
+
+  busy = `{"rules":[{"name":"r","from":"a","to":"b"},{"name":"s","from":"b","to":"б"}]}`
+  expect forms(busy, "a".repeat(128)).ends_with("б".repeat(128))
+  expect forms(busy, "a".repeat(128) + "b") == "given up"
+}
