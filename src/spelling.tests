@@ -1,0 +1,55 @@
+import ./samples { grammar_of }
+
+// Each spelling with its cost, and then … if the list was cut short.
+fn Spellings.summary(self) -> Text {
+  @candidates.map(it => "{it.spelling}:{it.cost}").join(" ") + if @is_cut_short { " …" } else { "" }
+}
+
+fn listed(book: Str, word: Str) -> Text { spell(grammar_of(book), word).summary() }
+
+const ambiguous = `
+  {"rules":[
+    {"name":"t","from":"t","to":"т","alternatives":[{"to":"д","cost":3}]},
+    {"name":"o","from":"o","to":"о","alternatives":[{"to":"у"}]}]}
+  `
+
+test "every reading is listed, the cheapest first" {
+  expect listed(ambiguous, "to") == "то:0 ту:1 до:3 ду:4"
+  expect listed(`{}`, "to") == "to:0"
+}
+
+test "a tie goes to the fewest uncovered letters, and then to the order of the outputs" {
+  book = `
+    {"rules":[{"name":"o","from":"o","to":"o",
+      "alternatives":[{"to":"у","cost":0},{"to":"о","cost":0}]}]}
+    `
+  expect listed(book, "o") == "у:0 о:0 o:0"
+}
+
+test "readings that end in the same spelling are listed once, at the lowest cost" {
+  book = `{"rules":[{"name":"o","from":"o","to":"о","alternatives":[{"to":""}]}]}`
+  expect listed(book, "oo") == "оо:0 о:1 :2"
+}
+
+test "the search is cut short only past 64 readings, and keeps the cheapest" {
+  all = spell(grammar_of(ambiguous), "oooooo")
+  expect all.candidates.size == 64 and not all.is_cut_short
+
+  some_of = spell(grammar_of(ambiguous), "t" + "o".repeat(63))
+  expect some_of.candidates.size == 64 and some_of.is_cut_short
+  expect some_of.candidates.all(it => it.cost <= 1)
+}
+
+test "a reading that's given up cuts the list short, and its alternatives are still tried" {
+  book = `
+    {"rules":[{"name":"a","from":"a","to":"bbbbbbbbb","alternatives":[{"to":"а"}]},
+      {"name":"b","from":"b","to":"бббббббббббббббббббббббббббббббб"}]}
+    `
+  expect listed(book, "a") == "а:1 …"
+}
+
+test "a limit says so when it leaves something out" {
+  spellings = spell(grammar_of(ambiguous), "to")
+  expect spellings.limited_to(4).summary() == "то:0 ту:1 до:3 ду:4"
+  expect spellings.limited_to(2).summary() == "то:0 ту:1 …"
+}
