@@ -3,26 +3,27 @@ import error
 import ./derivation { Cost }
 import ./letters { letters_of }
 import ./pattern { Classes, Pattern }
-import ./rulebook { Alternative, Rule, Rulebook }
+import ./rulebook { Alternative, Rule, Rulebook, Suffix }
 
-pub data Grammar { rewrites: List<Rewrite> }
+pub data Grammar { rewrites: List<Rewrite>, endings: List<Ending> }
 
 // What a rule may write. A rule's first output is its usual one, and costs nothing.
 pub data Output { letters: List<Char>, cost: Cost }
 
 pub data Rewrite { name: Text, left: Pattern, from: Pattern, right: Pattern, outputs: List<Output> }
 
+pub data Ending { name: Text, forms: List<List<Char>>, left: Pattern, outputs: List<Output> }
+
 // Fails with a 400 that names the field at fault, such as rules[2].left.
 pub fn compile(book: Rulebook) -> Grammar {
   classes = compile_classes(book)
   check_names("rules", book.rules.map(rule => rule.name))
+  check_names("suffixes", book.suffixes.map(suffix => suffix.name))
 
-  var grammar = Grammar { rewrites: [] }
-  for at, rule in book.rules {
-    grammar.rewrites.push(compile_rule("rules[{at}]", rule, classes))
+  Grammar {
+    rewrites: List.filled_by(book.rules.size, at => compile_rule("rules[{at}]", book.rules[at], classes)),
+    endings: List.filled_by(book.suffixes.size, at => compile_suffix("suffixes[{at}]", book.suffixes[at], classes)),
   }
-
-  grammar
 }
 
 fn invalid(field: Str, reason: Literal) -> error.Error {
@@ -75,5 +76,18 @@ fn compile_rule(field: Str, rule: Rule, classes: Classes) -> Rewrite {
     from: parsed("{field}.from", () => pattern.parse(rule.from, classes)),
     right: parsed("{field}.right", () => pattern.parse_right(rule.right, classes)),
     outputs: compile_outputs(field, rule.to, rule.alternatives),
+  }
+}
+
+fn compile_suffix(field: Str, suffix: Suffix, classes: Classes) -> Ending {
+  if not suffix.forms.all(form => form.starts_with("-") and form.count("-") == 1) {
+    fail invalid("{field}.forms", "must each begin with a hyphen, and have no other")
+  }
+
+  Ending {
+    name: suffix.name,
+    forms: suffix.forms.map(form => plain_letters("{field}.forms", form)),
+    left: parsed("{field}.left", () => pattern.parse_left(suffix.left, classes)),
+    outputs: compile_outputs(field, suffix.to, suffix.alternatives),
   }
 }

@@ -18,6 +18,12 @@ test fault_in {
   `{"classes":{"v":"<w>"}}` => "classes.v"
 }
 
+test "each form of a suffix is one hyphen and the letters after it" {
+  book = `{"suffixes":[{"name":"s","forms":["-u","FORM"],"to":"ы"}]}`
+  expect fault_in(book.replace("FORM", "-un")) == ""
+  expect fault_in(book.replace("FORM", each("un", "u-n", "-u-n", "-<v>"))) == "suffixes[0].forms"
+}
+
 test fault_in_rule {
   `"name":"r","from":"a","to":"а","left":"#<v>","right":"<v>#"` => ""
   `"name":"first","from":"a","to":"а"`                          => "rules[1].name"

@@ -10,6 +10,12 @@ pub fn normalized(text: Str) -> Text { unicode.nfc(unicode.lower(text)) }
 
 pub fn letters_of(text: Str) -> List<Char> { normalized(text).char_list() }
 
+// Hyphens divide a word into its stem and its suffixes. This returns the position of the first one
+// from `start` on, or the word's size if there's none.
+pub fn next_joint(word: [Char], start: Int) -> Int {
+  start + (word[start..].find('-') else word.size - start)
+}
+
 // Whether a finished spelling may have this character. Some suffixes follow a space or a hyphen.
 pub fn is_spelling_letter(letter: Char) -> Bool {
   letter is '\u{400}'..='\u{481}' | '\u{48a}'..='\u{4ff}' | ' ' | '-'

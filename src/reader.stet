@@ -1,6 +1,7 @@
 // Works out one reading of a word. Wherever a rule has alternatives, it's told which to take.
 import ./derivation { Derivation, Kind }
 import ./grammar { Grammar, Output, Rewrite }
+import ./letters { next_joint }
 
 // A few rules that each double a letter would fill any memory, so a reading is given up when it
 // would pass one of these.
@@ -13,25 +14,31 @@ pub data Fork { costs: List<Int> }
 // The derivation is none if it was given up.
 pub data Attempt { derivation: Derivation?, forks: List<Fork> }
 
-type Reader { derivation: Derivation, picks: [Int], forks: List<Fork> = [] }
+// `waiting` counts the letters at the end of the word, of the suffixes that haven't been reached.
+type Reader { derivation: Derivation, waiting: Int, picks: [Int], forks: List<Fork> = [] }
 type TooLong {}
 
 // `picks` says which output to take at each of the first forks. Later ones take the usual output.
 pub fn attempt(grammar: Grammar, word: [Char], picks: [Int]) -> Attempt {
-  var reader = Reader { derivation: Derivation(word), picks }
+  waiting = word.size - next_joint(word, 0)
+  var reader = Reader { derivation: Derivation(word), waiting, picks }
   reader.run(grammar) catch _ { return Attempt { derivation: none, forks: reader.forks } }
   Attempt { derivation: reader.derivation, forks: reader.forks }
 }
 
 fn Reader.run(edit self, grammar: Grammar) {
   for rule in grammar.rewrites { @rewrite(rule) }
+  while @waiting > 0 { @attach_suffix(grammar) }
 }
+
+// The stem, with the suffixes that have been reached.
+fn Reader.stem(self) -> [Char] { @derivation.letters[..@derivation.letters.size - @waiting] }
 
 // Goes from left to right, and doesn't rewrite what this rule has just written.
 fn Reader.rewrite(edit self, rule: Rewrite) {
   var at = 0
-  while at < @derivation.letters.size {
-    if applies_at(rule, @derivation.letters, at) {
+  while at < @stem().size {
+    if applies_at(rule, @stem(), at) {
       at = @write(at, at + rule.from.slots.size, rule.outputs, :rewrite, rule.name)
     } else {
       at += 1
@@ -43,6 +50,19 @@ fn applies_at(rule: Rewrite, stem: [Char], at: Int) -> Bool {
   rule.from.begins(stem[at..])
     and rule.left.ends(stem[..at])
     and rule.right.begins(stem[at + rule.from.slots.size..])
+}
+
+// A suffix that no entry fits is left as it is, and so is marked as uncovered.
+fn Reader.attach_suffix(edit self, grammar: Grammar) {
+  start = @stem().size
+  end = next_joint(@derivation.letters, start + 1)
+  form = @derivation.letters[start..end]
+  found = grammar.endings.first_where(ending => {
+    ending.forms.any(it => it == form) and ending.left.ends(@stem())
+  })
+
+  @waiting -= end - start
+  if found is some(ending) { _ = @write(start, end, ending.outputs, :suffix, ending.name) }
 }
 
 // Replaces `start..end` with one of the outputs, and returns where that ends.

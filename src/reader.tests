@@ -38,3 +38,20 @@ test "a reading is given up past 256 letters or 256 steps" {
   expect forms(busy, "a".repeat(128)).ends_with("б".repeat(128))
   expect forms(busy, "a".repeat(128) + "b") == "given up"
 }
+
+const declension = `
+  {"rules":[{"name":"n","from":"n","to":"н"},{"name":"final","from":"a","to":"","right":"#"}],
+    "suffixes":[
+    {"name":"after n","forms":["-un","-u"],"left":"н","to":"ы"},
+    {"name":"genitive","forms":["-un","-yin"],"to":"ын","alternatives":[{"to":"ийн"}]}]}
+  `
+
+test "rules spell the stem alone, and then each suffix takes the first entry that fits" {
+  expect forms(declension, "na-un") == "na-un нa-un н-un ны"
+  expect forms(declension, "b-un-u", [1]) == "b-un-u bийн-u bийны"
+}
+
+test "a suffix that no entry fits is left as it was submitted" {
+  expect forms(declension, "b-u") == "b-u"
+  expect forms(declension, "b-na--yin-") == "b-na--yin- b-na-ын-"
+}

@@ -10,11 +10,12 @@ pub type Notation = Text where it.char_count() <= 64
 pub type ClassLetters = Text where 1 <= it.char_count() <= 128
 pub type Note = Text where it.char_count() <= 1_000
 
-pub data Rulebook { classes: ClassList = Map(), rules: RuleList = [] }
+pub data Rulebook { classes: ClassList = Map(), rules: RuleList = [], suffixes: SuffixList = [] }
 pub Rulebook is Json
 
 pub type ClassList = Map<Text, ClassLetters> where it.size <= 200
 pub type RuleList = List<Rule> where it.size <= 1_000
+pub type SuffixList = List<Suffix> where it.size <= 1_000
 
 // Rewrites `from` as `to` wherever it stands between `left` and `right` in a stem.
 pub data Rule {
@@ -26,6 +27,19 @@ pub data Rule {
   alternatives: Alternatives = [],
   note: Note = "",
 }
+
+// Spells a suffix that's written in one of these forms, such as "-un", if what has been spelled
+// before it ends with `left`. The first entry that fits is used.
+pub data Suffix {
+  name: Name,
+  forms: Forms,
+  to: Notation,
+  left: Notation = "",
+  alternatives: Alternatives = [],
+  note: Note = "",
+}
+
+pub type Forms = List<Notation> where 1 <= it.size <= 16
 
 // Another way to read the same letters. The usual way costs nothing.
 pub data Alternative { to: Notation, cost: Cost = 1 }
