@@ -3,9 +3,9 @@ import error
 import ./derivation { Cost }
 import ./letters { letters_of }
 import ./pattern { Classes, Pattern }
-import ./rulebook { Alternative, Rule, Rulebook, Suffix }
+import ./rulebook { Alternative, Harmony, Rule, Rulebook, Suffix }
 
-pub data Grammar { rewrites: List<Rewrite>, endings: List<Ending> }
+pub data Grammar { rewrites: List<Rewrite>, endings: List<Ending>, harmonies: List<VowelRule> }
 
 // What a rule may write. A rule's first output is its usual one, and costs nothing.
 pub data Output { letters: List<Char>, cost: Cost }
@@ -14,15 +14,16 @@ pub data Rewrite { name: Text, left: Pattern, from: Pattern, right: Pattern, out
 
 pub data Ending { name: Text, forms: List<List<Char>>, left: Pattern, outputs: List<Output> }
 
+// `after` has what a vowel becomes after each letter that isn't neutral.
+pub data VowelRule { name: Text, vowels: Set<Char>, after: Map<Char, List<Char>>, otherwise: List<Char>? }
+
 // Fails with a 400 that names the field at fault, such as rules[2].left.
 pub fn compile(book: Rulebook) -> Grammar {
   classes = compile_classes(book)
-  check_names("rules", book.rules.map(rule => rule.name))
-  check_names("suffixes", book.suffixes.map(suffix => suffix.name))
-
   Grammar {
-    rewrites: List.filled_by(book.rules.size, at => compile_rule("rules[{at}]", book.rules[at], classes)),
-    endings: List.filled_by(book.suffixes.size, at => compile_suffix("suffixes[{at}]", book.suffixes[at], classes)),
+    rewrites: compile_list("rules", book.rules, it => it.name, (field, it) => compile_rule(field, it, classes)),
+    endings: compile_list("suffixes", book.suffixes, it => it.name, (field, it) => compile_suffix(field, it, classes)),
+    harmonies: compile_list("harmony", book.harmony, it => it.name, (field, it) => compile_harmony(field, it, classes)),
   }
 }
 
@@ -31,11 +32,14 @@ fn invalid(field: Str, reason: Literal) -> error.Error {
 }
 
 // A step names its rule, so no two in a list may share a name.
-fn check_names(list: Str, names: [Text]) {
-  var seen = Set<Text>()
-  for at, name in names {
-    if not seen.add(name) { fail invalid("{list}[{at}].name", "is already in use") }
+fn compile_list<T, R: Owned>(list: Str, items: [T], name_of: fn(T) -> Text, compile_item: fn(Str, T) -> R fails error.Error) -> List<R> {
+  var names = Set<Text>(), compiled = List<R>()
+  for at, item in items {
+    if not names.add(name_of(item)) { fail invalid("{list}[{at}].name", "is already in use") }
+    compiled.push(compile_item("{list}[{at}]", item))
   }
+
+  compiled
 }
 
 fn compile_classes(book: Rulebook) -> Classes {
@@ -89,5 +93,30 @@ fn compile_suffix(field: Str, suffix: Suffix, classes: Classes) -> Ending {
     forms: suffix.forms.map(form => plain_letters("{field}.forms", form)),
     left: parsed("{field}.left", () => pattern.parse_left(suffix.left, classes)),
     outputs: compile_outputs(field, suffix.to, suffix.alternatives),
+  }
+}
+
+// Every letter that the text names, by itself or by a class.
+fn letter_set(field: Str, text: Str, classes: Classes) -> Set<Char> {
+  if text.is_empty() { fail invalid(field, "can't be empty") }
+  Set.of(parsed(field, () => pattern.parse(text, classes)).slots.flat_map(slot => slot))
+}
+
+fn compile_harmony(field: Str, harmony: Harmony, classes: Classes) -> VowelRule {
+  var after = Map<Char, List<Char>>()
+  for at, agreement in harmony.agree {
+    row = "{field}.agree[{at}]"
+    to = plain_letters("{row}.to", agreement.to)
+    for letter in letter_set("{row}.after", agreement.after, classes) {
+      if after.has(letter) { fail invalid("{row}.after", "has a letter that an earlier row has") }
+      after[letter] = to
+    }
+  }
+
+  VowelRule {
+    name: harmony.name,
+    vowels: letter_set("{field}.vowels", harmony.vowels, classes),
+    after,
+    otherwise: harmony.otherwise.map(text => plain_letters("{field}.otherwise", text)),
   }
 }

@@ -24,6 +24,15 @@ test "each form of a suffix is one hyphen and the letters after it" {
   expect fault_in(book.replace("FORM", each("un", "u-n", "-u-n", "-<v>"))) == "suffixes[0].forms"
 }
 
+test "a harmony rule can't give two answers after one letter" {
+  book = `
+    {"classes":{"back":"ау"},"harmony":[{"name":"h","vowels":"ə",
+      "agree":[{"after":"<back>","to":"а"},{"after":"FRONT","to":"э"}]}]}
+    `
+  expect fault_in(book.replace("FRONT", "эү")) == ""
+  expect fault_in(book.replace("FRONT", each("эу", ""))) == "harmony[0].agree[1].after"
+}
+
 test fault_in_rule {
   `"name":"r","from":"a","to":"а","left":"#<v>","right":"<v>#"` => ""
   `"name":"first","from":"a","to":"а"`                          => "rules[1].name"

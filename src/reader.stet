@@ -1,6 +1,6 @@
 // Works out one reading of a word. Wherever a rule has alternatives, it's told which to take.
 import ./derivation { Derivation, Kind }
-import ./grammar { Grammar, Output, Rewrite }
+import ./grammar { Grammar, Output, Rewrite, VowelRule }
 import ./letters { next_joint }
 
 // A few rules that each double a letter would fill any memory, so a reading is given up when it
@@ -29,6 +29,7 @@ pub fn attempt(grammar: Grammar, word: [Char], picks: [Int]) -> Attempt {
 fn Reader.run(edit self, grammar: Grammar) {
   for rule in grammar.rewrites { @rewrite(rule) }
   while @waiting > 0 { @attach_suffix(grammar) }
+  for rule in grammar.harmonies { @harmonize(rule) }
 }
 
 // The stem, with the suffixes that have been reached.
@@ -63,6 +64,29 @@ fn Reader.attach_suffix(edit self, grammar: Grammar) {
 
   @waiting -= end - start
   if found is some(ending) { _ = @write(start, end, ending.outputs, :suffix, ending.name) }
+}
+
+// Goes from left to right, so a vowel that has been changed governs the next.
+fn Reader.harmonize(edit self, rule: VowelRule) {
+  var at = 0
+  while at < @derivation.letters.size {
+    if @agreeing_vowel(rule, at) is some(letters) and letters != @derivation.letters[at..at + 1] {
+      at = @write(at, at + 1, [Output { letters, cost: 0 }], :harmony, rule.name)
+    } else {
+      at += 1
+    }
+  }
+}
+
+// What the rule wants at this position, if anything. It leaves alone a letter that no rule wrote,
+// which has to stay marked.
+fn Reader.agreeing_vowel(self, rule: VowelRule, at: Int) -> List<Char>? {
+  if not rule.vowels.has(@derivation.letters[at]) or @derivation.writers[at] is none { return none }
+  for letter in reverse @derivation.letters[..at] {
+    if rule.after.get(letter) is some(vowel) { return vowel }
+  }
+
+  rule.otherwise
 }
 
 // Replaces `start..end` with one of the outputs, and returns where that ends.

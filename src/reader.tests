@@ -55,3 +55,24 @@ test "a suffix that no entry fits is left as it was submitted" {
   expect forms(declension, "b-u") == "b-u"
   expect forms(declension, "b-na--yin-") == "b-na--yin- b-na-ын-"
 }
+
+const harmony = `
+  {"rules":[{"name":"a","from":"a","to":"а"},{"name":"o","from":"o","to":"о"},
+    {"name":"u","from":"u","to":"у"},{"name":"i","from":"i","to":"и"}],
+    "suffixes":[{"name":"instrumental","forms":["-bar"],"to":"əəр"}],
+    "harmony":[
+    {"name":"stem","vowels":"ао","agree":[{"after":"ау","to":"а"},{"after":"о","to":"о"}]},
+    {"name":"suffix","vowels":"ə","otherwise":"э",
+    "agree":[{"after":"ау","to":"а"},{"after":"о","to":"о"}]}]}
+  `
+
+test "a vowel agrees with the nearest one before it that isn't neutral" {
+  expect forms(harmony, "oia-bar").ends_with(" оиаəəр оиоəəр оиооəр оиооор")
+  expect forms(harmony, "ou-bar").ends_with(" оуəəр оуаəр оуаар")
+  expect forms(harmony, "i-bar").ends_with(" иəəр иэəр иээр")
+}
+
+test "harmony takes no step for a vowel that agrees, or for a letter that no rule wrote" {
+  expect forms(harmony, "aa") == "aa аa аа"
+  expect forms(harmony, "aə") == "aə аə"
+}
