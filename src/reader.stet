@@ -8,6 +8,9 @@ import ./letters { next_joint }
 pub const max_letters = 256
 pub const max_steps = 256
 
+// An approved spelling for the first `covers` letters of the word, in place of the rewrite rules.
+pub data Exception { id: Text, covers: Size, letters: List<Char> }
+
 // A place where a rule had alternatives, with the cost of each output.
 pub data Fork { costs: List<Int> }
 
@@ -19,15 +22,20 @@ type Reader { derivation: Derivation, waiting: Int, picks: [Int], forks: List<Fo
 type TooLong {}
 
 // `picks` says which output to take at each of the first forks. Later ones take the usual output.
-pub fn attempt(grammar: Grammar, word: [Char], picks: [Int]) -> Attempt {
-  waiting = word.size - next_joint(word, 0)
+pub fn attempt(grammar: Grammar, word: [Char], exception: Exception?, picks: [Int]) -> Attempt {
+  waiting = word.size - (exception?.covers else next_joint(word, 0))
   var reader = Reader { derivation: Derivation(word), waiting, picks }
-  reader.run(grammar) catch _ { return Attempt { derivation: none, forks: reader.forks } }
+  reader.run(grammar, exception) catch _ { return Attempt { derivation: none, forks: reader.forks } }
   Attempt { derivation: reader.derivation, forks: reader.forks }
 }
 
-fn Reader.run(edit self, grammar: Grammar) {
-  for rule in grammar.rewrites { @rewrite(rule) }
+fn Reader.run(edit self, grammar: Grammar, exception: Exception?) {
+  if exception is some(stem) {
+    _ = @write(0, stem.covers, [Output { letters: stem.letters, cost: 0 }], :exception, stem.id)
+  } else {
+    for rule in grammar.rewrites { @rewrite(rule) }
+  }
+
   while @waiting > 0 { @attach_suffix(grammar) }
   for rule in grammar.harmonies { @harmonize(rule) }
 }
@@ -79,9 +87,10 @@ fn Reader.harmonize(edit self, rule: VowelRule) {
 }
 
 // What the rule wants at this position, if anything. It leaves alone a letter that no rule wrote,
-// which has to stay marked.
+// which has to stay marked, and one that an exception wrote.
 fn Reader.agreeing_vowel(self, rule: VowelRule, at: Int) -> List<Char>? {
-  if not rule.vowels.has(@derivation.letters[at]) or @derivation.writers[at] is none { return none }
+  if not rule.vowels.has(@derivation.letters[at]) { return none }
+  if @derivation.writers[at] is none | some(:exception) { return none }
   for letter in reverse @derivation.letters[..at] {
     if rule.after.get(letter) is some(vowel) { return vowel }
   }

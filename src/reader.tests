@@ -2,7 +2,7 @@ import ./samples { grammar_of }
 
 // The forms that a word passes through.
 fn forms(book: Str, word: Str, picks: [Int] = []) -> Text {
-  derivation = attempt(grammar_of(book), word.char_list(), picks).derivation
+  derivation = attempt(grammar_of(book), word.char_list(), none, picks).derivation
   (derivation else return "given up").forms().join(" ")
 }
 

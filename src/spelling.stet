@@ -1,42 +1,66 @@
 // Finds a word's readings, and ranks their spellings.
 import ./derivation { Derivation }
 import ./grammar { Grammar }
-import ./letters { letters_of }
-import ./reader { Fork }
+import ./letters { letters_of, next_joint }
+import ./reader { Exception, Fork }
 
 // The number of readings doubles with each fork, so only this many are worked out.
 pub const max_readings = 64
 
-pub data Candidate { spelling: Text, cost: Int, uncovered: List<Int>, derivation: Derivation }
+// `excepted` counts the letters of the word that an exception spelled.
+pub data Candidate {
+  spelling: Text,
+  excepted: Size,
+  cost: Int,
+  uncovered: List<Int>,
+  derivation: Derivation,
+}
 
 // `is_cut_short` means that the rules may allow a spelling that isn't among the candidates.
 pub data Spellings { candidates: List<Candidate>, is_cut_short: Bool }
 
 // A reading that's yet to be worked out. Its cost is already known, since it takes the usual
 // output, which is free, at every fork after its picks.
-type Lead { picks: List<Int> = [], cost: Int = 0 }
+type Lead { exception: Exception?, picks: List<Int> = [], cost: Int = 0 }
 
-// Works out the cheapest readings first, so those that are left out cost at least as much as any
-// that's found.
-pub fn spell(grammar: Grammar, text: Str) -> Spellings {
+fn Lead.excepted(self) -> Size { @exception?.covers else 0 }
+
+// Works out the best readings first, so none that's left out rests on a longer exception than one
+// that's found, or on the same one at a lower cost.
+//
+// `exception_for` gives the id and the spelling of a normalized word's approved exception.
+pub fn spell(grammar: Grammar, text: Str, exception_for: fn(Str) -> (Text, Text)?) -> Spellings {
   word = letters_of(text)
-  var leads: List<Lead> = [Lead {}], found = List<Candidate>(), gave_up = false
+  var leads = first_leads(word, exception_for), found = List<Candidate>(), gave_up = false
   for _ in 0..max_readings {
     if leads.is_empty() { break }
     lead = leads.remove(0)
-    attempt = reader.attempt(grammar, word, lead.picks)
+    attempt = reader.attempt(grammar, word, lead.exception, lead.picks)
     if attempt.derivation is some(derivation) {
-      found.push(candidate(derivation))
+      found.push(lead.candidate(derivation))
     } else {
       gave_up = true
     }
 
     leads.append(lead.branches(attempt.forks))
-    leads.sort_by(it => it.cost)
+    leads.sort_by(it => (-it.excepted(), it.cost))
     leads.truncate(max_readings)  // That's more than there are turns left, so some will remain.
   }
 
   Spellings { candidates: ranked(found), is_cut_short: gave_up or not leads.is_empty() }
+}
+
+// An exception may cover the stem and any number of its suffixes. The longest comes first, and the
+// general rules come last.
+fn first_leads(word: [Char], exception_for: fn(Str) -> (Text, Text)?) -> List<Lead> {
+  var leads: List<Lead> = [Lead { exception: none }], covers = 0
+  while covers < word.size {
+    covers = next_joint(word, covers + 1)
+    (id, spelling) = exception_for(Text.from_chars(word[..covers])) else continue
+    leads.insert(0, Lead { exception: Exception { id, covers, letters: letters_of(spelling) } })
+  }
+
+  leads
 }
 
 // The readings that follow this one through its picks, and then leave it at a later fork.
@@ -44,7 +68,7 @@ fn Lead.branches(self, forks: [Fork]) -> List<Lead> {
   var branches = List<Lead>(), picks = copy @picks
   for fork in forks[@picks.size..] {
     for pick in 1..fork.costs.size {
-      branches.push(Lead { picks: picks + [pick], cost: @cost + fork.costs[pick] })
+      branches.push(Lead { ..self, picks: picks + [pick], cost: @cost + fork.costs[pick] })
     }
 
     picks.push(0)
@@ -53,9 +77,10 @@ fn Lead.branches(self, forks: [Fork]) -> List<Lead> {
   branches
 }
 
-fn candidate(derivation: Derivation) -> Candidate {
+fn Lead.candidate(self, derivation: Derivation) -> Candidate {
   Candidate {
     spelling: derivation.spelling(),
+    excepted: @excepted(),
     cost: derivation.cost(),
     uncovered: derivation.uncovered(),
     derivation,
@@ -63,7 +88,7 @@ fn candidate(derivation: Derivation) -> Candidate {
 }
 
 // Lower is better.
-fn Candidate.rank(self) -> (Int, Int) { (@cost, @uncovered.size) }
+fn Candidate.rank(self) -> (Int, Int, Int) { (-@excepted, @cost, @uncovered.size) }
 
 // Sorts the candidates, and keeps the best of those that have the same spelling.
 fn ranked(take found: List<Candidate>) -> List<Candidate> {

@@ -5,7 +5,16 @@ fn Spellings.summary(self) -> Text {
   @candidates.map(it => "{it.spelling}:{it.cost}").join(" ") + if @is_cut_short { " …" } else { "" }
 }
 
-fn listed(book: Str, word: Str) -> Text { spell(grammar_of(book), word).summary() }
+fn spelled(book: Str, word: Str, exceptions: [(Str, Str)] = []) -> Spellings {
+  spell(grammar_of(book), word, stem => {
+    (_, spelling) = try exceptions.first_where(((excepted, _)) => excepted == stem)
+    ("id", spelling)
+  })
+}
+
+fn listed(book: Str, word: Str, exceptions: [(Str, Str)] = []) -> Text {
+  spelled(book, word, exceptions).summary()
+}
 
 const ambiguous = `
   {"rules":[
@@ -32,10 +41,10 @@ test "readings that end in the same spelling are listed once, at the lowest cost
 }
 
 test "the search is cut short only past 64 readings, and keeps the cheapest" {
-  all = spell(grammar_of(ambiguous), "oooooo")
+  all = spelled(ambiguous, "oooooo")
   expect all.candidates.size == 64 and not all.is_cut_short
 
-  some_of = spell(grammar_of(ambiguous), "t" + "o".repeat(63))
+  some_of = spelled(ambiguous, "t" + "o".repeat(63))
   expect some_of.candidates.size == 64 and some_of.is_cut_short
   expect some_of.candidates.all(it => it.cost <= 1)
 }
@@ -49,7 +58,26 @@ test "a reading that's given up cuts the list short, and its alternatives are st
 }
 
 test "a limit says so when it leaves something out" {
-  spellings = spell(grammar_of(ambiguous), "to")
+  spellings = spelled(ambiguous, "to")
   expect spellings.limited_to(4).summary() == "то:0 ту:1 до:3 ду:4"
   expect spellings.limited_to(2).summary() == "то:0 ту:1 …"
+}
+
+test "an exception comes first, however the word is typed, and the rules' readings follow" {
+  expect listed(ambiguous, "TO", [("to", "ду")]) == "ду:0 то:0 ту:1 до:3"
+  expect listed(ambiguous, "ot", [("o", "өө")]) == "от:0 ут:1 од:3 уд:4"
+
+  long = "o".repeat(64)
+  expect listed(ambiguous, long, [(long, "өө")]).starts_with("өө:0 ")
+}
+
+test "an exception takes suffixes, and governs their vowels without losing its own" {
+  book = `
+    {"rules":[{"name":"o","from":"o","to":"о"}],
+      "suffixes":[{"name":"s","forms":["-a"],"to":"э","alternatives":[{"to":"эд","cost":9}]}],
+      "harmony":[{"name":"h","vowels":"аоэ",
+      "agree":[{"after":"а","to":"а"},{"after":"о","to":"о"}]}]}
+    `
+  expect listed(book, "o-a", [("o", "оа")]) == "оаа:0 оаад:9 оо:0 оод:9"
+  expect listed(book, "o-a", [("o", "оа"), ("o-a", "оэ")]) == "оэ:0 оаа:0 оаад:9 оо:0 оод:9"
 }
