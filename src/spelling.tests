@@ -81,3 +81,28 @@ test "an exception takes suffixes, and governs their vowels without losing its o
   expect listed(book, "o-a", [("o", "оа")]) == "оаа:0 оаад:9 оо:0 оод:9"
   expect listed(book, "o-a", [("o", "оа"), ("o-a", "оэ")]) == "оэ:0 оаа:0 оаад:9 оо:0 оод:9"
 }
+
+fn by_sample(word: Str) -> Text {
+  spelled(samples.sample_rulebook(), word).candidates.map(it => it.spelling).join(" ")
+}
+
+test by_sample {
+  "Mongγol"      => "монгол"
+  "aγula"        => "уул"
+  "baγatur"      => "баатар"
+  "ulaγan"       => "улаан"
+  "köke"         => "хөх"
+  "qar-a"        => "хар"
+  "sayin"        => "сайн"
+  "ǰil"          => "жил"
+  "usun"         => "ус усан"
+  "morin"        => "морь морин"
+  "edür"         => "өдөр эдэр"
+  "ulus-un"      => "улсын"
+  "ger-ün"       => "гэрийн"
+  "čaγ-un"       => "цагийн"
+  "qaγan-u"      => "хааны"
+  "qota-ača"     => "хотоос"
+  "mongγol-iyar" => "монголоор"
+  "nom-dur"      => "номд номод"
+}
