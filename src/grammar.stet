@@ -15,15 +15,35 @@ pub data Rewrite { name: Text, left: Pattern, from: Pattern, right: Pattern, out
 pub data Ending { name: Text, forms: List<List<Char>>, left: Pattern, outputs: List<Output> }
 
 // `after` has what a vowel becomes after each letter that isn't neutral.
-pub data VowelRule { name: Text, vowels: Set<Char>, after: Map<Char, List<Char>>, otherwise: List<Char>? }
+pub data VowelRule {
+  name: Text,
+  vowels: Set<Char>,
+  after: Map<Char, List<Char>>,
+  otherwise: List<Char>?,
+}
 
 // Fails with a 400 that names the field at fault, such as rules[2].left.
 pub fn compile(book: Rulebook) -> Grammar {
   classes = compile_classes(book)
   Grammar {
-    rewrites: compile_list("rules", book.rules, it => it.name, (field, it) => compile_rule(field, it, classes)),
-    endings: compile_list("suffixes", book.suffixes, it => it.name, (field, it) => compile_suffix(field, it, classes)),
-    harmonies: compile_list("harmony", book.harmony, it => it.name, (field, it) => compile_harmony(field, it, classes)),
+    rewrites: compile_list(
+      "rules",
+      book.rules,
+      it => it.name,
+      (field, it) => compile_rule(field, it, classes),
+    ),
+    endings: compile_list(
+      "suffixes",
+      book.suffixes,
+      it => it.name,
+      (field, it) => compile_suffix(field, it, classes),
+    ),
+    harmonies: compile_list(
+      "harmony",
+      book.harmony,
+      it => it.name,
+      (field, it) => compile_harmony(field, it, classes),
+    ),
   }
 }
 
@@ -32,7 +52,12 @@ fn invalid(field: Str, reason: Literal) -> error.Error {
 }
 
 // A step names its rule, so no two in a list may share a name.
-fn compile_list<T, R: Owned>(list: Str, items: [T], name_of: fn(T) -> Text, compile_item: fn(Str, T) -> R fails error.Error) -> List<R> {
+fn compile_list<T, R: Owned>(
+  list: Str,
+  items: [T],
+  name_of: fn(T) -> Text,
+  compile_item: fn(Str, T) -> R fails error.Error,
+) -> List<R> {
   var names = Set<Text>(), compiled = List<R>()
   for at, item in items {
     if not names.add(name_of(item)) { fail invalid("{list}[{at}].name", "is already in use") }
@@ -108,7 +133,10 @@ fn compile_harmony(field: Str, harmony: Harmony, classes: Classes) -> VowelRule 
     row = "{field}.agree[{at}]"
     to = plain_letters("{row}.to", agreement.to)
     for letter in letter_set("{row}.after", agreement.after, classes) {
-      if after.has(letter) { fail invalid("{row}.after", "has a letter that an earlier row has") }
+      if after.has(letter) {
+        fail invalid("{row}.after", "has a letter that an earlier row has")
+      }
+
       after[letter] = to
     }
   }

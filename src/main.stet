@@ -11,11 +11,13 @@ import server/members
 import server/saved_state
 import ./access
 import ./accounts
+import ./revisions
 import ./state { database }
 import ./submissions
 
 fn add_routes(edit router: http.Router<Text>) {
   accounts.add_routes(edit router)
+  revisions.add_routes(edit router)
   submissions.add_routes(edit router)
   router.health("/healthz", () => true)
 }

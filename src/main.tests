@@ -1,8 +1,10 @@
 // These tests run the real server on a simulated network, disk and clock.
 import json
+import tasks
 import server/access_test { Customer }
 import server/request_search
 import server/scenarios { Reply, TestClient, anonymous, as_user }
+import ./samples { sample_rulebook }
 
 fn with_server(scenario: fn()) {
   scenarios.run(main, settings: ["ADMIN_NAME=root", "ADMIN_PASSWORD=root password"], scenario)
@@ -26,6 +28,25 @@ fn sign_up(name: Str, role: access.Role) -> TestClient {
 
 fn submit(client: TestClient, text: Str) -> Reply {
   client.post("/submissions", json.object().put("text", text).finish())
+}
+
+fn revision(client: TestClient) -> Int { client.get("/rulebook").int_at("revision") }
+
+fn put_rulebook(scholar: TestClient, book: Str) -> Reply {
+  scholar.put("/rulebook?base={revision(scholar)}", book)
+}
+
+// Has the rulebook's rule for one letter write something else.
+fn put_rule(scholar: TestClient, letter: Str, to: Str, query: Str) -> Reply {
+  rule = json.object().put("name", letter).put("from", letter).put("to", to).finish()
+  scholar.put("/rulebook/rules/{letter}?{query}", rule)
+}
+
+// Signs up a scholar, who saves the sample rulebook as revision 1.
+fn first_scholar() -> TestClient {
+  bat = sign_up("bat", :scholar)
+  expect put_rulebook(bat, sample_rulebook()).int_at("revision") == 1
+  bat
 }
 
 test "only an admin gives a role, and it ends when it's taken away" with scenarios {
@@ -52,14 +73,56 @@ test "a word has 1 to 64 characters" with scenarios {
   })
 }
 
+test "an edit replaces one rule in its place, and earlier rulebooks are kept" with scenarios {
+  with_server(() => {
+    bat = sign_up("bat", :scholar)
+    book = `{"rules":[{"name":"q","from":"q","to":"х"},{"name":"a","from":"a","to":"а"}]}`
+    expect put_rulebook(bat, book).status() == 200
+    expect put_rule(bat, "q", "к", "base=1").text_at("subject.rule") == "q"
+
+    expect bat.get("/rulebook").text_at("rulebook.rules.0.to") == "к"
+    expect bat.get("/rulebook").text_at("rulebook.rules.1.to") == "а"
+    expect bat.get("/rulebook?revision=1").text_at("rulebook.rules.0.to") == "х"
+    expect bat.get("/rulebook?revision=0").int_at("rulebook.rules.size") == 0
+    expect bat.get("/rulebook?revision=3").status() == 404
+  })
+}
+
+test "a bad edit is refused with its reason, and saves nothing" with scenarios {
+  with_server(() => {
+    bat = first_scholar()
+    refusal = put_rulebook(bat, `{"rules":[{"name":"a","from":"<v>","to":"а"}]}`)
+    expect refusal.status() == 400 and refusal.text_at("field") == "rules[0].from"
+    expect put_rule(bat, "q", "#", "base=1").status() == 400
+    expect put_rule(bat, "x", "х", "base=1").status() == 404
+    expect bat.put("/rulebook/rules/q?base=1", `{"name":"k","from":"k","to":"к"}`).status() == 400
+    expect put_rule(bat, "q", "к", "base=0").text_at("error") == "stale_base"
+    expect put_rule(bat, "q", "к", "base=2").text_at("error") == "stale_base"
+    expect revision(bat) == 1
+  })
+}
+
+test "when scholars edit the same revision at once, only one succeeds" with scenarios {
+  with_server(() => {
+    (bat, letters) = (first_scholar(), ["к", "г", "ф"])
+    statuses = simulate(
+      only: [],
+      () => tasks.map_index(3, i => put_rule(bat, "q", letters[i], "base=1").status()),
+    )
+    expect statuses.sorted() == [200, 409, 409] and revision(bat) == 2
+  })
+}
+
 fn set_up_customer(name: Str) -> Customer {
   (scholar, cataloger) = (sign_up(name, :scholar), sign_up("{name}-cataloger", :cataloger))
   visitor = sign_up("{name}-visitor", :visitor)
+  _ = put_rulebook(scholar, sample_rulebook())
+  _ = put_rule(scholar, "q", "к", "base={revision(scholar)}")
   Customer {
     people: [scholar, cataloger, visitor],
     staff: [admin()],
     staff_only: ["/members/*"],
-    refused: [(visitor, "/* except /join /login /logout /healthz")],
+    refused: [(visitor, "/* except /join /login /logout /healthz"), (cataloger, "PUT /rulebook/*")],
   }
 }
 

@@ -25,7 +25,10 @@ type TooLong {}
 pub fn attempt(grammar: Grammar, word: [Char], exception: Exception?, picks: [Int]) -> Attempt {
   waiting = word.size - (exception?.covers else next_joint(word, 0))
   var reader = Reader { derivation: Derivation(word), waiting, picks }
-  reader.run(grammar, exception) catch _ { return Attempt { derivation: none, forks: reader.forks } }
+  reader.run(grammar, exception) catch _ {
+    return Attempt { derivation: none, forks: reader.forks }
+  }
+
   Attempt { derivation: reader.derivation, forks: reader.forks }
 }
 

@@ -2,15 +2,22 @@
 import json { Json }
 import ./derivation { Cost }
 
-pub type Name = Text where 1 <= it.char_count() <= 64 and not it.bytes.any(b => b is '/' | '<' | '>'),
-  "must have 1 to 64 characters, and no /, < or >"
+pub type Name = Text
+  where 1 <= it.char_count() <= 64 and not it.bytes.any(b => b is '/' | '<' | '>'),
+    "must have 1 to 64 characters, and no /, < or >"
 
 // Letters, or a pattern (see pattern.stet).
 pub type Notation = Text where it.char_count() <= 64
 pub type ClassLetters = Text where 1 <= it.char_count() <= 128
 pub type Note = Text where it.char_count() <= 1_000
 
-pub data Rulebook { classes: ClassList = Map(), rules: RuleList = [], suffixes: SuffixList = [], harmony: HarmonyList = [] }
+pub data Rulebook {
+  classes: ClassList = Map(),
+  rules: RuleList = [],
+  suffixes: SuffixList = [],
+  harmony: HarmonyList = [],
+}
+
 pub Rulebook is Json
 
 pub type ClassList = Map<Text, ClassLetters> where it.size <= 200
@@ -28,6 +35,8 @@ pub data Rule {
   alternatives: Alternatives = [],
   note: Note = "",
 }
+
+pub Rule is Json
 
 // Spells a suffix that's written in one of these forms, such as "-un", if what has been spelled
 // before it ends with `left`. The first entry that fits is used.

@@ -1,18 +1,40 @@
 // The stored data, and the rules that every change to it has to follow.
+import json { Json }
 import server/saved_state { Tx }
 import server/store
+import ./access
 import ./letters { Word }
+import ./rulebook { Rulebook }
 
 // Who did something, by their member's id, and when.
 pub data Stamp { by: Text, at: Moment }
+pub Stamp is Json
 
 pub fn stamp(tx: Tx) -> Stamp { Stamp { by: tx.user_id, at: tx.now } }
 
 // A word exactly as a cataloger sent it.
 pub data Submission { text: Word, submitted: Stamp }
 
-pub type State { pub submissions: store.Table<Text, Submission> = store.Table() }
+// What a revision changed.
+pub type Subject = rulebook | rule(Text)
+pub Subject is Json
+
+pub data Revision { subject: Subject, made: Stamp }
+
+pub type State {
+  pub revisions: store.Table<Int, Revision> = store.Table(),  // numbered from 1
+  pub rulebooks: store.Table<Int, Rulebook> = store.Table(),  // by the revision that saved each
+  pub submissions: store.Table<Text, Submission> = store.Table(),
+}
+
 pub State is store.Tables
+
+// The latest revision's number. Revision 0 has an empty rulebook.
+pub fn State.revision(self) -> Size { @revisions.size() }
+
+pub fn State.rulebook_at(self, revision: Int) -> Rulebook {
+  @rulebooks.all().through(revision).reversed().limit(1).values().first() else Rulebook {}
+}
 
 pub const database = saved_state.Database<State>.new()
 
@@ -21,10 +43,26 @@ pub State is saved_state.Stored {
 
   // This runs after every change. If a rule is broken, nothing is saved.
   fn rules(before: State, after: State, edit tx: Tx) {
-    State { submissions } = after  // A new table won't compile until it's listed here.
+    // A new table won't compile until it's listed here.
+    State { revisions, rulebooks, submissions } = after
+    is_scholar = tx.role >= access.scholar_level
 
     is_kept = submissions.all_old_rows(before.submissions, _ => false)
     text_is_kept = tx.keeps_rule("a submission is never edited or removed", is_kept)
     proved require text_is_kept
+
+    is_fixed = revisions.all_old_rows(before.revisions, _ => false)
+      and rulebooks.all_old_rows(before.rulebooks, _ => false)
+    history_is_fixed = tx.keeps_rule("a revision is never edited or removed", is_fixed)
+    proved require history_is_fixed
+
+    is_revised = after.revision() > before.revision()
+    tx.guard_rule("only a scholar makes a revision", is_scholar or not is_revised)
+
+    in_revision = rulebooks.all_changes(
+      before.rulebooks,
+      (number, _, _) => is_revised and number == after.revision(),
+    )
+    tx.guard_rule("the rules change only in a new revision", in_revision)
   }
 }

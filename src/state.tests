@@ -3,16 +3,23 @@
 
 const long_ago = Stamp { by: "ann", at: Moment.epoch() }
 
+fn revise(edit state: State) {
+  number = state.revision() + 1
+  state.rulebooks.insert(number, Rulebook {})
+  state.revisions.insert(number, Revision { subject: :rulebook, made: long_ago })
+}
+
 fn sample_state() -> State {
   var state = State {}
   state.submissions.insert("s", Submission { text: "Nom", submitted: long_ago })
+  revise(edit state)
   state
 }
 
-// Returns whether the rules allow this edit of the sample state.
-fn is_allowed(make_edit: fn(edit State)) -> Bool {
+// Returns whether the rules let someone in this role make this edit of the sample state.
+fn is_allowed(make_edit: fn(edit State), role: access.Role = :scholar) -> Bool {
   before = sample_state()
-  var after = copy before, tx = saved_state.fake_tx("ann", Moment.epoch())
+  var after = copy before, tx = saved_state.fake_tx("ann", Moment.epoch(), access.level_of(role))
   make_edit(edit after)
   saved_state.run_rules(before, after, edit tx)
   tx.broken_rule is none
@@ -23,4 +30,15 @@ test "a submission is never edited or removed" {
   expect is_allowed(state => state.submissions.put("t", other))
   expect not is_allowed(state => state.submissions.put("s", other))
   expect not is_allowed(state => state.submissions.remove("s"))
+}
+
+test "only a scholar changes the rules, and only in a new revision" {
+  expect is_allowed(state => revise(edit state))
+  expect not is_allowed(state => revise(edit state), role: :cataloger)
+  expect not is_allowed(state => state.rulebooks.insert(2, Rulebook {}))
+}
+
+test "a revision is never edited or removed" {
+  expect not is_allowed(state => state.revisions.remove(1))
+  expect not is_allowed(state => state.rulebooks.remove(1))
 }
