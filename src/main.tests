@@ -3,8 +3,9 @@ import json
 import tasks
 import server/access_test { Customer }
 import server/request_search
-import server/scenarios { Reply, TestClient, anonymous, as_user }
+import server/scenarios { Reply, TestClient, anonymous, as_user, power_loss, start }
 import ./samples { sample_rulebook }
+import ./letters
 
 fn with_server(scenario: fn()) {
   scenarios.run(main, settings: ["ADMIN_NAME=root", "ADMIN_PASSWORD=root password"], scenario)
@@ -28,6 +29,10 @@ fn sign_up(name: Str, role: access.Role) -> TestClient {
 
 fn submit(client: TestClient, text: Str) -> Reply {
   client.post("/submissions", json.object().put("text", text).finish())
+}
+
+fn spell(client: TestClient, text: Str) -> Reply {
+  client.get("/spellings?text={text.percent_encode()}")
 }
 
 fn revision(client: TestClient) -> Int { client.get("/rulebook").int_at("revision") }
@@ -70,6 +75,65 @@ test "a word has 1 to 64 characters" with scenarios {
     expect submit(ann, "ö".repeat(64)).text_at("text") == "ö".repeat(64)
     expect submit(ann, "ö".repeat(65)).status() == 400
     expect submit(ann, "").status() == 400
+  })
+}
+
+test "a submission gets ranked spellings, with every step" with scenarios {
+  with_server(() => {
+    reply = submit(first_scholar(), "usun")
+    expect reply.status() == 201 and reply.int_at("answer.revision") == 1
+    expect reply.int_at("answer.candidates.size") == 2
+      and reply.json_at("answer.cut_short") == "false"
+    expect reply.text_at("answer.candidates.1.spelling") == "усан"
+    expect reply.json_at("answer.candidates.0")
+      == `{"spelling":"ус","marked":"ус","uncovered":[],`
+        + `"basis":"rules","cost":0,"steps":[`
+        + `{"kind":"rewrite","rule":"hidden-n","at":3,"from":"n","to":"","cost":0,"result":"usu"},`
+        + `{"kind":"rewrite","rule":"final-vowel","at":2,"from":"u","to":"","cost":0,"result":"us"},`
+        + `{"kind":"rewrite","rule":"u","at":0,"from":"u","to":"у","cost":0,"result":"уs"},`
+        + `{"kind":"rewrite","rule":"s","at":1,"from":"s","to":"с","cost":0,"result":"ус"}]}`
+  })
+}
+
+test "an answer marks uncovered letters, and says when its list is cut short" with scenarios {
+  with_server(() => {
+    bat = first_scholar()
+    reply = spell(bat, "nоm-xy")  // The second letter is Cyrillic already.
+    expect reply.text_at("answer.candidates.0.marked") == "н[о]м[-][x][y]"
+    expect reply.json_at("answer.candidates.0.uncovered.0") == `{"at":1,"letter":"о"}`
+
+    short = bat.get("/spellings?text=usun&limit=1")
+    expect short.int_at("answer.candidates.size") == 1
+      and short.json_at("answer.cut_short") == "true"
+    expect bat.get("/submissions").int_at("items.size") == 0
+  })
+}
+
+test "any text is kept exactly, with its answer, through an edit and a power loss" (
+  text: letters.Word,
+) with scenarios {
+  with_server(() => {
+    bat = first_scholar()
+    words: List<Text> = [text, " KO\u{308}ke\u{202f}\"\\\u{0}\n"]
+    replies = words.map(word => submit(bat, word))
+    expect put_rule(bat, "k", "к", "base=1").status() == 200
+    power_loss()
+    start([])
+    for at, reply in replies {
+      kept = bat.get("/submissions/{reply.text_at("id")}")
+      expect kept.text_at("text") == words[at] and kept.body == reply.body
+    }
+  })
+}
+
+test "submissions are listed in pages" with scenarios {
+  with_server(() => {
+    ann = sign_up("ann", :cataloger)
+    for word in ["nom", "ger", "mal"] { _ = submit(ann, word) }
+    first = ann.get("/submissions?limit=2")
+    rest = ann.get("/submissions?limit=2&from={first.text_at("next")}")
+    expect first.text_at("items.0.text") == "nom" and rest.text_at("items.0.text") == "mal"
+    expect rest.json_at("next") == "null"
   })
 }
 

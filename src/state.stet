@@ -3,6 +3,7 @@ import json { Json }
 import server/saved_state { Tx }
 import server/store
 import ./access
+import ./answer { Answer }
 import ./letters { Word }
 import ./rulebook { Rulebook }
 
@@ -25,6 +26,7 @@ pub type State {
   pub revisions: store.Table<Int, Revision> = store.Table(),  // numbered from 1
   pub rulebooks: store.Table<Int, Rulebook> = store.Table(),  // by the revision that saved each
   pub submissions: store.Table<Text, Submission> = store.Table(),
+  pub answers: store.Table<Text, Answer> = store.Table(),  // by their submission's id
 }
 
 pub State is store.Tables
@@ -44,7 +46,7 @@ pub State is saved_state.Stored {
   // This runs after every change. If a rule is broken, nothing is saved.
   fn rules(before: State, after: State, edit tx: Tx) {
     // A new table won't compile until it's listed here.
-    State { revisions, rulebooks, submissions } = after
+    State { revisions, rulebooks, submissions, answers: _ } = after
     is_scholar = tx.role >= access.scholar_level
 
     is_kept = submissions.all_old_rows(before.submissions, _ => false)
