@@ -4,6 +4,17 @@ import unicode
 // A romanized word, as someone wrote it.
 pub type Word = Text where 1 <= it.char_count() <= 64
 
+// A finished spelling. A Latin letter that only looks Cyrillic would keep it from ever matching.
+pub type Spelling = Text
+  where it.char_count() <= 64 and is_spelling(it),
+    "must be 1 to 64 Cyrillic letters, with any spaces or hyphens between them"
+
+fn is_spelling(text: Str) -> Bool {
+  not text.is_empty()
+    and text == text.trim_chars(ascii_set(" -"))
+    and letters_of(text).all(letter => is_spelling_letter(letter))
+}
+
 // The form in which words, rules and spellings are compared, so that it doesn't matter how a letter
 // such as ö was typed. It's never stored in place of what someone wrote.
 pub fn normalized(text: Str) -> Text { unicode.nfc(unicode.lower(text)) }

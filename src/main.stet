@@ -11,12 +11,14 @@ import server/members
 import server/saved_state
 import ./access
 import ./accounts
+import ./proposals
 import ./revisions
 import ./state { database }
 import ./submissions
 
 fn add_routes(edit router: http.Router<Text>) {
   accounts.add_routes(edit router)
+  proposals.add_routes(edit router)
   revisions.add_routes(edit router)
   submissions.add_routes(edit router)
   router.health("/healthz", () => true)

@@ -47,6 +47,18 @@ fn put_rule(scholar: TestClient, letter: Str, to: Str, query: Str) -> Reply {
   scholar.put("/rulebook/rules/{letter}?{query}", rule)
 }
 
+// `list` is "/examples" or "/exceptions".
+fn propose(client: TestClient, list: Str, word: Str, spelling: Str) -> Reply {
+  client.post(list, json.object().put("word", word).put("spelling", spelling).finish())
+}
+
+// Proposes an entry and approves it, and returns its id.
+fn approved(scholar: TestClient, list: Str, word: Str, spelling: Str) -> Text {
+  id = propose(scholar, list, word, spelling).text_at("id")
+  expect scholar.post("{list}/{id}/approve", "").status() == 200
+  id
+}
+
 // Signs up a scholar, who saves the sample rulebook as revision 1.
 fn first_scholar() -> TestClient {
   bat = sign_up("bat", :scholar)
@@ -177,16 +189,50 @@ test "when scholars edit the same revision at once, only one succeeds" with scen
   })
 }
 
+test "an example is proposed, approved by a scholar, and withdrawn for good" with scenarios {
+  with_server(() => {
+    (ann, bat) = (sign_up("ann", :cataloger), sign_up("bat", :scholar))
+    id = propose(ann, "/examples", "Nom", "Ном").text_at("id")
+    _ = propose(ann, "/examples", "ger", "гэр")
+    expect ann.post("/examples/{id}/approve", "").status() == 403
+    expect bat.post("/examples/{id}/approve", "").text_at("status") == "approved"
+    expect bat.post("/examples/{id}/approve", "").status() == 409
+
+    listed = ann.get("/examples?status=approved")
+    expect listed.int_at("items.size") == 1 and listed.text_at("items.0.word") == "Nom"
+    expect ann.get("/examples").int_at("items.size") == 2
+
+    expect bat.post("/examples/{id}/withdraw", "").text_at("status") == "withdrawn"
+    expect bat.post("/examples/{id}/approve", "").status() == 409
+    expect bat.post("/examples/nothing/approve", "").status() == 404
+  })
+}
+
+test "a proposed spelling has to be Cyrillic" with scenarios {
+  with_server(() => {
+    ann = sign_up("ann", :cataloger)
+    for spelling in ["", " ", "ном ", "нoм", "н".repeat(65)] {  // The fourth has a Latin o.
+      expect propose(ann, "/examples", "nom", spelling).text_at("field") == "spelling"
+    }
+  })
+}
+
 fn set_up_customer(name: Str) -> Customer {
   (scholar, cataloger) = (sign_up(name, :scholar), sign_up("{name}-cataloger", :cataloger))
   visitor = sign_up("{name}-visitor", :visitor)
   _ = put_rulebook(scholar, sample_rulebook())
+  _ = approved(scholar, "/examples", "qota", "хот")
+  _ = propose(cataloger, "/examples", "nom", "ном")
   _ = put_rule(scholar, "q", "к", "base={revision(scholar)}")
   Customer {
     people: [scholar, cataloger, visitor],
     staff: [admin()],
     staff_only: ["/members/*"],
-    refused: [(visitor, "/* except /join /login /logout /healthz"), (cataloger, "PUT /rulebook/*")],
+    refused: [
+      (visitor, "/* except /join /login /logout /healthz"),
+      (cataloger, "PUT /rulebook/*"),
+      (cataloger, "POST /examples/:id/*"),
+    ],
   }
 }
 

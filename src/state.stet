@@ -4,6 +4,7 @@ import server/saved_state { Tx }
 import server/store
 import ./access
 import ./answer { Answer }
+import ./entry { Entries }
 import ./letters { Word }
 import ./rulebook { Rulebook }
 
@@ -25,6 +26,7 @@ pub data Revision { subject: Subject, made: Stamp }
 pub type State {
   pub revisions: store.Table<Int, Revision> = store.Table(),  // numbered from 1
   pub rulebooks: store.Table<Int, Rulebook> = store.Table(),  // by the revision that saved each
+  pub examples: Entries = store.Table(),
   pub submissions: store.Table<Text, Submission> = store.Table(),
   pub answers: store.Table<Text, Answer> = store.Table(),  // by their submission's id
 }
@@ -46,7 +48,7 @@ pub State is saved_state.Stored {
   // This runs after every change. If a rule is broken, nothing is saved.
   fn rules(before: State, after: State, edit tx: Tx) {
     // A new table won't compile until it's listed here.
-    State { revisions, rulebooks, submissions, answers: _ } = after
+    State { revisions, rulebooks, examples, submissions, answers: _ } = after
     is_scholar = tx.role >= access.scholar_level
 
     is_kept = submissions.all_old_rows(before.submissions, _ => false)
@@ -66,5 +68,31 @@ pub State is saved_state.Stored {
       (number, _, _) => is_revised and number == after.revision(),
     )
     tx.guard_rule("the rules change only in a new revision", in_revision)
+
+    only_proposes = is_only_proposing(examples, before.examples)
+    tx.guard_rule("only a scholar approves or withdraws", is_scholar or only_proposes)
+
+    tx.guard_rule(
+      "an entry keeps its word and its spelling",
+      keeps_words(examples, before.examples),
+    )
+
+    // Each edit replays them all, and has to finish within one request.
+    tx.guard_rule(
+      "at most 10,000 examples are approved",
+      entry.approved_count(examples) <= 10_000,
+      message: "10,000 examples are approved already. Withdraw one first.",
+    )
   }
+}
+
+fn is_only_proposing(entries: Entries, before: Entries) -> Bool {
+  entries.all_changes(before, (_, was, now) => was is none and now?.status() == some(:proposed))
+}
+
+fn keeps_words(entries: Entries, before: Entries) -> Bool {
+  entries.all_changes(
+    before,
+    (_, was, now) => was is none or (was?.word == now?.word and was?.spelling == now?.spelling),
+  )
 }

@@ -3,6 +3,12 @@
 
 const long_ago = Stamp { by: "ann", at: Moment.epoch() }
 
+fn proposal() -> entry.Entry {
+  entry.Entry { word: "nom", spelling: "ном", note: "", proposed: long_ago }
+}
+
+fn approval() -> entry.Entry { entry.Entry { ..proposal(), approved: long_ago } }
+
 fn revise(edit state: State) {
   number = state.revision() + 1
   state.rulebooks.insert(number, Rulebook {})
@@ -12,6 +18,7 @@ fn revise(edit state: State) {
 fn sample_state() -> State {
   var state = State {}
   state.submissions.insert("s", Submission { text: "Nom", submitted: long_ago })
+  state.examples.insert("e", proposal())
   revise(edit state)
   state
 }
@@ -41,4 +48,26 @@ test "only a scholar changes the rules, and only in a new revision" {
 test "a revision is never edited or removed" {
   expect not is_allowed(state => state.revisions.remove(1))
   expect not is_allowed(state => state.rulebooks.remove(1))
+}
+
+test "a cataloger may propose an example, and only a scholar may approve one" {
+  expect is_allowed(state => state.examples.put("f", proposal()), role: :cataloger)
+  id = each("e", "f")
+  expect is_allowed(state => state.examples.put(id, approval()))
+  expect not is_allowed(state => state.examples.put(id, approval()), role: :cataloger)
+}
+
+test "an entry keeps its word and its spelling" {
+  expect not is_allowed(state => state.examples.put("e", entry.Entry { ..proposal(), word: "ger" }))
+  expect not is_allowed(state => state.examples.put("e", entry.Entry {
+    ..proposal(),
+    spelling: "гэр",
+  }))
+
+  expect not is_allowed(state => state.examples.remove("e"))
+}
+
+test "at most 10,000 examples are approved" {
+  expect is_allowed(state => for i in 0..10_000 { state.examples.put("{i}", approval()) })
+  expect not is_allowed(state => for i in 0..10_001 { state.examples.put("{i}", approval()) })
 }

@@ -1,0 +1,66 @@
+// A word with its right spelling, which a cataloger proposes and a scholar may approve. Examples
+// and exceptions are both entries.
+import error
+import json { Json }
+import server/store
+import ./letters { normalized, Spelling, Word }
+import ./rulebook { Note }
+import ./state { Stamp }
+
+pub type Status = proposed | approved | withdrawn
+pub Status is Json
+
+pub data Entry {
+  word: Word,
+  spelling: Spelling,
+  note: Note,
+  proposed: Stamp,
+  approved: Stamp? = none,
+  withdrawn: Stamp? = none,
+}
+
+pub fn Entry.status(self) -> Status {
+  if @withdrawn is not none {
+    :withdrawn
+  } else if @approved is not none {
+    :approved
+  } else {
+    :proposed
+  }
+}
+
+pub data EntryIndexes { status: store.Index<Text> }
+
+pub EntryIndexes is store.Indexes<Text, Entry> {
+  fn add_keys(edit self, _id: Text, entry: Entry) { @status.add(entry.status().name) }
+}
+
+pub type Entries = store.Table<Text, Entry, store.InMemory, EntryIndexes>
+
+pub fn approved_count(entries: Entries) -> Int {
+  entries.count_by(it => it.status, Status.approved.name)
+}
+
+pub type Decision = approve | withdraw
+
+// A withdrawal also turns down a proposal. It's final, though the word may be proposed again.
+table may_follow(status: Status, decision: Decision) -> Bool {
+  :proposed | _         => true
+  :approved | :withdraw => true
+  _         | _         => false
+}
+
+pub fn decide(edit entries: Entries, id: Str, decision: Decision, stamp: Stamp) -> Entry {
+  var entry = error.found(entries.get(id))
+  if not may_follow(entry.status(), decision) {
+    fail error.conflict("it's already {entry.status()}", code: "already_decided")
+  }
+
+  match decision {
+    :approve => entry.approved = stamp
+    :withdraw => entry.withdrawn = stamp
+  }
+
+  entries.put(id, entry)
+  entry
+}
