@@ -4,6 +4,7 @@ import random
 import ./grammar
 import ./rulebook { Agreement, Alternative, Harmony, Rule, Rulebook, Suffix }
 import ./spelling
+import ./comparison
 
 type Origin = submitted | rule | exception
 data Cell { letter: Char, origin: Origin }
@@ -195,5 +196,35 @@ test "the spellings are those of a model that tries every reading" (seed: u32) {
     }
 
     compare(book, word, exceptions)
+  }
+}
+
+fn spelled(book: Rulebook, word: Str) -> spelling.Spellings {
+  spelling.spell(grammar.compile(book), word, _ => none)
+}
+
+test "after any edit, two derivations agree up to where they're said to part, and differ there" (
+  seed: u32,
+) {
+  var rng = random.new(seed)
+  for _ in 0..10 {
+    (book, other) = (random_rulebook(edit rng), random_rulebook(edit rng))
+    var edited = copy book
+    if not book.rules.is_empty() and not other.rules.is_empty() {
+      at = rng.below(book.rules.size)
+      edited.rules[at] = Rule { ..other.rules[0], name: book.rules[at].name }
+    } else {
+      edited.suffixes = other.suffixes
+    }
+
+    word = draw(edit rng, "ab,bab,aab-a,ba-a-b")
+    (before, after) = (spelled(book, word), spelled(edited, word))
+    parted = comparison.compare(before, after, "аб")?.parted else continue
+    (some(earlier), some(later)) = (parted.before, parted.after) else panic("a side is missing")
+    (a, b) =
+      (before.candidates[earlier.rank - 1].derivation, after.candidates[later.rank - 1].derivation)
+    count = parted.shared_steps
+    expect a.steps[..count] == b.steps[..count] and earlier.step != later.step
+    expect a.forms()[count] == parted.form and b.forms()[count] == parted.form
   }
 }

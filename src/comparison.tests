@@ -1,0 +1,60 @@
+import ./samples { grammar_of }
+
+const book = `
+  {"rules":[
+    {"name":"t","from":"t","to":"т","alternatives":[{"to":"д","cost":3}]},
+    {"name":"o","from":"o","to":"о","alternatives":[{"to":"у","cost":1}]},
+    {"name":"m","from":"m","to":"м"}]}
+  `
+
+fn spelled(rules: Str, word: Str) -> Spellings {
+  spelling.spell(grammar_of(rules), word, _ => none)
+}
+
+fn describe(branch: Branch?) -> Text {
+  side = branch else return "nothing"
+  step = side.step.map(it => "by {it.rule}") else "ends"
+  "{side.rank}.{side.spelling} {step}"
+}
+
+// What happens to the example tom = том, when one piece of the rulebook is replaced.
+fn effect(piece: Str, replacement: Str) -> Text {
+  after = spelled(book.replace(piece, replacement), "tom")
+  difference = compare(spelled(book, "tom"), after, "Том") else return "none"
+  parted = difference.parted else return "{difference.verdict}"
+  "{difference.verdict} at {parted.form}: {describe(parted.before)}, {describe(parted.after)}"
+}
+
+test effect {
+  `"to":"м"`, `"to":"м","note":"n"` => "none"
+  `"to":"м"`, `"to":"н"`            => "broken at тоm: 1.том by m, 1.тон by m"
+  `"from":"m"`, `"from":"x"`        => "broken at тоm: 1.том by m, 1.тоm ends"
+  `"name":"m"`, `"name":"em"`       => "rederived at тоm: 1.том by m, 1.том by em"
+  `"to":"у"`, `"to":"ү"`            => "respelled at тom: 2.тум by o, 2.түм by o"
+  `"cost":1`, `"cost":5`            => "respelled at тom: 2.тум by o, 3.тум by o"
+}
+
+test "a reading that's gone or new parts at the rule that was edited, whatever took its rank" {
+  expect effect(`{"to":"у","cost":1}`, "") == "respelled at тom: 2.тум by o, 1.том by o"
+  expect effect(`"to":"м"`, `"to":"м","alternatives":[{"to":"н","cost":2}]`)
+    == "respelled at тоm: 1.том by m, 3.тон by m"
+}
+
+test "an example is fixed when its spelling comes first with every letter covered" {
+  difference = compare(spelled(`{}`, "tom"), spelled(book, "tom"), "том") else panic("no change")
+  expect difference.verdict == :fixed
+  expect difference.before
+    == Outcome { best: "tom", expected_rank: none, candidates: 1, cut_short: false }
+  expect difference.after
+    == Outcome { best: "том", expected_rank: 1, candidates: 4, cut_short: false }
+  expect not passes(spelled(book, "том"), "том")
+}
+
+test "a list that's only cut short, or that's emptied, has changed too" {
+  whole = spelled(book, "tom")
+  cut = compare(whole, Spellings { ..whole, is_cut_short: true }, "том") else panic("no change")
+  expect cut.verdict == :respelled and cut.parted is none
+
+  emptied = compare(whole, whole.limited_to(0), "том") else panic("no change")
+  expect emptied.verdict == :broken and describe(emptied.parted?.after) == "nothing"
+}
