@@ -41,6 +41,10 @@ pub fn approved_count(entries: Entries) -> Int {
   entries.count_by(it => it.status, Status.approved.name)
 }
 
+pub fn approved_ids(entries: Entries) -> List<Text> {
+  entries.all_with_key(it => it.status, Status.approved.name).keys()
+}
+
 pub type Decision = approve | withdraw
 
 // A withdrawal also turns down a proposal. It's final, though the word may be proposed again.

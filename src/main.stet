@@ -11,6 +11,7 @@ import server/members
 import server/saved_state
 import ./access
 import ./accounts
+import ./history
 import ./proposals
 import ./revisions
 import ./state { database }
@@ -18,6 +19,7 @@ import ./submissions
 
 fn add_routes(edit router: http.Router<Text>) {
   accounts.add_routes(edit router)
+  history.add_routes(edit router)
   proposals.add_routes(edit router)
   revisions.add_routes(edit router)
   submissions.add_routes(edit router)

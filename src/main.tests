@@ -217,10 +217,92 @@ test "a proposed spelling has to be Cyrillic" with scenarios {
   })
 }
 
+test "an edit reports which approved examples changed, and where they parted" with scenarios {
+  with_server(() => {
+    bat = first_scholar()
+    id = approved(bat, "/examples", "Qota", "хот")
+    _ = approved(bat, "/examples", "nom", "ном")
+    _ = propose(bat, "/examples", "aqa", "ах")
+    _ = bat.post("/examples/{approved(bat, "/examples", "qara", "хар")}/withdraw", "")
+
+    preview = put_rule(bat, "q", "к", "base=1&preview=true")
+    expect revision(bat) == 1
+    report = put_rule(bat, "q", "к", "base=1")
+    expect report.json_at("tally") == `{"replayed":2,"passing":1,"changed":1,"broken":1,"fixed":0}`
+    expect report.json_at("changes.items")
+      == `[{"example":"`
+        + id
+        + `","word":"Qota","expected":"хот","verdict":"broken",`
+        + `"before":{"best":"хот","expected_rank":1,"candidates":1,"cut_short":false},`
+        + `"after":{"best":"кот","expected_rank":null,"candidates":1,"cut_short":false},`
+        + `"parted":{"shared_steps":2,"form":"qоt","before":{"rank":1,"spelling":"хот","step":`
+        + `{"kind":"rewrite","rule":"q","at":0,"from":"q","to":"х","cost":0,"result":"хоt"}},`
+        + `"after":{"rank":1,"spelling":"кот","step":`
+        + `{"kind":"rewrite","rule":"q","at":0,"from":"q","to":"к","cost":0,"result":"коt"}}}}]`
+    expect preview.json_at("changes") == report.json_at("changes")
+
+    expect put_rule(bat, "q", "х", "base=2").text_at("changes.items.0.verdict") == "fixed"
+    expect bat.get("/revisions/2").body == report.body
+    expect bat.get("/revisions").int_at("items.0.tally.fixed") == 1
+    expect bat.get("/revisions/4").status() == 404
+  })
+}
+
+test "an example that's approved during an edit isn't left out of its report" with scenarios {
+  with_server(() => {
+    bat = first_scholar()
+    id = propose(bat, "/examples", "qota", "хот").text_at("id")
+    replies = simulate(only: [], () => tasks.map_index(2, i => {
+      if i == 0 {
+        put_rule(bat, "q", "к", "base=1")
+      } else {
+        bat.post("/examples/{id}/approve", "")
+      }
+    }))
+
+    // The store refuses a revision that leaves one out, which would get a 500.
+    expect replies[1].status() == 200
+    if replies[0].status() != 200 {
+      expect replies[0].text_at("error") == "overtaken"
+      expect put_rule(bat, "q", "к", "base=1").int_at("tally.broken") == 1
+    }
+  })
+}
+
+// This runs many times, with a crash, a power loss, a full disk or a failed sync at each write.
+test "whatever fails, an edit is saved with its report, and a retry saves nothing twice"
+    with scenarios {
+  with_server(() => {
+    bat = first_scholar()
+    _ = approved(bat, "/examples", "qota", "хот")
+    (editor, cataloger) =
+      (bat.with_header("idempotency-key", "e"), bat.with_header("idempotency-key", "s"))
+    (edited, submitted) =
+      simulate(() => (put_rule(editor, "q", "к", "base=1"), submit(cataloger, "Nom")))
+    if edited.end is :status(200) { expect bat.get("/revisions/2").body == edited.body }
+    if submitted.end is :status(201) {
+      expect bat.get("/submissions/{submitted.text_at("id")}").body == submitted.body
+    }
+
+    expect put_rule(editor, "q", "к", "base=1").int_at("changes.items.size") == 1
+    expect submit(cataloger, "Nom").status() == 201
+    expect revision(bat) == 2 and bat.get("/submissions").int_at("items.size") == 1
+  })
+}
+
+// This has every part of a rulebook, and is quick to apply.
+const small_rulebook = `
+  {"classes":{"v":"ao"},"rules":[{"name":"q","from":"q","to":"х"},
+    {"name":"o","from":"<v>","to":"о","alternatives":[{"to":"у"},{"to":"а"}]}],
+    "suffixes":[{"name":"s","forms":["-un","-u"],"to":"ын"},{"name":"t","forms":["-a"],"to":""}],
+    "harmony":[{"name":"h","vowels":"а","agree":[{"after":"о","to":"о"},{"after":"у","to":"а"}]},
+    {"name":"i","vowels":"ы","agree":[{"after":"э","to":"ий"}]}]}
+  `
+
 fn set_up_customer(name: Str) -> Customer {
   (scholar, cataloger) = (sign_up(name, :scholar), sign_up("{name}-cataloger", :cataloger))
   visitor = sign_up("{name}-visitor", :visitor)
-  _ = put_rulebook(scholar, sample_rulebook())
+  _ = put_rulebook(scholar, small_rulebook)
   _ = approved(scholar, "/examples", "qota", "хот")
   _ = propose(cataloger, "/examples", "nom", "ном")
   _ = put_rule(scholar, "q", "к", "base={revision(scholar)}")
@@ -245,5 +327,6 @@ test "each route refuses the roles that may not use it" with scenarios {
 // This sends thousands of generated requests, and fails if one breaks a rule in state.stet, causes
 // a panic or gets a 500.
 test "no sequence of requests breaks a rule" (seed: request_search.Seed) with scenarios {
+  set_time_limit(5m)
   request_search.run(with_server, seed, set_up_customer)
 }

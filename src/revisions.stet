@@ -1,18 +1,23 @@
-// Editing the rulebook. Each edit is a new revision, and the earlier ones are kept.
+// Editing the rulebook. Each edit is a new revision, which is saved with the report of its replay.
 import error
 import json { Json }
 import server/http { Request, Response }
 import server/verbs { Verbs }
 import ./access { Cataloger, Scholar }
 import ./grammar
+import ./history
+import ./paging
+import ./replay { Report }
 import ./rulebook { Rule, Rulebook }
 import ./state { database, stamp, Revision, Stamp, State }
+
+const replaying = http.Options { max_body: 1_000_000, time_limit: 120s }
 
 pub fn add_routes(edit router: http.Router<Text>) {
   router.read("GET /rulebook", show_rulebook)
 
   // allow(mass-assignment): a scholar is meant to set every field of a rulebook.
-  router.with(http.Options { max_body: 1_000_000 }, group => {
+  router.with(replaying, group => {
     group.write("PUT /rulebook", put_rulebook)
     group.write("PUT /rulebook/rules/:name", put_rule)
   })
@@ -32,15 +37,19 @@ fn show_rulebook(_: Cataloger, request: Request, wanted: AtRevision) -> Rulebook
 // `base` is the revision that the scholar was looking at.
 data EditOptions is http.Query { base: Size }
 
+// A preview gets the report, and saves nothing.
+data Previewing is http.Query { preview: Bool = false }
+
 type Edit = rulebook(Size, Rulebook) | rule(Size, Rule)
 
 fn put_rulebook(
   scholar: Scholar,
   request: Request,
   options: EditOptions,
+  dry: Previewing,
   book: Rulebook,
 ) -> Response {
-  revise(scholar, request, :rulebook(options.base, book))
+  revise(scholar, request, :rulebook(options.base, book), dry.preview)
 }
 
 fn put_rule(
@@ -48,20 +57,50 @@ fn put_rule(
   request: Request,
   name: Str,
   options: EditOptions,
+  dry: Previewing,
   rule: Rule,
 ) -> Response {
   error.check(rule.name == name, "the rule's name isn't the one in the path")
-  revise(scholar, request, :rule(options.base, rule))
+  revise(scholar, request, :rule(options.base, rule), dry.preview)
 }
 
-fn revise(scholar: Scholar, request: Request, change: Edit) -> Response {
+// A replay can take seconds, so it's done before the write, where it holds up no other writer.
+fn revise(scholar: Scholar, request: Request, change: Edit, is_preview: Bool) -> Response {
+  report = database.read(request, state => try_out(state, change)) catch refusal {
+    // The edit may be refused only because this request has already made it. A write knows that by
+    // its idempotency key, and then sends the first response again.
+    return database.write(request, scholar.caller, (_, _) => fail refusal)
+  }
+
+  if is_preview { return http.json_of(200, history.preview(report)) }
   database.write(request, scholar.caller, (state, tx) => {
-    number = state.revision() + 1
-    revision = Revision { subject: change.subject(), made: stamp(tx) }
-    apply(edit state, change)
-    state.revisions.insert(number, revision)
-    http.json_of(200, view(number, revision))
+    commit(edit state, change, report, stamp(tx))
+    http.json_of(200, history.view(state, state.revision(), paging.Wanted {}))
   })
+}
+
+fn try_out(state: State, change: Edit) -> Report {
+  var edited = copy state
+
+  // allow(lost-edit): this is the trial, and `commit` makes the edit that's saved.
+  apply(edit edited, change)
+  replay.run(state, edited)
+}
+
+fn commit(edit state: State, change: Edit, report: Report, made: Stamp) {
+  if not report.is_current(state) {
+    fail error.conflict(
+      "the rules or the examples changed during the replay, so send it again",
+      code: "overtaken",
+    )
+  }
+
+  number = state.revision() + 1
+  apply(edit state, change)
+  state.revisions.insert(number, Revision { subject: change.subject(), made, tally: report.tally })
+  for (example, difference) in report.changes {
+    state.changes.insert((number, example), difference)
+  }
 }
 
 fn Edit.subject(self) -> state.Subject {
@@ -80,7 +119,7 @@ fn apply(edit state: State, change: Edit) {
     }
     :rule(base, rule) => {
       check_base(state, base)
-      var book = state.rulebook_at(state.revision())
+      var book = state.rulebook()
       book.rules[error.found(book.rules.find_where(it => it.name == rule.name))] = rule
       save_rulebook(edit state, book)
     }
@@ -97,10 +136,4 @@ fn check_base(state: State, base: Int) {
 fn save_rulebook(edit state: State, book: Rulebook) {
   _ = grammar.compile(book)
   state.rulebooks.insert(state.revision() + 1, book)
-}
-
-data RevisionView is Json { revision: Int, subject: state.Subject, made: Stamp }
-
-fn view(number: Int, revision: Revision) -> RevisionView {
-  RevisionView { revision: number, subject: revision.subject, made: revision.made }
 }

@@ -6,7 +6,7 @@ import ./state { State }
 pub type Speller { grammar: Grammar }
 
 pub fn Speller.new(state: State) -> Speller {
-  book = state.rulebook_at(state.revision())
+  book = state.rulebook()
   Speller {
     grammar: grammar.compile(book) catch _ { panic("a rulebook is checked before it's saved") },
   }

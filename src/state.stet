@@ -6,6 +6,7 @@ import ./access
 import ./answer { Answer }
 import ./entry { Entries }
 import ./letters { Word }
+import ./replay { Change, Tally }
 import ./rulebook { Rulebook }
 
 // Who did something, by their member's id, and when.
@@ -21,11 +22,12 @@ pub data Submission { text: Word, submitted: Stamp }
 pub type Subject = rulebook | rule(Text)
 pub Subject is Json
 
-pub data Revision { subject: Subject, made: Stamp }
+pub data Revision { subject: Subject, made: Stamp, tally: Tally }
 
 pub type State {
-  pub revisions: store.Table<Int, Revision> = store.Table(),  // numbered from 1
-  pub rulebooks: store.Table<Int, Rulebook> = store.Table(),  // by the revision that saved each
+  pub revisions: store.Table<Int, Revision> = store.Table(),      // numbered from 1
+  pub rulebooks: store.Table<Int, Rulebook> = store.Table(),      // by the revision that saved each
+  pub changes: store.Table<(Int, Text), Change> = store.Table(),  // by revision and example
   pub examples: Entries = store.Table(),
   pub submissions: store.Table<Text, Submission> = store.Table(),
   pub answers: store.Table<Text, Answer> = store.Table(),  // by their submission's id
@@ -35,6 +37,9 @@ pub State is store.Tables
 
 // The latest revision's number. Revision 0 has an empty rulebook.
 pub fn State.revision(self) -> Size { @revisions.size() }
+
+// The latest rulebook, even if the revision that saves it is still being made.
+pub fn State.rulebook(self) -> Rulebook { @rulebook_at(Int.max_value()) }
 
 pub fn State.rulebook_at(self, revision: Int) -> Rulebook {
   @rulebooks.all().through(revision).reversed().limit(1).values().first() else Rulebook {}
@@ -48,7 +53,7 @@ pub State is saved_state.Stored {
   // This runs after every change. If a rule is broken, nothing is saved.
   fn rules(before: State, after: State, edit tx: Tx) {
     // A new table won't compile until it's listed here.
-    State { revisions, rulebooks, examples, submissions, answers: _ } = after
+    State { revisions, rulebooks, changes, examples, submissions, answers: _ } = after
     is_scholar = tx.role >= access.scholar_level
 
     is_kept = submissions.all_old_rows(before.submissions, _ => false)
@@ -57,6 +62,7 @@ pub State is saved_state.Stored {
 
     is_fixed = revisions.all_old_rows(before.revisions, _ => false)
       and rulebooks.all_old_rows(before.rulebooks, _ => false)
+      and changes.all_old_rows(before.changes, _ => false)
     history_is_fixed = tx.keeps_rule("a revision is never edited or removed", is_fixed)
     proved require history_is_fixed
 
@@ -68,6 +74,14 @@ pub State is saved_state.Stored {
       (number, _, _) => is_revised and number == after.revision(),
     )
     tx.guard_rule("the rules change only in a new revision", in_revision)
+
+    is_reported = revisions.all_changes(before.revisions, (number, _, now) => {
+      now is some(revision)
+        and revision.tally.replayed == entry.approved_count(examples)
+        and revision.tally.changed == changes.count_under(number)
+    })
+
+    tx.guard_rule("a revision has a report on every approved example", is_reported)
 
     only_proposes = is_only_proposing(examples, before.examples)
     tx.guard_rule("only a scholar approves or withdraws", is_scholar or only_proposes)

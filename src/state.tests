@@ -9,10 +9,11 @@ fn proposal() -> entry.Entry {
 
 fn approval() -> entry.Entry { entry.Entry { ..proposal(), approved: long_ago } }
 
-fn revise(edit state: State) {
+fn revise(edit state: State, replayed: Int = 0, changed: Int = 0) {
+  tally = Tally { replayed, passing: 0, changed, broken: 0, fixed: 0 }
   number = state.revision() + 1
   state.rulebooks.insert(number, Rulebook {})
-  state.revisions.insert(number, Revision { subject: :rulebook, made: long_ago })
+  state.revisions.insert(number, Revision { subject: :rulebook, made: long_ago, tally })
 }
 
 fn sample_state() -> State {
@@ -70,4 +71,14 @@ test "an entry keeps its word and its spelling" {
 test "at most 10,000 examples are approved" {
   expect is_allowed(state => for i in 0..10_000 { state.examples.put("{i}", approval()) })
   expect not is_allowed(state => for i in 0..10_001 { state.examples.put("{i}", approval()) })
+}
+
+test "a revision has a report on every approved example" {
+  (replayed, changed) = (each(0, 1), each(0, 1))
+  is_saved = is_allowed(state => {
+    state.examples.put("e", approval())
+    revise(edit state, replayed, changed)
+  })
+
+  expect is_saved == (replayed == 1 and changed == 0)
 }
