@@ -29,10 +29,13 @@ pub fn Entry.status(self) -> Status {
   }
 }
 
-pub data EntryIndexes { status: store.Index<Text> }
+pub data EntryIndexes { status: store.Index<Text>, approved_word: store.Index<Text> }
 
 pub EntryIndexes is store.Indexes<Text, Entry> {
-  fn add_keys(edit self, _id: Text, entry: Entry) { @status.add(entry.status().name) }
+  fn add_keys(edit self, _id: Text, entry: Entry) {
+    @status.add(entry.status().name)
+    if entry.status() is :approved { @approved_word.add(normalized(entry.word)) }
+  }
 }
 
 pub type Entries = store.Table<Text, Entry, store.InMemory, EntryIndexes>
@@ -43,6 +46,11 @@ pub fn approved_count(entries: Entries) -> Int {
 
 pub fn approved_ids(entries: Entries) -> List<Text> {
   entries.all_with_key(it => it.status, Status.approved.name).keys()
+}
+
+// The ids of the approved entries for a word, however it was typed.
+pub fn approved_for(entries: Entries, word: Str) -> List<Text> {
+  entries.all_with_key(it => it.approved_word, normalized(word)).keys()
 }
 
 pub type Decision = approve | withdraw

@@ -290,6 +290,50 @@ test "whatever fails, an edit is saved with its report, and a retry saves nothin
   })
 }
 
+fn best(client: TestClient, text: Str) -> Text {
+  reply = spell(client, text)
+  "{reply.text_at("answer.candidates.0.spelling")} by {reply.text_at("answer.candidates.0.basis")}"
+}
+
+test "an exception outranks the rules from its approval until its withdrawal" with scenarios {
+  with_server(() => {
+    (bat, ann) = (first_scholar(), sign_up("ann", :cataloger))
+    _ = approved(bat, "/examples", "čaγan-u", "цагааны")
+    id = propose(ann, "/exceptions", "C\u{30c}aγan", "Цагаан").text_at("id")
+    expect bat.post("/exceptions/{id}/approve?preview=true", "").int_at("tally.fixed") == 1
+    expect best(ann, "čaγan") == "цаан by rules"
+
+    report = bat.post("/exceptions/{id}/approve", "")
+    expect report.int_at("tally.fixed") == 1
+    expect report.text_at("changes.items.0.parted.after.step.rule") == id
+    expect best(ann, "čaγan") == "цагаан by exception"
+    expect best(ann, "čaγan-ača") == "цагаанаас by stem_exception"
+    expect spell(ann, "čaγan").text_at("answer.candidates.1.spelling") == "цаан"
+    expect ann.get("/exceptions?status=approved").text_at("items.0.id") == id
+
+    // The rulebook is as it was at revision 1, so that's still a good base.
+    expect put_rule(bat, "n", "ң", "base=1").int_at("tally.passing") == 1
+    expect bat.post("/exceptions/{id}/withdraw", "").int_at("tally.broken") == 1
+    expect best(ann, "čaγan") == "цааң by rules"
+  })
+}
+
+test "when two exceptions for a word are approved at once, only one takes effect" with scenarios {
+  with_server(() => {
+    (bat, spellings) = (first_scholar(), ["тэнгэр", "тэнгэрь"])
+    ids = spellings.map(it => propose(bat, "/exceptions", "tngri", it).text_at("id"))
+    statuses = simulate(
+      only: [],
+      () => tasks.map_index(2, i => bat.post("/exceptions/{ids[i]}/approve", "").status()),
+    )
+    expect statuses.sorted() == [200, 409]
+
+    winner = if statuses[0] == 200 { 0 } else { 1 }
+    expect best(bat, "tngri") == "{spellings[winner]} by exception"
+    expect bat.post("/exceptions/{ids[1 - winner]}/approve", "").text_at("error") == "has_exception"
+  })
+}
+
 // This has every part of a rulebook, and is quick to apply.
 const small_rulebook = `
   {"classes":{"v":"ao"},"rules":[{"name":"q","from":"q","to":"х"},
@@ -305,6 +349,8 @@ fn set_up_customer(name: Str) -> Customer {
   _ = put_rulebook(scholar, small_rulebook)
   _ = approved(scholar, "/examples", "qota", "хот")
   _ = propose(cataloger, "/examples", "nom", "ном")
+  _ = approved(scholar, "/exceptions", name, "хот")
+  _ = propose(cataloger, "/exceptions", "{name}-u", "ном")
   _ = put_rule(scholar, "q", "к", "base={revision(scholar)}")
   Customer {
     people: [scholar, cataloger, visitor],
@@ -314,6 +360,7 @@ fn set_up_customer(name: Str) -> Customer {
       (visitor, "/* except /join /login /logout /healthz"),
       (cataloger, "PUT /rulebook/*"),
       (cataloger, "POST /examples/:id/*"),
+      (cataloger, "POST /exceptions/:id/*"),
     ],
   }
 }

@@ -1,4 +1,5 @@
-// Proposing, listing, approving and withdrawing examples.
+// Proposing and listing examples and exceptions, and deciding on examples. A decision on an
+// exception changes the rules, so it's in revisions.stet.
 import json { Json }
 import server/http { Created, Reply, Request, Response }
 import server/saved_state { Tx }
@@ -11,6 +12,8 @@ import ./rulebook { Note }
 import ./state { database, stamp, Stamp }
 
 pub fn add_routes(edit router: http.Router<Text>) {
+  router.write("POST /exceptions", propose_exception)
+  router.read("GET /exceptions", list_exceptions)
   router.write("POST /examples", propose_example)
   router.read("GET /examples", list_examples)
   router.write("POST /examples/:id/approve", (scholar: Scholar, request: Request, id: Str) => {
@@ -56,6 +59,23 @@ fn list(entries: Entries, filter: Filter, wanted: Wanted) -> Page<EntryView> {
       .page(wanted.from, wanted.limit, (id, row) => view(id, row))
     none => entries.all().page(wanted.from, wanted.limit, (id, row) => view(id, row))
   })
+}
+
+fn propose_exception(cataloger: Cataloger, request: Request, proposal: Proposal) -> Response {
+  database.write(
+    request,
+    cataloger.caller,
+    (state, tx) => propose(edit state.exceptions, edit tx, proposal),
+  )
+}
+
+fn list_exceptions(
+  _: Cataloger,
+  request: Request,
+  filter: Filter,
+  wanted: Wanted,
+) -> Page<EntryView> {
+  database.read(request, state => list(state.exceptions, filter, wanted))
 }
 
 fn propose_example(cataloger: Cataloger, request: Request, proposal: Proposal) -> Response {

@@ -1,9 +1,11 @@
-// Editing the rulebook. Each edit is a new revision, which is saved with the report of its replay.
+// Editing the rulebook, and deciding on exceptions. Each edit is a new revision, which is saved
+// with the report of its replay.
 import error
 import json { Json }
 import server/http { Request, Response }
 import server/verbs { Verbs }
 import ./access { Cataloger, Scholar }
+import ./entry { Decision }
 import ./grammar
 import ./history
 import ./paging
@@ -20,6 +22,8 @@ pub fn add_routes(edit router: http.Router<Text>) {
   router.with(replaying, group => {
     group.write("PUT /rulebook", put_rulebook)
     group.write("PUT /rulebook/rules/:name", put_rule)
+    group.write("POST /exceptions/:id/approve", approve_exception)
+    group.write("POST /exceptions/:id/withdraw", withdraw_exception)
   })
 }
 
@@ -40,7 +44,7 @@ data EditOptions is http.Query { base: Size }
 // A preview gets the report, and saves nothing.
 data Previewing is http.Query { preview: Bool = false }
 
-type Edit = rulebook(Size, Rulebook) | rule(Size, Rule)
+type Edit = rulebook(Size, Rulebook) | rule(Size, Rule) | exception(Text, Decision)
 
 fn put_rulebook(
   scholar: Scholar,
@@ -64,9 +68,18 @@ fn put_rule(
   revise(scholar, request, :rule(options.base, rule), dry.preview)
 }
 
+fn approve_exception(scholar: Scholar, request: Request, id: Str, dry: Previewing) -> Response {
+  revise(scholar, request, :exception(id, :approve), dry.preview)
+}
+
+fn withdraw_exception(scholar: Scholar, request: Request, id: Str, dry: Previewing) -> Response {
+  revise(scholar, request, :exception(id, :withdraw), dry.preview)
+}
+
 // A replay can take seconds, so it's done before the write, where it holds up no other writer.
 fn revise(scholar: Scholar, request: Request, change: Edit, is_preview: Bool) -> Response {
-  report = database.read(request, state => try_out(state, change)) catch refusal {
+  trial = Stamp { by: scholar.caller.id, at: Clock.now() }
+  report = database.read(request, state => try_out(state, change, trial)) catch refusal {
     // The edit may be refused only because this request has already made it. A write knows that by
     // its idempotency key, and then sends the first response again.
     return database.write(request, scholar.caller, (_, _) => fail refusal)
@@ -79,11 +92,11 @@ fn revise(scholar: Scholar, request: Request, change: Edit, is_preview: Bool) ->
   })
 }
 
-fn try_out(state: State, change: Edit) -> Report {
+fn try_out(state: State, change: Edit, made: Stamp) -> Report {
   var edited = copy state
 
   // allow(lost-edit): this is the trial, and `commit` makes the edit that's saved.
-  apply(edit edited, change)
+  apply(edit edited, change, made)
   replay.run(state, edited)
 }
 
@@ -96,7 +109,7 @@ fn commit(edit state: State, change: Edit, report: Report, made: Stamp) {
   }
 
   number = state.revision() + 1
-  apply(edit state, change)
+  apply(edit state, change, made)
   state.revisions.insert(number, Revision { subject: change.subject(), made, tally: report.tally })
   for (example, difference) in report.changes {
     state.changes.insert((number, example), difference)
@@ -107,11 +120,13 @@ fn Edit.subject(self) -> state.Subject {
   match self {
     :rulebook(_, _) => :rulebook
     :rule(_, rule) => :rule(rule.name)
+    :exception(id, :approve) => :approved_exception(id)
+    :exception(id, :withdraw) => :withdrawn_exception(id)
   }
 }
 
 // Makes the edit, as part of the next revision.
-fn apply(edit state: State, change: Edit) {
+fn apply(edit state: State, change: Edit, made: Stamp) {
   match change {
     :rulebook(base, book) => {
       check_base(state, base)
@@ -122,6 +137,12 @@ fn apply(edit state: State, change: Edit) {
       var book = state.rulebook()
       book.rules[error.found(book.rules.find_where(it => it.name == rule.name))] = rule
       save_rulebook(edit state, book)
+    }
+    :exception(id, decision) => {
+      word = entry.decide(edit state.exceptions, id, decision, made).word
+      if entry.approved_for(state.exceptions, word).size > 1 {
+        fail error.conflict("withdraw this word's approved exception first", code: "has_exception")
+      }
     }
   }
 }

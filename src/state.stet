@@ -19,7 +19,7 @@ pub fn stamp(tx: Tx) -> Stamp { Stamp { by: tx.user_id, at: tx.now } }
 pub data Submission { text: Word, submitted: Stamp }
 
 // What a revision changed.
-pub type Subject = rulebook | rule(Text)
+pub type Subject = rulebook | rule(Text) | approved_exception(Text) | withdrawn_exception(Text)
 pub Subject is Json
 
 pub data Revision { subject: Subject, made: Stamp, tally: Tally }
@@ -29,6 +29,7 @@ pub type State {
   pub rulebooks: store.Table<Int, Rulebook> = store.Table(),      // by the revision that saved each
   pub changes: store.Table<(Int, Text), Change> = store.Table(),  // by revision and example
   pub examples: Entries = store.Table(),
+  pub exceptions: Entries = store.Table(),
   pub submissions: store.Table<Text, Submission> = store.Table(),
   pub answers: store.Table<Text, Answer> = store.Table(),  // by their submission's id
 }
@@ -53,7 +54,7 @@ pub State is saved_state.Stored {
   // This runs after every change. If a rule is broken, nothing is saved.
   fn rules(before: State, after: State, edit tx: Tx) {
     // A new table won't compile until it's listed here.
-    State { revisions, rulebooks, changes, examples, submissions, answers: _ } = after
+    State { revisions, rulebooks, changes, examples, exceptions, submissions, answers: _ } = after
     is_scholar = tx.role >= access.scholar_level
 
     is_kept = submissions.all_old_rows(before.submissions, _ => false)
@@ -75,6 +76,19 @@ pub State is saved_state.Stored {
     )
     tx.guard_rule("the rules change only in a new revision", in_revision)
 
+    same_in_force = exceptions.all_changes(before.exceptions, (_, was, now) => {
+      (was?.status() == some(:approved)) == (now?.status() == some(:approved))
+    })
+
+    tx.guard_rule("an exception begins or ends only in a new revision", is_revised or same_in_force)
+
+    is_single = exceptions.all_new_values(
+      before.exceptions,
+      it => (it.word, it.approved),
+      ((word, _)) => entry.approved_for(exceptions, word).size <= 1,
+    )
+    tx.guard_rule("a word has at most one approved exception", is_single)
+
     is_reported = revisions.all_changes(before.revisions, (number, _, now) => {
       now is some(revision)
         and revision.tally.replayed == entry.approved_count(examples)
@@ -84,12 +98,12 @@ pub State is saved_state.Stored {
     tx.guard_rule("a revision has a report on every approved example", is_reported)
 
     only_proposes = is_only_proposing(examples, before.examples)
+      and is_only_proposing(exceptions, before.exceptions)
     tx.guard_rule("only a scholar approves or withdraws", is_scholar or only_proposes)
 
-    tx.guard_rule(
-      "an entry keeps its word and its spelling",
-      keeps_words(examples, before.examples),
-    )
+    same_words =
+      keeps_words(examples, before.examples) and keeps_words(exceptions, before.exceptions)
+    tx.guard_rule("an entry keeps its word and its spelling", same_words)
 
     // Each edit replays them all, and has to finish within one request.
     tx.guard_rule(

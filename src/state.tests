@@ -82,3 +82,17 @@ test "a revision has a report on every approved example" {
 
   expect is_saved == (replayed == 1 and changed == 0)
 }
+
+test "an exception is approved only in a revision, and only one for a word" {
+  expect is_allowed(state => state.exceptions.put("x", proposal()), role: :cataloger)
+  expect not is_allowed(state => state.exceptions.put("x", approval()))
+
+  second_word = each("ger", "NOM")
+  is_saved = is_allowed(state => {
+    state.exceptions.put("x", approval())
+    state.exceptions.put("y", entry.Entry { ..approval(), word: second_word })
+    revise(edit state)
+  })
+
+  expect is_saved == (second_word == "ger")
+}
