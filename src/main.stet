@@ -14,6 +14,7 @@ import ./accounts
 import ./history
 import ./proposals
 import ./revisions
+import ./search
 import ./state { database }
 import ./submissions
 
@@ -22,6 +23,7 @@ fn add_routes(edit router: http.Router<Text>) {
   history.add_routes(edit router)
   proposals.add_routes(edit router)
   revisions.add_routes(edit router)
+  search.add_routes(edit router)
   submissions.add_routes(edit router)
   router.health("/healthz", () => true)
 }

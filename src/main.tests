@@ -334,6 +334,37 @@ test "when two exceptions for a word are approved at once, only one takes effect
   })
 }
 
+fn found(spelling: Str) -> Text {
+  anonymous().get("/search?spelling={spelling.percent_encode()}").json_at("items")
+}
+
+test "a reader finds a document by any finished spelling, until it's unlinked" with scenarios {
+  with_server(() => {
+    bat = first_scholar()
+    id = bat.post("/submissions", `{"text":"Usun","document":"MS 12"}`).text_at("id")
+    _ = bat.post("/submissions", `{"text":"усан","document":"MS 13"}`)  // No rule covers these.
+    _ = submit(bat, "usun")
+    expect found("Усан") == `[{"document":"MS 12","text":"Usun","rank":2}]`
+
+    expect bat.delete("/submissions/{id}/document").status() == 204
+    expect found("усан") == "[]" and bat.get("/submissions/{id}").text_at("text") == "Usun"
+  })
+}
+
+test "respelling a word brings its answer and the search up to date" with scenarios {
+  with_server(() => {
+    bat = first_scholar()
+    id = bat.post("/submissions", `{"text":"Tngri","document":"MS 1"}`).text_at("id")
+    _ = approved(bat, "/exceptions", "tngri", "тэнгэр")
+    expect found("тэнгэр") == "[]"
+
+    reply = bat.post("/submissions/{id}/respell", "")
+    expect reply.int_at("answer.revision") == 2 and reply.text_at("text") == "Tngri"
+    expect found("тэнгэр") == `[{"document":"MS 1","text":"Tngri","rank":1}]`
+    expect bat.post("/submissions/nothing/respell", "").status() == 404
+  })
+}
+
 // This has every part of a rulebook, and is quick to apply.
 const small_rulebook = `
   {"classes":{"v":"ao"},"rules":[{"name":"q","from":"q","to":"х"},
@@ -351,13 +382,15 @@ fn set_up_customer(name: Str) -> Customer {
   _ = propose(cataloger, "/examples", "nom", "ном")
   _ = approved(scholar, "/exceptions", name, "хот")
   _ = propose(cataloger, "/exceptions", "{name}-u", "ном")
+  _ = cataloger.post("/submissions", `{"text":"qo","document":"MS 1"}`)
+  _ = cataloger.get("/search?spelling={"хо".percent_encode()}")
   _ = put_rule(scholar, "q", "к", "base={revision(scholar)}")
   Customer {
     people: [scholar, cataloger, visitor],
     staff: [admin()],
     staff_only: ["/members/*"],
     refused: [
-      (visitor, "/* except /join /login /logout /healthz"),
+      (visitor, "/* except /join /login /logout /healthz /search"),
       (cataloger, "PUT /rulebook/*"),
       (cataloger, "POST /examples/:id/*"),
       (cataloger, "POST /exceptions/:id/*"),

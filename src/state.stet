@@ -18,6 +18,16 @@ pub fn stamp(tx: Tx) -> Stamp { Stamp { by: tx.user_id, at: tx.now } }
 // A word exactly as a cataloger sent it.
 pub data Submission { text: Word, submitted: Stamp }
 
+pub data AnswerIndexes { spelling: store.Index<Text> }
+
+pub AnswerIndexes is store.Indexes<Text, Answer> {
+  fn add_keys(edit self, _id: Text, answer: Answer) {
+    for choice in answer.candidates {
+      if choice.uncovered.is_empty() { @spelling.add(choice.spelling) }
+    }
+  }
+}
+
 // What a revision changed.
 pub type Subject = rulebook | rule(Text) | approved_exception(Text) | withdrawn_exception(Text)
 pub Subject is Json
@@ -31,7 +41,10 @@ pub type State {
   pub examples: Entries = store.Table(),
   pub exceptions: Entries = store.Table(),
   pub submissions: store.Table<Text, Submission> = store.Table(),
-  pub answers: store.Table<Text, Answer> = store.Table(),  // by their submission's id
+
+  // These two are by their submission's id.
+  pub answers: store.Table<Text, Answer, store.InMemory, AnswerIndexes> = store.Table(),
+  pub documents: store.Table<Text, Text> = store.Table(),
 }
 
 pub State is store.Tables
@@ -54,7 +67,17 @@ pub State is saved_state.Stored {
   // This runs after every change. If a rule is broken, nothing is saved.
   fn rules(before: State, after: State, edit tx: Tx) {
     // A new table won't compile until it's listed here.
-    State { revisions, rulebooks, changes, examples, exceptions, submissions, answers: _ } = after
+    State {
+      revisions,
+      rulebooks,
+      changes,
+      examples,
+      exceptions,
+      submissions,
+      answers: _,
+      documents: _,
+    } = after
+
     is_scholar = tx.role >= access.scholar_level
 
     is_kept = submissions.all_old_rows(before.submissions, _ => false)

@@ -16,6 +16,8 @@ pub fn add_routes(edit router: http.Router<Text>) {
   router.write("POST /submissions", submit)
   router.read("GET /submissions", list)
   router.read("GET /submissions/:id", show)
+  router.write("POST /submissions/:id/respell", respell)
+  router.write("DELETE /submissions/:id/document", unlink)
 }
 
 type CandidateCount = Int where 1 <= it <= max_readings
@@ -37,13 +39,26 @@ fn try_word(_: Cataloger, request: Request, asked: Asked, wanted: HowMany) -> Tr
 }
 
 // A list leaves out the answers.
-data SubmissionView is Json { id: Text, text: Text, submitted: Stamp, answer: Answer? }
-
-fn view(id: Str, submission: Submission, take answer: Answer?) -> SubmissionView {
-  SubmissionView { id, text: submission.text, submitted: submission.submitted, answer }
+data SubmissionView is Json {
+  id: Text,
+  text: Text,
+  document: Text?,
+  submitted: Stamp,
+  answer: Answer?,
 }
 
-data NewSubmission is Json { text: Word }
+fn summary(state: State, id: Str) -> SubmissionView {
+  Submission { text, submitted } = error.found(state.submissions.get(id))
+  SubmissionView { id, text, document: state.documents.get(id), submitted, answer: none }
+}
+
+fn view(state: State, id: Str) -> SubmissionView {
+  SubmissionView { ..summary(state, id), answer: state.answers.get(id) }
+}
+
+// The archive's own reference to the document that has the word, such as a shelf mark.
+type Document = Text where 1 <= it.char_count() <= 500
+data NewSubmission is Json { text: Word, document: Document? = none }
 
 // The word is spelled first, so that other writers don't wait for that. If the rules are edited
 // meanwhile, the answer is still true of the revision that it names.
@@ -51,24 +66,41 @@ fn submit(cataloger: Cataloger, request: Request, wanted: HowMany, new: NewSubmi
   answer = database.read(request, state => answer_for(state, new.text, wanted))
   database.write(request, cataloger.caller, (state, tx) => {
     id = tx.new_id()
-    submission = Submission { text: new.text, submitted: stamp(tx) }
-    state.submissions.insert(id, submission)
+    state.submissions.insert(id, Submission { text: new.text, submitted: stamp(tx) })
     state.answers.put(id, answer)
-    Created(view(id, submission, answer)).respond()
+    if new.document is some(document) { state.documents.put(id, document) }
+    Created(view(state, id)).respond()
+  })
+}
+
+// Replaces the answer with one by today's rules, so that a search finds the word by those.
+fn respell(cataloger: Cataloger, request: Request, id: Str, wanted: HowMany) -> Response {
+  answer = database.read(request, state => answer_for(state, summary(state, id).text, wanted))
+  database.write(request, cataloger.caller, (state, _) => {
+    // Another request may have saved an answer by later rules since this one was worked out.
+    _ = state.answers.update(id, kept => if kept.revision <= answer.revision { kept = answer })
+    http.json_of(200, view(state, id))
+  })
+}
+
+// Takes the word out of the public search.
+fn unlink(cataloger: Cataloger, request: Request, id: Str) -> Response {
+  database.write(request, cataloger.caller, (state, _) => {
+    if not state.documents.has(id) { fail error.not_found() }
+    state.documents.remove(id)
+    http.empty(204)
   })
 }
 
 fn list(_: Cataloger, request: Request, wanted: Wanted) -> Page<SubmissionView> {
-  database.read(request, state => {
-    paging.reply(
-      state.submissions.all().page(wanted.from, wanted.limit, (id, row) => view(id, row, none))
-    )
-  })
+  database.read(
+    request,
+    state => paging.reply(
+      state.submissions.all().page(wanted.from, wanted.limit, (id, _) => summary(state, id))
+    ),
+  )
 }
 
 fn show(_: Cataloger, request: Request, id: Str) -> SubmissionView {
-  database.read(
-    request,
-    state => view(id, error.found(state.submissions.get(id)), state.answers.get(id)),
-  )
+  database.read(request, state => view(state, id))
 }
