@@ -13,7 +13,9 @@ import ./replay { Report }
 import ./rulebook { Rule, Rulebook }
 import ./state { database, stamp, Revision, Stamp, State }
 
-const replaying = http.Options { max_body: 1_000_000, time_limit: 120s }
+// With the most rules and examples, a replay takes seconds, or minutes if every word has dozens of
+// readings.
+const replaying = http.Options { max_body: 1_000_000, time_limit: 10m }
 
 pub fn add_routes(edit router: http.Router<Text>) {
   router.read("GET /rulebook", show_rulebook)
