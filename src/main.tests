@@ -200,6 +200,8 @@ test "an example is proposed, approved by a scholar, and withdrawn for good" wit
 
     listed = ann.get("/examples?status=approved")
     expect listed.int_at("items.size") == 1 and listed.text_at("items.0.word") == "Nom"
+    expect listed.text_at("items.0.proposed.by") == "ann"
+    expect listed.text_at("items.0.approved.by") == "bat"
     expect ann.get("/examples").int_at("items.size") == 2
 
     expect bat.post("/examples/{id}/withdraw", "").text_at("status") == "withdrawn"

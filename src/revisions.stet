@@ -80,8 +80,7 @@ fn withdraw_exception(scholar: Scholar, request: Request, id: Str, dry: Previewi
 
 // A replay can take seconds, so it's done before the write, where it holds up no other writer.
 fn revise(scholar: Scholar, request: Request, change: Edit, is_preview: Bool) -> Response {
-  trial = Stamp { by: scholar.caller.id, at: Clock.now() }
-  report = database.read(request, state => try_out(state, change, trial)) catch refusal {
+  report = database.read(request, state => try_out(state, change)) catch refusal {
     // The edit may be refused only because this request has already made it. A write knows that by
     // its idempotency key, and then sends the first response again.
     return database.write(request, scholar.caller, (_, _) => fail refusal)
@@ -94,11 +93,11 @@ fn revise(scholar: Scholar, request: Request, change: Edit, is_preview: Bool) ->
   })
 }
 
-fn try_out(state: State, change: Edit, made: Stamp) -> Report {
+fn try_out(state: State, change: Edit) -> Report {
   var edited = copy state
 
   // allow(lost-edit): this is the trial, and `commit` makes the edit that's saved.
-  apply(edit edited, change, made)
+  apply(edit edited, change, Stamp { by: "trial", at: Moment.epoch() })
   replay.run(state, edited)
 }
 

@@ -93,11 +93,16 @@ fn Candidate.rank(self) -> (Int, Int, Int) { (-@excepted, @cost, @uncovered.size
 // Sorts the candidates, and keeps the best of those that have the same spelling.
 fn ranked(take found: List<Candidate>) -> List<Candidate> {
   // No spelling is lost or made up.
-  claim every one in old found { any kept in result { kept.spelling == one.spelling } }
+  claim every one in old found {
+    any kept in result { kept.spelling == one.spelling }
+  }
+
   claim every kept in result { (old found).has(kept) }
 
   // Whatever the costs, the general rules never come before an exception.
-  claim every later in 0..result.size { every earlier in 0..later { result[earlier].excepted >= result[later].excepted } }
+  claim every later in 0..result.size {
+    every earlier in 0..later { result[earlier].excepted >= result[later].excepted }
+  }
 
   var kept = List<Candidate>()
   for next in found.sorted_by(it => it.rank()) {

@@ -9,11 +9,14 @@ import ./letters { Word }
 import ./replay { Change, Tally }
 import ./rulebook { Rulebook }
 
-// Who did something, by their member's id, and when.
+// Who did something, and when. A member's name never changes, and no member is removed.
 pub data Stamp { by: Text, at: Moment }
 pub Stamp is Json
 
-pub fn stamp(tx: Tx) -> Stamp { Stamp { by: tx.user_id, at: tx.now } }
+pub fn stamp(tx: Tx) -> Stamp {
+  member = tx.members.get(tx.user_id) else panic("only a member's change is stamped")
+  Stamp { by: member.name, at: tx.now }
+}
 
 // A word exactly as a cataloger sent it.
 pub data Submission { text: Word, submitted: Stamp }
