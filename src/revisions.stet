@@ -14,8 +14,8 @@ import ./rulebook { Rule, Rulebook }
 import ./state { database, stamp, Revision, Stamp, State }
 
 // With the most rules and examples, a replay takes seconds, or minutes if every word has dozens of
-// readings.
-const replaying = http.Options { max_body: 1_000_000, time_limit: 10m }
+// readings. The body has room for any rulebook, so one that grew rule by rule can be sent back.
+const replaying = http.Options { max_body: 20_000_000, cpu: 2s, time_limit: 10m }
 
 pub fn add_routes(edit router: http.Router<Text>) {
   router.read("GET /rulebook", show_rulebook)

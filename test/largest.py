@@ -58,6 +58,18 @@ def full_rulebook(last_rules):
     }
 
 
+def largest_rulebook():
+    """Every text of every rule and suffix is as long as it may be, in four-byte letters."""
+    letters, note = "\U00020000" * 64, "\U00020000" * 1000
+    common = {"to": letters, "left": letters, "alternatives": [{"to": letters, "cost": 1}] * 7, "note": note}
+    rules = [{**common, "name": f"r{n}", "from": letters, "right": letters} for n in range(1000)]
+    suffixes = [{**common, "name": f"s{n}", "forms": ["-" + letters[1:]] * 16} for n in range(1000)]
+    rulebook = {"classes": {}, "rules": rules, "suffixes": suffixes, "harmony": []}
+    timed("the largest rulebook", "PUT", "/rulebook?base=0", rulebook)
+    assert call("GET", "/rulebook")["rulebook"] == rulebook
+    timed("a word by that rulebook", "GET", "/spellings?text=nom")
+
+
 def approve_example(letters):
     word = "ma" + "".join(letters)
     example = {"word": word, "spelling": word.translate(str.maketrans(LATIN, CYRILLIC))}
@@ -69,7 +81,7 @@ def largest_answer():
     forks = [{"to": letter * 4} for letter in "бвгдежз"]
     rules = [{"name": f"r{n}", "from": "abd"[n], "to": "bde"[n]} for n in range(3)]
     rules.append({"name": "fork", "from": "e", "to": "аааа", "alternatives": forks})
-    call("PUT", "/rulebook?base=0", full_rulebook(rules))
+    call("PUT", "/rulebook?base=1", full_rulebook(rules))
     submission = timed("the largest answer", "POST", "/submissions?limit=64", {"text": "a" * 64}, 201)
     answer = submission["answer"]
     assert answer["cut_short"] and len(answer["candidates"]) == 64
@@ -81,12 +93,12 @@ def largest_replay():
     """An edit that breaks each of 10,000 examples."""
     rules = [{"name": a, "from": a, "to": b} for a, b in zip(LATIN, CYRILLIC)]
     rules[LATIN.index("o")]["alternatives"] = [{"to": "у"}]
-    call("PUT", "/rulebook?base=1", full_rulebook(rules))
+    call("PUT", "/rulebook?base=2", full_rulebook(rules))
     with ThreadPoolExecutor(8) as pool:
         list(pool.map(approve_example, itertools.product(LATIN, repeat=4)))
 
     rule = {"name": "m", "from": "m", "to": "н"}
-    report = timed("a replay of 10,000 examples", "PUT", "/rulebook/rules/m?base=2", rule)
+    report = timed("a replay of 10,000 examples", "PUT", "/rulebook/rules/m?base=3", rule)
     assert report["tally"] == {"replayed": 10000, "passing": 0, "changed": 10000, "broken": 10000, "fixed": 0}
 
 
@@ -102,6 +114,7 @@ def changed_words(revision):
 server = start()
 try:
     token = call("POST", "/login", {"name": "root", "password": "a long password"})["token"]
+    largest_rulebook()
     submission = largest_answer()
     largest_replay()
 
@@ -109,7 +122,7 @@ try:
     server.wait()
     server = start()
     assert call("GET", f"/submissions/{submission['id']}") == submission
-    assert len(changed_words(3)) == 10000
+    assert len(changed_words(4)) == 10000
 
     server.terminate()
     assert server.wait(30) == 0, "the server didn't stop cleanly"
