@@ -7,6 +7,10 @@
   cheapest reading comes first, after any that rest on an exception.
 - SPEC.md doesn't say whether an edit that breaks an approved example is refused. It's saved, and
   the report says what broke. A scholar can preview an edit first.
+- SPEC.md doesn't say how a suffix is recognized. It's whatever follows a hyphen, so an ending that's
+  written without one needs a rewrite rule, and a hyphenated compound needs an exception.
+- SPEC.md wants readers to find documents, but doesn't say how. Anyone, without signing in, can
+  search the submissions that name a document. Should that be public?
 
 ## What must always hold
 1. The text that I submitted is kept exactly as I sent it.
@@ -17,3 +21,27 @@
 6. No edit takes effect without a report of which approved examples it changed, and where their
    derivations parted.
 7. Only a scholar changes the rules, or approves an example or an exception.
+
+## Other rules
+- A word has 1 to 64 characters. It isn't trimmed, so a stray space is an uncovered letter.
+- A letter is one Unicode character after NFC. An accent that doesn't compose is a letter of its own.
+- Spellings are given in lower case, even an exception's.
+- Readings that end in the same spelling are listed once, with the best one's steps.
+- A rule doesn't rewrite its own output, but sees it as a left context.
+- A suffix that no entry fits is left as it is, and marked.
+- Harmony changes neither an exception's letters nor an uncovered letter that no rule wrote.
+- If exceptions cover both a stem and that stem with a suffix, the longer one comes first. The
+  general rules' readings still follow them.
+- An example's or an exception's spelling has to be Cyrillic, with any spaces or hyphens inside it.
+- A proposal isn't edited, and a withdrawal is final. To correct one, propose another.
+- To approve a second exception for a word, withdraw the first.
+- An example needn't pass to be approved. It passes if its spelling is first, with nothing uncovered.
+- An edit gets 409 `overtaken` if another edit, or a change to the approved examples, lands during
+  its replay. It can be sent again.
+- A replay that takes over ten minutes saves nothing. Withdrawing examples needs no replay.
+- A kept answer stays as it is when the rules change, until someone respells it.
+- The search matches a whole spelling among a submission's kept candidates, if none of its letters is
+  uncovered.
+- A rulebook has at most 1,000 rules, 1,000 suffixes, 32 harmony rules and 200 classes, and a rule
+  has at most 7 alternatives, each costing 0 to 1,000 (1 if it isn't given). At most 10,000 examples
+  are approved at a time.
