@@ -40,6 +40,25 @@ test "a reading that's gone or new parts at the rule that was edited, whatever t
     == "respelled at тоm: 1.том by m, 3.тон by m"
 }
 
+test "a reading with another spelling is shown ahead of a better one that only has other steps" {
+  rule = `"name":"o","from":"o","to":"о","alternatives":[{"to":"у"`
+  renamed = rule.replace(`"name":"o"`, `"name":"oh"`)
+  expect effect(rule, renamed) == "rederived at тom: 1.том by o, 1.том by oh"
+  expect effect(rule, renamed.replace("у", "ү")) == "respelled at тom: 2.тум by o, 2.түм by oh"
+}
+
+test "a spelling whose marks changed counts as another spelling" {
+  earlier = `{"rules":[{"name":"t","from":"t","to":"т","alternatives":[{"to":""}]}]}`
+  later = `
+    {"rules":[{"name":"te","from":"t","to":"т","alternatives":[{"to":""}]},
+      {"name":"o","from":"о","to":"о","left":"#"}]}
+    `
+  word = "tо"  // The second letter was typed in Cyrillic.
+  difference = compare(spelled(earlier, word), spelled(later, word), "то") else panic("no change")
+  expect difference.verdict == :respelled
+  expect describe(difference.parted?.after) == "2.о by te"
+}
+
 test "an example is fixed when its spelling comes first with every letter covered" {
   difference = compare(spelled(`{}`, "tom"), spelled(book, "tom"), "том") else panic("no change")
   expect difference.verdict == :fixed
