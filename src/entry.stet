@@ -53,6 +53,10 @@ pub fn approved_for(entries: Entries, word: Str) -> List<Text> {
   entries.all_with_key(it => it.approved_word, normalized(word)).keys()
 }
 
+pub fn approved_count_for(entries: Entries, word: Str) -> Int {
+  entries.count_by(it => it.approved_word, normalized(word))
+}
+
 pub type Decision = approve | withdraw
 
 // A withdrawal also turns down a proposal. It's final, though the word may be proposed again.

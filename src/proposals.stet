@@ -9,7 +9,7 @@ import ./entry { Decision, Entries, Entry, Status }
 import ./letters { Spelling, Word }
 import ./paging { Page, Wanted }
 import ./rulebook { Note }
-import ./state { database, stamp, Stamp }
+import ./state { database, scholars_stamp, stamp, Stamp }
 
 pub fn add_routes(edit router: http.Router<Text>) {
   router.write("POST /exceptions", propose_exception)
@@ -97,6 +97,7 @@ fn list_examples(
 
 fn decide_example(scholar: Scholar, request: Request, id: Str, decision: Decision) -> Response {
   database.write(request, scholar.caller, (state, tx) => {
-    http.json_of(200, view(id, entry.decide(edit state.examples, id, decision, stamp(tx))))
+    decided = entry.decide(edit state.examples, id, decision, scholars_stamp(tx))
+    http.json_of(200, view(id, decided))
   })
 }

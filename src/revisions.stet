@@ -11,7 +11,7 @@ import ./history
 import ./paging
 import ./replay { Report }
 import ./rulebook { Rule, Rulebook }
-import ./state { database, stamp, Revision, Stamp, State }
+import ./state { database, scholars_stamp, Revision, Stamp, State }
 
 // With the most rules and examples, a replay takes seconds, or minutes if every word has dozens of
 // readings. The body has room for any rulebook, so one that grew rule by rule can be sent back.
@@ -88,7 +88,7 @@ fn revise(scholar: Scholar, request: Request, change: Edit, is_preview: Bool) ->
 
   if is_preview { return http.json_of(200, history.preview(report)) }
   database.write(request, scholar.caller, (state, tx) => {
-    commit(edit state, change, report, stamp(tx))
+    commit(edit state, change, report, scholars_stamp(tx))
     http.json_of(200, history.view(state, state.revision(), paging.Wanted {}))
   })
 }
@@ -141,7 +141,7 @@ fn apply(edit state: State, change: Edit, made: Stamp) {
     }
     :exception(id, decision) => {
       word = entry.decide(edit state.exceptions, id, decision, made).word
-      if entry.approved_for(state.exceptions, word).size > 1 {
+      if entry.approved_count_for(state.exceptions, word) > 1 {
         fail error.conflict("withdraw this word's approved exception first", code: "has_exception")
       }
     }

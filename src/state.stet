@@ -1,4 +1,5 @@
 // The stored data, and the rules that every change to it has to follow.
+import error
 import json { Json }
 import server/saved_state { Tx }
 import server/store
@@ -16,6 +17,13 @@ pub Stamp is Json
 pub fn stamp(tx: Tx) -> Stamp {
   member = tx.members.get(tx.user_id) else panic("only a member's change is stamped")
   Stamp { by: member.name, at: tx.now }
+}
+
+// A route's caller type has refused everyone else already. This tests the role that `rules` sees,
+// so that a proof can rely on it.
+pub fn scholars_stamp(tx: Tx) -> Stamp {
+  if tx.role < access.scholar_level { fail error.forbidden() }
+  stamp(tx)
 }
 
 // A word exactly as a cataloger sent it.
@@ -94,26 +102,33 @@ pub State is saved_state.Stored {
     proved require history_is_fixed
 
     is_revised = after.revision() > before.revision()
-    tx.guard_rule("only a scholar makes a revision", is_scholar or not is_revised)
+    scholar_revises = tx.keeps_rule("only a scholar makes a revision", is_scholar or not is_revised)
+    proved require scholar_revises
 
     in_revision = rulebooks.all_changes(
       before.rulebooks,
       (number, _, _) => is_revised and number == after.revision(),
     )
-    tx.guard_rule("the rules change only in a new revision", in_revision)
+    rules_are_revised = tx.keeps_rule("the rules change only in a new revision", in_revision)
+    proved require rules_are_revised
 
     same_in_force = exceptions.all_changes(before.exceptions, (_, was, now) => {
       (was?.status() == some(:approved)) == (now?.status() == some(:approved))
     })
 
-    tx.guard_rule("an exception begins or ends only in a new revision", is_revised or same_in_force)
-
-    is_single = exceptions.all_new_values(
-      before.exceptions,
-      it => (it.word, it.approved),
-      ((word, _)) => entry.approved_for(exceptions, word).size <= 1,
+    exceptions_are_revised = tx.keeps_rule(
+      "an exception begins or ends only in a new revision",
+      is_revised or same_in_force,
     )
-    tx.guard_rule("a word has at most one approved exception", is_single)
+    proved require exceptions_are_revised
+
+    is_single = exceptions.all_changes(before.exceptions, (_, _, now) => match now {
+      some(row) if row.status() is :approved => entry.approved_count_for(exceptions, row.word) <= 1
+      else => true
+    })
+
+    exception_is_single = tx.keeps_rule("a word has at most one approved exception", is_single)
+    proved require exception_is_single
 
     is_reported = revisions.all_changes(before.revisions, (number, _, now) => {
       now is some(revision)
@@ -125,11 +140,20 @@ pub State is saved_state.Stored {
 
     only_proposes = is_only_proposing(examples, before.examples)
       and is_only_proposing(exceptions, before.exceptions)
-    tx.guard_rule("only a scholar approves or withdraws", is_scholar or only_proposes)
+    scholar_decides =
+      tx.keeps_rule("only a scholar approves or withdraws", is_scholar or only_proposes)
+    proved require scholar_decides
 
     same_words =
       keeps_words(examples, before.examples) and keeps_words(exceptions, before.exceptions)
-    tx.guard_rule("an entry keeps its word and its spelling", same_words)
+    words_are_kept = tx.keeps_rule("an entry keeps its word and its spelling", same_words)
+    proved require words_are_kept
+
+    is_final =
+      keeps_decisions(examples, before.examples) and keeps_decisions(exceptions, before.exceptions)
+    decisions_are_final =
+      tx.keeps_rule("a withdrawal is final, and an approval stays on record", is_final)
+    proved require decisions_are_final
 
     // Each edit replays them all, and has to finish within one request.
     tx.guard_rule(
@@ -149,4 +173,10 @@ fn keeps_words(entries: Entries, before: Entries) -> Bool {
     before,
     (_, was, now) => was is none or (was?.word == now?.word and was?.spelling == now?.spelling),
   )
+}
+
+fn keeps_decisions(entries: Entries, before: Entries) -> Bool {
+  entries.all_changes(before, (_, was, now) => {
+    was?.withdrawn is none and (was?.approved is none or was?.approved == now?.approved)
+  })
 }

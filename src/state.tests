@@ -26,7 +26,10 @@ fn sample_state() -> State {
 
 // Returns whether the rules let someone in this role make this edit of the sample state.
 fn is_allowed(make_edit: fn(edit State), role: access.Role = :scholar) -> Bool {
-  before = sample_state()
+  is_allowed_from(sample_state(), make_edit, role)
+}
+
+fn is_allowed_from(before: State, make_edit: fn(edit State), role: access.Role) -> Bool {
   var after = copy before, tx = saved_state.fake_tx("ann", Moment.epoch(), access.level_of(role))
   make_edit(edit after)
   saved_state.run_rules(before, after, edit tx)
@@ -66,6 +69,39 @@ test "an entry keeps its word and its spelling" {
   }))
 
   expect not is_allowed(state => state.examples.remove("e"))
+}
+
+type Stage = proposed | approved | reapproved | turned_down | withdrawn | withdrawn_again
+
+fn entry_at(stage: Stage) -> entry.Entry {
+  later = Stamp { by: "bat", at: Moment.epoch() + 1h }
+  match stage {
+    :proposed => proposal()
+    :approved => approval()
+    :reapproved => entry.Entry { ..proposal(), approved: later }
+    :turned_down => entry.Entry { ..proposal(), withdrawn: long_ago }
+    :withdrawn => entry.Entry { ..approval(), withdrawn: long_ago }
+    :withdrawn_again => entry.Entry { ..approval(), withdrawn: later }
+  }
+}
+
+fn State.put_entry(edit self, is_exception: Bool, stage: Stage) {
+  edit entries = if is_exception { @exceptions } else { @examples }
+  entries.put("x", entry_at(stage))
+}
+
+test "a withdrawal is final, an approval stays on record, and a cataloger makes neither" {
+  (from, to) = (each(Stage.proposed, :approved, :turned_down, :withdrawn), each(Stage.all))
+  (is_exception, role) = (each(false, true), each(access.Role.cataloger, :scholar))
+  var before = sample_state()
+  before.put_entry(is_exception, from)
+  is_saved = is_allowed_from(before, state => {
+    state.put_entry(is_exception, to)
+    if is_exception and role is :scholar { revise(edit state) }
+  }, role)
+
+  moves_on = from is :proposed or (from is :approved and to is :withdrawn | :withdrawn_again)
+  expect is_saved == (from == to or (role is :scholar and moves_on))
 }
 
 test "at most 10,000 examples are approved" {
