@@ -45,6 +45,10 @@ pub fn approved_count(entries: Entries) -> Int {
 }
 
 pub fn approved_ids(entries: Entries) -> List<Text> {
+  claim every id: Text {
+    result.has(id) == (entries.row(id)?.status() == some(:approved))
+  }
+
   entries.all_with_key(it => it.status, Status.approved.name).keys()
 }
 

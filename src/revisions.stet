@@ -102,6 +102,20 @@ fn try_out(state: State, change: Edit) -> Report {
 }
 
 fn commit(edit state: State, change: Edit, report: Report, made: Stamp) {
+  // An edit is saved only if no revision or decision on an example came during its replay.
+  claim if succeeds {
+    report.revision == (old state).revision()
+      and report.examples == entry.approved_ids(old state.examples)
+  }
+
+  // The whole report is saved with it.
+  claim if succeeds {
+    state.revisions.row(report.revision + 1)?.tally == some(report.tally)
+      and every it in report.changes {
+        state.changes.row((report.revision + 1, it.0)) == some(it.1)
+      }
+  }
+
   if not report.is_current(state) {
     fail error.conflict(
       "the rules or the examples changed during the replay, so send it again",

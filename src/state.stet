@@ -138,6 +138,15 @@ pub State is saved_state.Stored {
 
     tx.guard_rule("a revision has a report on every approved example", is_reported)
 
+    is_of_example = changes.all_changes(before.changes, ((number, id), _, now) => {
+      is_revised and number == after.revision() and is_about(now, examples.get(id))
+    })
+
+    tx.guard_rule(
+      "a change is reported with its revision, and is an approved example's",
+      is_of_example,
+    )
+
     only_proposes = is_only_proposing(examples, before.examples)
       and is_only_proposing(exceptions, before.exceptions)
     scholar_decides =
@@ -162,6 +171,11 @@ pub State is saved_state.Stored {
       message: "10,000 examples are approved already. Withdraw one first.",
     )
   }
+}
+
+fn is_about(change: Change?, example: entry.Entry?) -> Bool {
+  (some(reported), some(row)) = (change, example) else return false
+  row.status() is :approved and reported.word == row.word and reported.expected == row.spelling
 }
 
 fn is_only_proposing(entries: Entries, before: Entries) -> Bool {

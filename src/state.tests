@@ -1,5 +1,6 @@
 // These tests break each rule in `State.rules` on purpose. The routes never do, so nothing else
 // would notice if a rule were weakened or removed.
+import ./comparison
 
 const long_ago = Stamp { by: "ann", at: Moment.epoch() }
 
@@ -117,6 +118,38 @@ test "a revision has a report on every approved example" {
   })
 
   expect is_saved == (replayed == 1 and changed == 0)
+}
+
+fn reported(word: Str, expected: Str) -> Change {
+  outcome = comparison.Outcome { best: none, expected_rank: none, candidates: 0, cut_short: true }
+  difference = comparison.Difference {
+    verdict: :respelled,
+    before: outcome,
+    after: outcome,
+    parted: none,
+  }
+
+  Change { word, expected, difference }
+}
+
+test "a change is reported with its revision, and is an approved example's" {
+  (id, word, expected) = (each("e", "approved", "missing"), each("nom", "ger"), each("ном", "гэр"))
+  is_saved = is_allowed(state => {
+    state.examples.put("approved", approval())
+    revise(edit state, replayed: 1, changed: 1)
+    state.changes.put((2, id), reported(word, expected))
+  })
+
+  expect is_saved == (id == "approved" and word == "nom" and expected == "ном")
+}
+
+test "nothing is added to an earlier revision's report" {
+  is_revised = each(false, true)
+  expect not is_allowed(state => {
+    state.examples.put("e", approval())
+    if is_revised { revise(edit state, replayed: 1) }
+    state.changes.put((1, "e"), reported("nom", "ном"))
+  })
 }
 
 test "an exception is approved only in a revision, and only one for a word" {
