@@ -1,7 +1,7 @@
 // One reading of a word, with the steps that led to it. Its letters can only be changed by a step,
 // so what's shown can't differ from what was done.
 import json { Json }
-import ./letters { is_spelling_letter }
+import ./letters { chars_of, is_spelling_letter, text_of }
 
 // What a scholar charges for an alternative. A cheaper reading is ranked higher.
 pub type Cost = Int where 0 <= it <= 1_000
@@ -24,7 +24,7 @@ pub type Derivation {
   claim @writers == writers_after(@word, @steps)
 
 // What a reader gets by following the steps by hand, or none if one doesn't find its letters.
-spec fn letters_after(word: [Char], steps: [Step]) -> [Char]? {
+pub spec fn letters_after(word: [Char], steps: [Step]) -> [Char]? {
   step = steps.last() else return word
   form = try letters_after(word, steps[..steps.size - 1])
   end = step.at + step.from.size
@@ -61,16 +61,28 @@ pub fn Derivation.replace(
   @writers.replace_range(start, end, to.map(_ => some(kind)))
 }
 
-pub fn Derivation.spelling(self) -> Text { Text.from_chars(@letters) }
+pub fn Derivation.spelling(self) -> Text {
+  claim chars_of(result) == @letters
+
+  text_of(@letters)
+}
 
 pub fn Derivation.cost(self) -> Int { @steps.sum(step => step.cost) }
 
-// The positions of the letters that no rule covers: those that no step wrote, even if they look
-// Cyrillic, and those that a step left unfinished.
+// No rule covers a letter that no step wrote, even if it looks Cyrillic, or one that a step left
+// unfinished.
+pub spec fn Derivation.is_uncovered(self, at: Int) -> Bool {
+  0 <= at < @letters.size and (@writers[at] is none or not is_spelling_letter(@letters[at]))
+}
+
+pub spec fn Derivation.uncovered_positions(self) -> [Int] {
+  range_list(0, @letters.size).filter(at => @is_uncovered(at))
+}
+
+// The positions of the letters that no rule covers.
 pub fn Derivation.uncovered(self) -> List<Int> {
-  claim every at in 0..@letters.size {
-    result.has(at) == (@writers[at] is none or not is_spelling_letter(@letters[at]))
-  }
+  claim every at: Int { result.has(at) == @is_uncovered(at) }
+  claim result == @uncovered_positions()
 
   var positions = List<Int>()
   for at, letter in @letters {
@@ -82,11 +94,31 @@ pub fn Derivation.uncovered(self) -> List<Int> {
 
 // The word as it stood before the first step, and after each one.
 pub fn Derivation.forms(self) -> List<Text> {
-  var form = copy @word, forms: List<Text> = [Text.from_chars(@word)]
-  for step in @steps {
+  claim result.size == @steps.size + 1
+  claim every count in 0..result.size {
+    letters_after(@word, @steps[..count]) == some(chars_of(result[count]))
+  }
+
+  var form = copy @word, forms: List<Text> = [text_of(@word)]
+  for done, step in @steps {
+    invariant letters_after(@word, @steps[..done]) == some(form[..])
+    invariant forms.size == done + 1
+    invariant every count in 0..forms.size {
+      letters_after(@word, @steps[..count]) == some(chars_of(forms[count]))
+    }
+
+    proof steps_fit(@word, @steps, done + 1)
     form.replace_range(step.at, step.at + step.from.size, step.to)
-    forms.push(Text.from_chars(form))
+    forms.push(text_of(form))
   }
 
   forms
+}
+
+// If all of the steps can be followed, so can the first few.
+proof fn steps_fit(word: [Char], steps: [Step], count: Int) {
+  require 0 <= count <= steps.size, letters_after(word, steps) is not none
+  claim letters_after(word, steps[..count]) is not none
+
+  if count < steps.size { steps_fit(word, steps[..steps.size - 1], count) }
 }

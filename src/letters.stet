@@ -21,6 +21,15 @@ pub fn normalized(text: Str) -> Text { unicode.nfc(unicode.lower(text)) }
 
 pub fn letters_of(text: Str) -> List<Char> { normalized(text).char_list() }
 
+// The characters of a text, just as they are.
+pub spec fn chars_of(text: Str) -> [Char] { text.chars.remaining() }
+
+pub fn text_of(letters: [Char]) -> Text {
+  claim chars_of(result) == letters
+
+  Text.from_chars(letters)
+}
+
 // Hyphens divide a word into its stem and its suffixes. This returns the position of the first one
 // from `start` on, or the word's size if there's none.
 pub fn next_joint(word: [Char], start: Int) -> Int {

@@ -1,20 +1,23 @@
 // Finds a word's readings, and ranks their spellings.
 import ./derivation { Derivation }
 import ./grammar { Grammar }
-import ./letters { letters_of, next_joint }
+import ./letters { chars_of, letters_of, next_joint }
 import ./reader { Exception, Fork }
 
 // The number of readings doubles with each fork, so only this many are worked out.
 pub const max_readings = 64
 
 // `excepted` counts the letters of the word that an exception spelled.
-pub data Candidate {
-  spelling: Text,
-  excepted: Size,
-  cost: Int,
-  uncovered: List<Int>,
-  derivation: Derivation,
+pub type Candidate {
+  pub readonly spelling: Text,
+  pub readonly excepted: Size,
+  pub readonly cost: Int,
+  pub readonly uncovered: List<Int>,
+  pub readonly derivation: Derivation,
 }
+  claim chars_of(@spelling) == @derivation.letters
+  claim @cost == @derivation.steps.sum(step => step.cost)
+  claim @uncovered == @derivation.uncovered_positions()
 
 // `is_cut_short` means that the rules may allow a spelling that isn't among the candidates.
 pub data Spellings { candidates: List<Candidate>, is_cut_short: Bool }
