@@ -11,6 +11,7 @@ pub data Grammar { rewrites: List<Rewrite>, endings: List<Ending>, harmonies: Li
 pub data Output { letters: List<Char>, cost: Cost }
 
 pub data Rewrite { name: Text, left: Pattern, from: Pattern, right: Pattern, outputs: List<Output> }
+  where not from.slots.is_empty()
 
 pub data Ending { name: Text, forms: List<List<Char>>, left: Pattern, outputs: List<Output> }
 

@@ -1,5 +1,6 @@
 // The notation in which a rule says what it applies to. A letter stands for itself, <name> for any
 // letter of that class, and # for the edge of the word.
+import ./allowed
 import ./letters { letters_of }
 
 // The letters of each class, by its name.
@@ -37,6 +38,8 @@ pub fn parse_right(text: Str, classes: Classes) -> Pattern {
 }
 
 pub fn Pattern.begins(self, letters: [Char]) -> Bool {
+  claim result == allowed.begins_at(self, letters, 0)
+
   if letters.size < @slots.size or (@is_at_edge and letters.size > @slots.size) { return false }
   for at, slot in @slots {
     if not slot.has(letters[at]) { return false }
@@ -46,6 +49,8 @@ pub fn Pattern.begins(self, letters: [Char]) -> Bool {
 }
 
 pub fn Pattern.ends(self, letters: [Char]) -> Bool {
+  claim result == allowed.ends_at(self, letters, letters.size)
+
   if letters.size < @slots.size { return false }
   @begins(if @is_at_edge { letters } else { letters.last_items(@slots.size) })
 }

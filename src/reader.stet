@@ -1,6 +1,7 @@
 // Works out one reading of a word. Wherever a rule has alternatives, it's told which to take.
+import ./allowed { Reading }
 import ./derivation { Derivation, Kind }
-import ./grammar { Grammar, Output, Rewrite, VowelRule }
+import ./grammar { Ending, Grammar, Output, Rewrite, VowelRule }
 import ./letters { next_joint }
 
 // A few rules that each double a letter would fill any memory, so a reading is given up when it
@@ -21,8 +22,32 @@ pub data Attempt { derivation: Derivation?, forks: List<Fork> }
 type Reader { derivation: Derivation, waiting: Int, picks: [Int], forks: List<Fork> = [] }
 type TooLong {}
 
+spec fn Reader.reading(self) -> Reading {
+  Reading {
+    letters: @derivation.letters,
+    writers: @derivation.writers,
+    waiting: @waiting,
+    forks: sizes_of(@forks),
+  }
+}
+
+pub spec fn sizes_of(forks: [Fork]) -> [Int] { forks.map(fork => fork.costs.size) }
+
+spec fn Reader.continues(self, earlier: Reader) -> Bool {
+  @picks == earlier.picks and @derivation.word == earlier.derivation.word
+}
+
 // `picks` says which output to take at each of the first forks. Later ones take the usual output.
 pub fn attempt(grammar: Grammar, word: [Char], exception: Exception?, picks: [Int]) -> Attempt {
+  // Unless it's given up, this is the reading that the rules allow, and no fork goes unreported.
+  claim if result.derivation is some(found) {
+    wanted = allowed.reading(grammar, word, exception, picks)
+    found.word == word
+      and found.letters == wanted.letters
+      and found.writers == wanted.writers
+      and sizes_of(result.forks) == wanted.forks
+  }
+
   waiting = word.size - (exception?.covers else next_joint(word, 0))
   var reader = Reader { derivation: Derivation(word), waiting, picks }
   reader.run(grammar, exception) catch _ {
@@ -33,14 +58,45 @@ pub fn attempt(grammar: Grammar, word: [Char], exception: Exception?, picks: [In
 }
 
 fn Reader.run(edit self, grammar: Grammar, exception: Exception?) {
+  proved require @reading() == allowed.submitted(
+    @derivation.word,
+    exception?.covers else allowed.joint_from(@derivation.word, 0),
+  )
+  claim @continues(old self)
+  claim if succeeds {
+    @reading() == allowed.reading(grammar, @derivation.word, exception, @picks)
+  }
+
   if exception is some(stem) {
     _ = @write(0, stem.covers, [Output { letters: stem.letters, cost: 0 }], :exception, stem.id)
   } else {
-    for rule in grammar.rewrites { @rewrite(rule) }
+    for done, rule in grammar.rewrites {
+      invariant @continues(old self)
+      invariant @reading()
+        == allowed.all_rewritten((old self).reading(), grammar.rewrites[..done], @picks)
+
+      @rewrite(rule)
+    }
   }
 
-  while @waiting > 0 { @attach_suffix(grammar) }
-  for rule in grammar.harmonies { @harmonize(rule) }
+  spec suffixed = allowed.suffixed(
+    allowed.stemmed(grammar, @derivation.word, exception, @picks),
+    grammar.endings,
+    @picks,
+  )
+  while @waiting > 0 {
+    invariant @continues(old self)
+    invariant allowed.suffixed(@reading(), grammar.endings, @picks) == suffixed
+
+    @attach_suffix(grammar)
+  }
+
+  for done, rule in grammar.harmonies {
+    invariant @continues(old self)
+    invariant @reading() == allowed.all_harmonized(suffixed, grammar.harmonies[..done])
+
+    @harmonize(rule)
+  }
 }
 
 // The stem, with the suffixes that have been reached.
@@ -48,8 +104,15 @@ fn Reader.stem(self) -> [Char] { @derivation.letters[..@derivation.letters.size 
 
 // Goes from left to right, and doesn't rewrite what this rule has just written.
 fn Reader.rewrite(edit self, rule: Rewrite) {
+  spec wanted = allowed.rewritten((old self).reading(), rule, 0, old @picks)
+  claim @continues(old self)
+  claim if succeeds { @reading() == wanted }
+
   var at = 0
   while at < @stem().size {
+    invariant at >= 0 and @continues(old self)
+    invariant allowed.rewritten(@reading(), rule, at, @picks) == wanted
+
     if applies_at(rule, @stem(), at) {
       at = @write(at, at + rule.from.slots.size, rule.outputs, :rewrite, rule.name)
     } else {
@@ -59,6 +122,8 @@ fn Reader.rewrite(edit self, rule: Rewrite) {
 }
 
 fn applies_at(rule: Rewrite, stem: [Char], at: Int) -> Bool {
+  claim result == allowed.applies(rule, stem, at)
+
   rule.from.begins(stem[at..])
     and rule.left.ends(stem[..at])
     and rule.right.begins(stem[at + rule.from.slots.size..])
@@ -66,21 +131,38 @@ fn applies_at(rule: Rewrite, stem: [Char], at: Int) -> Bool {
 
 // A suffix that no entry fits is left as it is, and so is marked as uncovered.
 fn Reader.attach_suffix(edit self, grammar: Grammar) {
+  proved require @waiting > 0
+  claim @continues(old self) and old @waiting <= old @derivation.letters.size
+  claim if succeeds {
+    @reading() == allowed.with_suffix((old self).reading(), grammar.endings, @picks)
+  }
+
   start = @stem().size
   end = next_joint(@derivation.letters, start + 1)
   form = @derivation.letters[start..end]
-  found = grammar.endings.first_where(ending => {
-    ending.forms.any(it => it == form) and ending.left.ends(@stem())
-  })
+  found = grammar.endings.first_where(ending => fits(ending, @stem(), form))
 
   @waiting -= end - start
   if found is some(ending) { _ = @write(start, end, ending.outputs, :suffix, ending.name) }
 }
 
+fn fits(ending: Ending, stem: [Char], suffix: [Char]) -> Bool {
+  claim result == allowed.fits(ending, stem, suffix)
+
+  ending.forms.any(it => it == suffix) and ending.left.ends(stem)
+}
+
 // Goes from left to right, so a vowel that has been changed governs the next.
 fn Reader.harmonize(edit self, rule: VowelRule) {
+  spec wanted = allowed.harmonized((old self).reading(), rule, 0)
+  claim @continues(old self)
+  claim if succeeds { @reading() == wanted }
+
   var at = 0
   while at < @derivation.letters.size {
+    invariant at >= 0 and @continues(old self)
+    invariant allowed.harmonized(@reading(), rule, at) == wanted
+
     if @agreeing_vowel(rule, at) is some(letters) and letters != @derivation.letters[at..at + 1] {
       at = @write(at, at + 1, [Output { letters, cost: 0 }], :harmony, rule.name)
     } else {
@@ -92,9 +174,14 @@ fn Reader.harmonize(edit self, rule: VowelRule) {
 // What the rule wants at this position, if anything. It leaves alone a letter that no rule wrote,
 // which has to stay marked, and one that an exception wrote.
 fn Reader.agreeing_vowel(self, rule: VowelRule, at: Int) -> List<Char>? {
+  claim result == allowed.agreeing(@reading(), rule, at)
+
   if not rule.vowels.has(@derivation.letters[at]) { return none }
   if @derivation.writers[at] is none | some(:exception) { return none }
-  for letter in reverse @derivation.letters[..at] {
+  earlier = @derivation.letters[..at]
+  for left, letter in reverse earlier {
+    invariant allowed.vowel_after(rule, earlier[..left]) == allowed.vowel_after(rule, earlier)
+
     if rule.after.get(letter) is some(vowel) { return vowel }
   }
 
@@ -103,6 +190,12 @@ fn Reader.agreeing_vowel(self, rule: VowelRule, at: Int) -> List<Char>? {
 
 // Replaces `start..end` with one of the outputs, and returns where that ends.
 fn Reader.write(edit self, start: Int, end: Int, outputs: [Output], kind: Kind, rule: Str) -> Int {
+  claim @continues(old self)
+  claim if succeeds {
+    @reading() == (old self).reading().written(start, end, outputs, kind, @picks)
+      and result == start + (old self).reading().output(outputs, @picks).size
+  }
+
   output = outputs[@pick(outputs)]
   size = @derivation.letters.size - (end - start) + output.letters.size
   if size > max_letters or @derivation.steps.size == max_steps { fail TooLong {} }
