@@ -1,5 +1,7 @@
 // What the rules allow, for claims to compare the code with. None of this is ever run, and it has
 // no limit on a reading's size or on the number of readings.
+part proofs/allowed
+
 import ./derivation { Kind }
 import ./grammar { Ending, Grammar, Output, Rewrite, VowelRule }
 import ./pattern { Pattern }
@@ -22,7 +24,7 @@ pub spec fn reading(
 
 // The picks name one output that the rule has, for each fork that they lead to.
 pub spec fn Reading.is_picked_by(self, picks: [Int]) -> Bool {
-  picks.size == @forks.size and every at, pick in picks { 0 <= pick < @forks[at] }
+  every fork, outputs in @forks { 0 <= pick_at(picks, fork) < outputs }
 }
 
 pub spec fn submitted(word: [Char], stem_size: Int) -> Reading {

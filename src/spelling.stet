@@ -1,4 +1,7 @@
 // Finds a word's readings, and ranks their spellings.
+part proofs/spelling
+
+import ./allowed
 import ./derivation { Derivation }
 import ./grammar { Grammar }
 import ./letters { chars_of, letters_of, next_joint }
@@ -28,15 +31,47 @@ type Lead { exception: Exception?, picks: List<Int> = [], cost: Int = 0 }
 
 fn Lead.excepted(self) -> Size { @exception?.covers else 0 }
 
-// Works out the best readings first, so none that's left out rests on a longer exception than one
-// that's found, or on the same one at a lower cost.
-//
+// Every reading that the rules allow from this exception, or from none, has its spelling here.
+pub spec fn Spellings.has_every_reading(
+  self,
+  grammar: Grammar,
+  word: [Char],
+  exception: Exception?,
+) -> Bool {
+  every picks: List<Int> {
+    wanted = allowed.reading(grammar, word, exception, picks)
+    if wanted.is_picked_by(picks) {
+      any it in @candidates { it.derivation.letters == wanted.letters }
+    }
+  }
+}
+
 // `exception_for` gives the id and the spelling of a normalized word's approved exception.
 pub fn spell(grammar: Grammar, text: Str, exception_for: fn(Str) -> (Text, Text)?) -> Spellings {
+  claim result.is_cut_short or result.has_every_reading(grammar, letters_of(text), none)
+
   word = letters_of(text)
-  var leads = first_leads(word, exception_for), found = List<Candidate>(), gave_up = false
-  for _ in 0..max_readings {
+  search(grammar, word, first_leads(word, exception_for))
+}
+
+// Works out the best readings first, so none that's left out rests on a longer exception than one
+// that's found, or on the same one at a lower cost.
+fn search(grammar: Grammar, word: [Char], starts: [Lead]) -> Spellings {
+  proved require every it in starts { it.picks.is_empty() }
+  claim result.is_cut_short
+    or every it in starts { result.has_every_reading(grammar, word, it.exception) }
+
+  var leads = copy starts, found = List<Candidate>(), gave_up = false
+  for turn in 0..max_readings {
+    invariant gave_up or leads.size > max_readings - turn or every it in starts {
+      every picks: List<Int> {
+        is_accounted_for(grammar, word, it.exception, picks, found, leads)
+      }
+    }
+
     if leads.is_empty() { break }
+    spec earlier_leads = leads
+    spec earlier_found = found
     lead = leads.remove(0)
     attempt = reader.attempt(grammar, word, lead.exception, lead.picks)
     if attempt.derivation is some(derivation) {
@@ -45,7 +80,21 @@ pub fn spell(grammar: Grammar, text: Str, exception_for: fn(Str) -> (Text, Text)
       gave_up = true
     }
 
-    leads.append(lead.branches(attempt.forks))
+    branches = lead.branches(attempt.forks)
+    spec all_branches = branches
+    leads.append(branches)
+    prove gave_up or every it in starts {
+      every picks: List<Int> {
+        if is_accounted_for(grammar, word, it.exception, picks, earlier_found, earlier_leads) {
+          is_accounted_for(grammar, word, it.exception, picks, found, leads)
+        }
+      }
+    } by {
+      if not gave_up {
+        turn_loses_nothing(grammar, word, starts, earlier_found, earlier_leads, found, all_branches)
+      }
+    }
+
     leads.sort_by(it => (-it.excepted(), it.cost))
     leads.truncate(max_readings)  // That's more than there are turns left, so some will remain.
   }
@@ -56,6 +105,9 @@ pub fn spell(grammar: Grammar, text: Str, exception_for: fn(Str) -> (Text, Text)
 // An exception may cover the stem and any number of its suffixes. The longest comes first, and the
 // general rules come last.
 fn first_leads(word: [Char], exception_for: fn(Str) -> (Text, Text)?) -> List<Lead> {
+  claim every it in result { it.picks.is_empty() }
+  claim any it in result { it.exception is none }
+
   var leads: List<Lead> = [Lead { exception: none }], covers = 0
   while covers < word.size {
     covers = next_joint(word, covers + 1)
@@ -68,10 +120,22 @@ fn first_leads(word: [Char], exception_for: fn(Str) -> (Text, Text)?) -> List<Le
 
 // The readings that follow this one through its picks, and then leave it at a later fork.
 fn Lead.branches(self, forks: [Fork]) -> List<Lead> {
+  claim has_every_branch(result, self, reader.sizes_of(forks))
+  claim every it in result { it.exception == @exception }
+
   var branches = List<Lead>(), picks = copy @picks
-  for fork in forks[@picks.size..] {
+  for done, fork in forks[@picks.size..] {
+    invariant picks.size == @picks.size + done and allowed.picks_agree(picks, @picks, picks.size)
+    invariant has_every_branch(branches, self, reader.sizes_of(forks)[..picks.size])
+
     for pick in 1..fork.costs.size {
+      invariant has_every_branch(branches, self, reader.sizes_of(forks)[..picks.size])
+      invariant every earlier in 1..pick {
+        any it in branches { it.is_branch(self, picks.size, earlier) }
+      }
+
       branches.push(Lead { ..self, picks: picks + [pick], cost: @cost + fork.costs[pick] })
+      prove branches[branches.size - 1].is_branch(self, picks.size, pick)
     }
 
     picks.push(0)

@@ -1,0 +1,68 @@
+// Why a search that leaves each reading at its later forks comes to every reading.
+part of allowed
+
+// Both lists of picks take the same output at each of the first `count` forks.
+pub spec fn picks_agree(a: [Int], b: [Int], count: Int) -> Bool {
+  every fork in 0..count { pick_at(a, fork) == pick_at(b, fork) }
+}
+
+// The readings are the same, or else both have come to this fork, and found as many outputs there.
+pub spec fn alike_until(a: Reading, b: Reading, fork: Int) -> Bool {
+  a == b or (0 <= fork < a.forks.size and fork < b.forks.size and a.forks[fork] == b.forks[fork])
+}
+
+// A pick can't affect what comes before its fork.
+pub proof fn reading_is_alike(
+  grammar: Grammar,
+  word: [Char],
+  exception: Exception?,
+  a: [Int],
+  b: [Int],
+  fork: Int,
+) {
+  require fork >= 0, picks_agree(a, b, fork)
+  claim alike_until(
+    reading(grammar, word, exception, a),
+    reading(grammar, word, exception, b),
+    fork,
+  )
+
+  all_rewritten_is_alike(submitted(word, joint_from(word, 0)), grammar.rewrites, a, b, fork)
+  suffixed_is_alike(stemmed(grammar, word, exception, a), grammar.endings, a, b, fork)
+}
+
+proof fn all_rewritten_is_alike(start: Reading, rules: [Rewrite], a: [Int], b: [Int], fork: Int) {
+  require fork >= 0, picks_agree(a, b, fork)
+  claim alike_until(all_rewritten(start, rules, a), all_rewritten(start, rules, b), fork)
+
+  if rules.last() is some(last) {
+    earlier = rules[..rules.size - 1]
+    all_rewritten_is_alike(start, earlier, a, b, fork)
+    rewritten_is_alike(all_rewritten(start, earlier, a), last, 0, a, b, fork)
+  }
+}
+
+proof fn rewritten_is_alike(now: Reading, rule: Rewrite, at: Int, a: [Int], b: [Int], fork: Int) {
+  require fork >= 0, picks_agree(a, b, fork)
+  claim alike_until(rewritten(now, rule, at, a), rewritten(now, rule, at, b), fork)
+  decreases now.stem().size - at
+
+  if not (0 <= at < now.stem().size) { return }
+  if applies(rule, now.stem(), at) {
+    next = now.written(at, at + rule.from.slots.size, rule.outputs, :rewrite, a)
+    rewritten_is_alike(next, rule, at + now.output(rule.outputs, a).size, a, b, fork)
+  } else {
+    rewritten_is_alike(now, rule, at + 1, a, b, fork)
+  }
+}
+
+proof fn suffixed_is_alike(now: Reading, endings: [Ending], a: [Int], b: [Int], fork: Int) {
+  require fork >= 0, picks_agree(a, b, fork)
+  claim alike_until(suffixed(now, endings, a), suffixed(now, endings, b), fork)
+  decreases now.waiting
+
+  if 0 < now.waiting <= now.letters.size {
+    prove alike_until(with_suffix(now, endings, a), with_suffix(now, endings, b), fork)
+    suffixed_is_alike(with_suffix(now, endings, a), endings, a, b, fork)
+  }
+}
