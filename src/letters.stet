@@ -33,6 +33,9 @@ pub fn text_of(letters: [Char]) -> Text {
 // Hyphens divide a word into its stem and its suffixes. This returns the position of the first one
 // from `start` on, or the word's size if there's none.
 pub fn next_joint(word: [Char], start: Int) -> Int {
+  claim start <= result <= word.size and (result == word.size or word[result] == '-')
+  claim every at in start..result { word[at] != '-' }
+
   start + (word[start..].find('-') else word.size - start)
 }
 

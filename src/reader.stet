@@ -33,8 +33,12 @@ spec fn Reader.reading(self) -> Reading {
 
 pub spec fn sizes_of(forks: [Fork]) -> [Int] { forks.map(fork => fork.costs.size) }
 
+spec fn Reader.has_picked_well(self) -> Bool { @reading().is_picked_by(@picks) }
+
 spec fn Reader.continues(self, earlier: Reader) -> Bool {
-  @picks == earlier.picks and @derivation.word == earlier.derivation.word
+  @picks == earlier.picks
+    and @derivation.word == earlier.derivation.word
+    and (@has_picked_well() or not earlier.has_picked_well())
 }
 
 // `picks` says which output to take at each of the first forks. Later ones take the usual output.
@@ -42,7 +46,8 @@ pub fn attempt(grammar: Grammar, word: [Char], exception: Exception?, picks: [In
   // Unless it's given up, this is the reading that the rules allow, and no fork goes unreported.
   claim if result.derivation is some(found) {
     wanted = allowed.reading(grammar, word, exception, picks)
-    found.word == word
+    wanted.is_picked_by(picks)
+      and found.word == word
       and found.letters == wanted.letters
       and found.writers == wanted.writers
       and sizes_of(result.forks) == wanted.forks

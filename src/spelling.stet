@@ -4,7 +4,7 @@ part proofs/spelling
 import ./allowed
 import ./derivation { Derivation }
 import ./grammar { Grammar }
-import ./letters { chars_of, letters_of, next_joint }
+import ./letters { chars_of, letters_of, next_joint, text_of }
 import ./reader { Exception, Fork }
 
 // The number of readings doubles with each fork, so only this many are worked out.
@@ -46,9 +46,52 @@ pub spec fn Spellings.has_every_reading(
   }
 }
 
+// The candidate is a reading that the rules allow from this exception, or from none.
+pub spec fn Candidate.is_reading(
+  self,
+  grammar: Grammar,
+  word: [Char],
+  exception: Exception?,
+) -> Bool {
+  @derivation.word == word and @excepted == (exception?.covers else 0) and any picks: List<Int> {
+    wanted = allowed.reading(grammar, word, exception, picks)
+    wanted.is_picked_by(picks)
+      and @derivation.letters == wanted.letters
+      and @derivation.writers == wanted.writers
+  }
+}
+
+// The exception, if there is one, is for the stem with none or more of its suffixes.
+pub spec fn may_start(
+  word: [Char],
+  exception: Exception?,
+  exception_for: fn(Str) -> (Text, Text)?,
+) -> Bool {
+  it = exception else return true
+  0 < it.covers <= word.size
+    and (it.covers == word.size or word[it.covers] == '-')
+    and exception_for(text_of(word[..it.covers])) is some((id, spelling))
+    and it.id == id
+    and it.letters == letters_of(spelling)
+}
+
 // `exception_for` gives the id and the spelling of a normalized word's approved exception.
 pub fn spell(grammar: Grammar, text: Str, exception_for: fn(Str) -> (Text, Text)?) -> Spellings {
-  claim result.is_cut_short or result.has_every_reading(grammar, letters_of(text), none)
+  spec letters = letters_of(text)
+
+  // Every reading is listed, by the general rules and by each exception, or the list is cut short.
+  claim result.is_cut_short or every exception: Exception? {
+    if may_start(letters, exception, exception_for) {
+      result.has_every_reading(grammar, letters, exception)
+    }
+  }
+
+  // Nothing else is listed.
+  claim every it in result.candidates {
+    any exception: Exception? {
+      may_start(letters, exception, exception_for) and it.is_reading(grammar, letters, exception)
+    }
+  }
 
   word = letters_of(text)
   search(grammar, word, first_leads(word, exception_for))
@@ -61,8 +104,20 @@ fn search(grammar: Grammar, word: [Char], starts: [Lead]) -> Spellings {
   claim result.is_cut_short
     or every it in starts { result.has_every_reading(grammar, word, it.exception) }
 
+  claim every it in result.candidates {
+    any start in starts { it.is_reading(grammar, word, start.exception) }
+  }
+
   var leads = copy starts, found = List<Candidate>(), gave_up = false
   for turn in 0..max_readings {
+    invariant every it in leads {
+      any start in starts { it.exception == start.exception }
+    }
+
+    invariant every it in found {
+      any start in starts { it.is_reading(grammar, word, start.exception) }
+    }
+
     invariant gave_up or leads.size > max_readings - turn or every it in starts {
       every picks: List<Int> {
         is_accounted_for(grammar, word, it.exception, picks, found, leads)
@@ -106,12 +161,28 @@ fn search(grammar: Grammar, word: [Char], starts: [Lead]) -> Spellings {
 // general rules come last.
 fn first_leads(word: [Char], exception_for: fn(Str) -> (Text, Text)?) -> List<Lead> {
   claim every it in result { it.picks.is_empty() }
-  claim any it in result { it.exception is none }
+  claim every it in result { may_start(word, it.exception, exception_for) }
+  claim every exception: Exception? {
+    if may_start(word, exception, exception_for) {
+      any it in result { it.exception == exception }
+    }
+  }
 
   var leads: List<Lead> = [Lead { exception: none }], covers = 0
   while covers < word.size {
+    invariant 0 <= covers <= word.size
+    invariant every it in leads {
+      it.picks.is_empty() and may_start(word, it.exception, exception_for)
+    }
+
+    invariant every exception: Exception? {
+      if may_start(word, exception, exception_for) and (exception?.covers else 0) <= covers {
+        any it in leads { it.exception == exception }
+      }
+    }
+
     covers = next_joint(word, covers + 1)
-    (id, spelling) = exception_for(Text.from_chars(word[..covers])) else continue
+    (id, spelling) = exception_for(text_of(word[..covers])) else continue
     leads.insert(0, Lead { exception: Exception { id, covers, letters: letters_of(spelling) } })
   }
 
