@@ -52,11 +52,25 @@ pub fn approved_ids(entries: Entries) -> List<Text> {
   entries.all_with_key(it => it.status, Status.approved.name).keys()
 }
 
-// The ids of the approved entries for a word, however it was typed.
-pub fn approved_for(entries: Entries, word: Str) -> List<Text> {
-  entries.all_with_key(it => it.approved_word, normalized(word)).keys()
+// The id and the spelling of an approved entry for a word that has been normalized.
+pub fn approved_for(entries: Entries, word: Str) -> (Text, Text)? {
+  claim match result {
+    some((id, spelling)) =>
+      entries.row(id) is some(row) and row.is_approved_for(word) and row.spelling == spelling
+    none => every id: Text {
+      not (entries.row(id) is some(row) and row.is_approved_for(word))
+    }
+  }
+
+  id = try entries.all_with_key(it => it.approved_word, word).keys().first()
+  (id, (entries.get(id) else panic("an index only has stored rows")).spelling)
 }
 
+pub spec fn Entry.is_approved_for(self, normalized_word: Str) -> Bool {
+  @approved is not none and @withdrawn is none and normalized(@word) == normalized_word
+}
+
+// How many entries are approved for a word, however it was typed.
 pub fn approved_count_for(entries: Entries, word: Str) -> Int {
   entries.count_by(it => it.approved_word, normalized(word))
 }

@@ -30,6 +30,16 @@ pub fn text_of(letters: [Char]) -> Text {
   Text.from_chars(letters)
 }
 
+pub proof fn same_chars(a: Str, b: Str) {
+  claim if chars_of(a) == chars_of(b) { a == b }
+
+  prove utf8_chars(a) == a.char_list().map(it => Int(u32(it))) and a.char_list() == chars_of(a)
+  prove utf8_chars(b) == b.char_list().map(it => Int(u32(it))) and b.char_list() == chars_of(b)
+
+  unicode.utf8_round_trips_text(a)
+  unicode.utf8_round_trips_text(b)
+}
+
 // Hyphens divide a word into its stem and its suffixes. This returns the position of the first one
 // from `start` on, or the word's size if there's none.
 pub fn next_joint(word: [Char], start: Int) -> Int {
@@ -48,6 +58,14 @@ test normalized {
   "Mongγol"     => "mongγol"
   "KO\u{308}ke" => "köke"
   "Өдөр"        => "өдөр"
+}
+
+// An exception is found by the start of a normalized word, which isn't normalized again.
+test "a stem is normalized alike, with or without its suffixes" (stem: Text, suffix: Text) {
+  (last, first) = (each("", "Σ", "O\u{308}", "İ"), each("", "Σ", "\u{308}"))
+  (a, b) = (stem + last, first + suffix)
+  expect normalized("{a}-{b}") == "{normalized(a)}-{normalized(b)}"
+  expect normalized(normalized(a)) == normalized(a)
 }
 
 expect "абвгдеёжзийклмноөпрстуүфхцчшщъыьэюя -".char_list().all(letter => is_spelling_letter(letter))

@@ -320,6 +320,16 @@ test "an exception outranks the rules from its approval until its withdrawal" wi
   })
 }
 
+test "the longest exception comes first, however its word is typed" with scenarios {
+  with_server(() => {
+    bat = first_scholar()
+    _ = approved(bat, "/exceptions", "Ö".repeat(32), "Ө".repeat(64))
+    expect best(bat, "o\u{308}".repeat(32)) == "{"ө".repeat(64)} by exception"
+    expect best(bat, "ö".repeat(32) + "-TÜR") == "{"ө".repeat(64)}т by stem_exception"
+    expect best(bat, "ö".repeat(33)).ends_with(" by rules")
+  })
+}
+
 test "when two exceptions for a word are approved at once, only one takes effect" with scenarios {
   with_server(() => {
     (bat, spellings) = (first_scholar(), ["тэнгэр", "тэнгэрь"])

@@ -33,6 +33,12 @@ spec fn Reader.reading(self) -> Reading {
 
 pub spec fn sizes_of(forks: [Fork]) -> [Int] { forks.map(fork => fork.costs.size) }
 
+spec fn is_whole(exception: Exception?, word: [Char]) -> Bool {
+  exception is some(it) and it.covers == word.size and it.letters.size <= max_letters
+}
+
+spec fn Reader.is_excepted(self) -> Bool { @reading().is_only(@derivation.letters) }
+
 spec fn Reader.has_picked_well(self) -> Bool { @reading().is_picked_by(@picks) }
 
 spec fn Reader.continues(self, earlier: Reader) -> Bool {
@@ -53,6 +59,9 @@ pub fn attempt(grammar: Grammar, word: [Char], exception: Exception?, picks: [In
       and sizes_of(result.forks) == wanted.forks
   }
 
+  // An exception for the whole word is never given up, unless it's too long itself.
+  claim if is_whole(exception, word) { result.derivation is not none }
+
   waiting = word.size - (exception?.covers else next_joint(word, 0))
   var reader = Reader { derivation: Derivation(word), waiting, picks }
   reader.run(grammar, exception) catch _ {
@@ -72,6 +81,8 @@ fn Reader.run(edit self, grammar: Grammar, exception: Exception?) {
     @reading() == allowed.reading(grammar, @derivation.word, exception, @picks)
   }
 
+  claim if is_whole(exception, @derivation.word) and (old @derivation.steps).is_empty() { succeeds }
+
   if exception is some(stem) {
     _ = @write(0, stem.covers, [Output { letters: stem.letters, cost: 0 }], :exception, stem.id)
   } else {
@@ -90,6 +101,7 @@ fn Reader.run(edit self, grammar: Grammar, exception: Exception?) {
     @picks,
   )
   while @waiting > 0 {
+    invariant if is_whole(exception, @derivation.word) { @waiting == 0 and @is_excepted() }
     invariant @continues(old self)
     invariant allowed.suffixed(@reading(), grammar.endings, @picks) == suffixed
 
@@ -97,6 +109,7 @@ fn Reader.run(edit self, grammar: Grammar, exception: Exception?) {
   }
 
   for done, rule in grammar.harmonies {
+    invariant if is_whole(exception, @derivation.word) { @is_excepted() }
     invariant @continues(old self)
     invariant @reading() == allowed.all_harmonized(suffixed, grammar.harmonies[..done])
 
@@ -162,9 +175,11 @@ fn Reader.harmonize(edit self, rule: VowelRule) {
   spec wanted = allowed.harmonized((old self).reading(), rule, 0)
   claim @continues(old self)
   claim if succeeds { @reading() == wanted }
+  claim if (old self).is_excepted() { succeeds and @is_excepted() }
 
   var at = 0
   while at < @derivation.letters.size {
+    invariant if (old self).is_excepted() { @is_excepted() }
     invariant at >= 0 and @continues(old self)
     invariant allowed.harmonized(@reading(), rule, at) == wanted
 

@@ -1,6 +1,8 @@
 // Spells words by the rules and exceptions that are in force in a State.
 import ./entry { Entries }
 import ./grammar { Grammar }
+import ./letters { letters_of, normalized }
+import ./reader
 import ./spelling { Spellings }
 import ./state { State }
 
@@ -15,8 +17,15 @@ pub fn Speller.new(state: State) -> Speller {
 }
 
 pub fn Speller.spell(self, text: Str) -> Spellings {
-  spelling.spell(@grammar, text, word => {
-    id = try entry.approved_for(@exceptions, word).first()
-    (id, (@exceptions.get(id) else panic("an index only has stored rows")).spelling)
-  })
+  // If the word has an approved exception, however either was typed, the answer begins with it.
+  claim if letters_of(text).size > 0
+      and entry.approved_for(@exceptions, normalized(text)) is some((_, spelled))
+      and letters_of(spelled).size <= reader.max_letters {
+    result.begins_with_exception(letters_of(spelled))
+  }
+
+  claim result.is_cut_short or result.has_every_reading(@grammar, letters_of(text), none)
+  claim every it in result.candidates { it.derivation.word == letters_of(text) }
+
+  spelling.spell(@grammar, text, word => entry.approved_for(@exceptions, word))
 }

@@ -4,7 +4,7 @@ part proofs/spelling
 import ./allowed
 import ./derivation { Derivation }
 import ./grammar { Grammar }
-import ./letters { chars_of, letters_of, next_joint, text_of }
+import ./letters { chars_of, letters_of, next_joint, normalized, same_chars, text_of }
 import ./reader { Exception, Fork }
 
 // The number of readings doubles with each fork, so only this many are worked out.
@@ -75,9 +75,44 @@ pub spec fn may_start(
     and it.letters == letters_of(spelling)
 }
 
+spec fn is_longest(
+  word: [Char],
+  exception: Exception?,
+  exception_for: fn(Str) -> (Text, Text)?,
+) -> Bool {
+  may_start(word, exception, exception_for) and every other: Exception? {
+    if may_start(word, other, exception_for) {
+      (other?.covers else 0) <= (exception?.covers else 0)
+    }
+  }
+}
+
+// The first candidate has these letters, and an exception for the whole word wrote them all.
+pub spec fn Spellings.begins_with_exception(self, letters: [Char]) -> Bool {
+  @candidates.first() is some(best)
+    and best.excepted == best.derivation.word.size
+    and chars_of(best.spelling) == letters
+    and every writer in best.derivation.writers { writer is some(:exception) }
+}
+
 // `exception_for` gives the id and the spelling of a normalized word's approved exception.
 pub fn spell(grammar: Grammar, text: Str, exception_for: fn(Str) -> (Text, Text)?) -> Spellings {
   spec letters = letters_of(text)
+
+  // An exception for the whole word comes first, whatever the rules are.
+  claim if letters.size > 0
+      and exception_for(normalized(text)) is some((_, spelling))
+      and letters_of(spelling).size <= reader.max_letters {
+    result.begins_with_exception(letters_of(spelling))
+  }
+
+  // So does a reading from the longest exception for its stem, unless that reading is given up.
+  claim every exception: Exception? {
+    if is_longest(letters, exception, exception_for)
+        and reader.attempt(grammar, letters, exception, []).derivation is not none {
+      result.candidates.first()?.excepted == some(exception?.covers else 0)
+    }
+  }
 
   // Every reading is listed, by the general rules and by each exception, or the list is cut short.
   claim result.is_cut_short or every exception: Exception? {
@@ -94,7 +129,29 @@ pub fn spell(grammar: Grammar, text: Str, exception_for: fn(Str) -> (Text, Text)
   }
 
   word = letters_of(text)
-  search(grammar, word, first_leads(word, exception_for))
+  starts = first_leads(word, exception_for)
+  prove if word.size > 0 { text_of(word) == normalized(text) } by {
+    same_chars(text_of(word), normalized(text))
+  }
+
+  prove is_longest(word, starts[0].exception, exception_for)
+  proof whole_word_exception(grammar, word, starts[0].exception, exception_for)
+  spellings = search(grammar, word, starts)
+  prove if starts[0].exception is some(whole)
+      and whole.covers == word.size
+      and whole.letters.size <= reader.max_letters {
+    spellings.begins_with_exception(whole.letters)
+  } by {
+    prove reader.attempt(grammar, word, starts[0].exception, []).derivation is not none
+    prove spellings.candidates.size > 0 and spellings.candidates[0].excepted == word.size
+    prove every it in starts {
+      if it.excepted() == word.size { it.exception == starts[0].exception }
+    }
+
+    prove spellings.candidates[0].is_reading(grammar, word, starts[0].exception)
+  }
+
+  spellings
 }
 
 // Works out the best readings first, so none that's left out rests on a longer exception than one
@@ -108,8 +165,28 @@ fn search(grammar: Grammar, word: [Char], starts: [Lead]) -> Spellings {
     any start in starts { it.is_reading(grammar, word, start.exception) }
   }
 
+  claim if starts.first() is some(start) {
+    reader.attempt(grammar, word, start.exception, []) returns _
+  }
+
+  claim if starts.first() is some(start)
+      and reader.attempt(grammar, word, start.exception, []).derivation is not none {
+    result.candidates.first() is some(best) and best.excepted >= start.excepted()
+  }
+
   var leads = copy starts, found = List<Candidate>(), gave_up = false
   for turn in 0..max_readings {
+    invariant if turn == 0 { leads == starts }
+    invariant if turn > 0 and starts.first() is some(start) {
+      reader.attempt(grammar, word, start.exception, []) returns _
+    }
+
+    invariant if turn > 0
+        and starts.first() is some(start)
+        and reader.attempt(grammar, word, start.exception, []).derivation is not none {
+      any it in found { it.excepted == start.excepted() }
+    }
+
     invariant every it in leads {
       any start in starts { it.exception == start.exception }
     }
@@ -160,7 +237,11 @@ fn search(grammar: Grammar, word: [Char], starts: [Lead]) -> Spellings {
 // An exception may cover the stem and any number of its suffixes. The longest comes first, and the
 // general rules come last.
 fn first_leads(word: [Char], exception_for: fn(Str) -> (Text, Text)?) -> List<Lead> {
-  claim every it in result { it.picks.is_empty() }
+  claim result.size > 0 and every it in result {
+    it.picks.is_empty() and it.excepted() <= result[0].excepted()
+  }
+
+  claim if word.size > 0 { text_of(word) returns _ }
   claim every it in result { may_start(word, it.exception, exception_for) }
   claim every exception: Exception? {
     if may_start(word, exception, exception_for) {
@@ -170,7 +251,9 @@ fn first_leads(word: [Char], exception_for: fn(Str) -> (Text, Text)?) -> List<Le
 
   var leads: List<Lead> = [Lead { exception: none }], covers = 0
   while covers < word.size {
-    invariant 0 <= covers <= word.size
+    invariant if 0 < covers <= word.size { text_of(word[..covers]) returns _ }
+    invariant 0 <= covers <= word.size and leads.size > 0
+    invariant every it in leads { it.excepted() <= leads[0].excepted() <= covers }
     invariant every it in leads {
       it.picks.is_empty() and may_start(word, it.exception, exception_for)
     }
@@ -232,7 +315,9 @@ fn Candidate.rank(self) -> (Int, Int, Int) { (-@excepted, @cost, @uncovered.size
 fn ranked(take found: List<Candidate>) -> List<Candidate> {
   // No spelling is lost or made up.
   claim every one in old found {
-    any kept in result { kept.spelling == one.spelling }
+    any kept in result {
+      kept.spelling == one.spelling and kept.excepted >= one.excepted
+    }
   }
 
   claim every kept in result { (old found).has(kept) }

@@ -66,3 +66,33 @@ proof fn suffixed_is_alike(now: Reading, endings: [Ending], a: [Int], b: [Int], 
     suffixed_is_alike(with_suffix(now, endings, a), endings, a, b, fork)
   }
 }
+
+// The reading has just these letters, and an exception wrote them all.
+pub spec fn Reading.is_only(self, letters: [Char]) -> Bool {
+  @letters == letters and every writer in @writers { writer is some(:exception) }
+}
+
+pub proof fn exception_stands(grammar: Grammar, word: [Char], exception: Exception, picks: [Int]) {
+  require exception.covers == word.size
+  claim reading(grammar, word, exception, picks).is_only(exception.letters)
+
+  all_harmony_spares(stemmed(grammar, word, exception, picks), grammar.harmonies)
+}
+
+proof fn all_harmony_spares(now: Reading, rules: [VowelRule]) {
+  require now.is_only(now.letters)
+  claim all_harmonized(now, rules) == now
+
+  if rules.last() is some(last) {
+    all_harmony_spares(now, rules[..rules.size - 1])
+    harmony_spares(now, last, 0)
+  }
+}
+
+proof fn harmony_spares(now: Reading, rule: VowelRule, at: Int) {
+  require now.is_only(now.letters)
+  claim harmonized(now, rule, at) == now
+  decreases now.letters.size - at
+
+  if 0 <= at < now.letters.size { harmony_spares(now, rule, at + 1) }
+}

@@ -109,3 +109,36 @@ proof fn turn_loses_nothing(
     branches_go_on(grammar, word, leads[0], branches, picks)
   }
 }
+
+// An exception for the whole word is the longest, and no rule changes what it writes.
+proof fn whole_word_exception(
+  grammar: Grammar,
+  word: [Char],
+  longest: Exception?,
+  exception_for: fn(Str) -> (Text, Text)?,
+) {
+  require word.size <= 1 << 48, is_longest(word, longest, exception_for)
+  claim if word.size > 0 and exception_for(text_of(word)) is some((_, spelling)) {
+    longest is some(it)
+      and it.covers == word.size
+      and it.letters == letters_of(spelling)
+      and every picks: List<Int> {
+        allowed.reading(grammar, word, longest, picks).is_only(it.letters)
+      }
+  }
+
+  if word.size > 0 and exception_for(text_of(word)) is some((id, spelling)) {
+    prove may_start(
+      word,
+      Exception { id, covers: word.size, letters: letters_of(spelling) },
+      exception_for,
+    )
+    if longest is some(it) {
+      prove every picks: List<Int> {
+        allowed.reading(grammar, word, longest, picks).is_only(it.letters)
+      } by {
+        allowed.exception_stands(grammar, word, it, picks)
+      }
+    }
+  }
+}
