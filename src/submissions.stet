@@ -5,7 +5,7 @@ import server/http { Created, Reply, Request, Response }
 import server/verbs { Verbs }
 import ./access { Cataloger }
 import ./answer { Answer }
-import ./letters { Word }
+import ./letters { letters_of, Word }
 import ./paging { Page, Wanted }
 import ./speller { Speller }
 import ./spelling { max_readings }
@@ -24,6 +24,16 @@ type CandidateCount = Int where 1 <= it <= max_readings
 data HowMany is http.Query { limit: CandidateCount = 10 }
 
 fn answer_for(state: State, text: Str, wanted: HowMany) -> Answer {
+  spec all = Speller(state).spell(text)
+
+  // Whatever is sent can be followed from the word that was asked about.
+  claim every choice in result.candidates { choice.follows_from(letters_of(text)) }
+
+  // It's the best of the speller's candidates, in order, and it's all of them unless it says so.
+  claim result.candidates.size == min(wanted.limit, all.candidates.size)
+  claim every at, choice in result.candidates { choice.shows(all.candidates[at].derivation) }
+  claim result.cut_short == (all.is_cut_short or wanted.limit < all.candidates.size)
+
   Answer(state.revision(), Speller(state).spell(text).limited_to(wanted.limit))
 }
 
