@@ -386,6 +386,71 @@ const small_rulebook = `
     {"name":"i","vowels":"ы","agree":[{"after":"э","to":"ий"}]}]}
   `
 
+type Sample = qo | qo_un | ta
+
+type Action =
+  | toggle_example(Sample)
+  | toggle_exception(Sample)
+  | edit_rule(Bool)
+  | restore_rulebook
+  | lose_power
+
+type Actions = List<Action> where it.size <= 10
+
+fn Sample.word(self) -> Text { @name.replace("_", "-") }
+
+// Approves an entry for the word, or withdraws the one that it has. `ids` has the approved ones.
+fn toggle(scholar: TestClient, list: Str, edit ids: Map<Text, Text>, word: Str) -> Reply {
+  if ids.swap_remove(word) is some(id) { return scholar.post("{list}/{id}/withdraw", "") }
+  id = propose(scholar, list, word, "хо").text_at("id")
+  ids[word] = id
+  scholar.post("{list}/{id}/approve", "")
+}
+
+// A replay runs on a trial copy of the rules, and this compares it with the ones that are in force.
+test "a report names just the approved examples whose answers a cataloger sees change" (
+  actions: Actions,
+) with scenarios {
+  set_time_limit(120s)
+  with_server(() => {
+    bat = sign_up("bat", :scholar)
+    var examples = Map<Text, Text>(), exceptions = Map<Text, Text>()
+    for sample in Sample.all { _ = toggle(bat, "/examples", edit examples, sample.word()) }
+    for action in [Action.restore_rulebook] + actions {
+      before =
+        Map.of(examples.keys(), word => (word, spell(bat, word).json_at("answer.candidates")))
+      report = match action {
+        :toggle_example(sample) => {
+          expect toggle(bat, "/examples", edit examples, sample.word()).status() == 200
+          continue
+        }
+        :toggle_exception(sample) => toggle(bat, "/exceptions", edit exceptions, sample.word())
+        :edit_rule(is_back) =>
+          put_rule(bat, "q", if is_back { "х" } else { "к" }, "base={revision(bat)}")
+        :restore_rulebook => put_rulebook(bat, small_rulebook)
+        :lose_power => {
+          power_loss()
+          start([])
+          continue
+        }
+      }
+
+      changed = examples.keys()
+        .filter(word => spell(bat, word).json_at("answer.candidates") != before[word])
+      reported = List.filled_by(
+        report.int_at("changes.items.size"),
+        at => report.text_at("changes.items.{at}.word"),
+      )
+      expect reported.sorted() == changed.sorted()
+      expect report.int_at("tally.replayed") == examples.size
+      expect report.int_at("tally.changed") == changed.size
+      expect report.int_at("tally.passing") == examples.keys()
+        .count(word => spell(bat, word).text_at("answer.candidates.0.marked") == "хо")
+      expect bat.get("/revisions/{revision(bat)}").body == report.body
+    }
+  })
+}
+
 fn set_up_customer(name: Str) -> Customer {
   (scholar, cataloger) = (sign_up(name, :scholar), sign_up("{name}-cataloger", :cataloger))
   visitor = sign_up("{name}-visitor", :visitor)
