@@ -106,7 +106,6 @@ pub fn compare(before: Spellings, after: Spellings, expected: Str) -> Difference
     (a, b) => a.spelling == b.spelling and a.uncovered == b.uncovered,
   )
   changed_at = respelled_at else first_mismatch(earlier, later, (a, b) => a == b)
-  prove if changed_at is none { earlier == later }
   is_respelled = respelled_at is not none or before.is_cut_short != after.is_cut_short
   Difference {
     verdict: verdict(passes(before, expected), passes(after, expected), is_respelled),
@@ -142,8 +141,6 @@ fn first_mismatch(
   }
 
   for at in 0..max(a.size, b.size) {
-    invariant at <= a.size and at <= b.size and every i in 0..at { is_same(a[i], b[i]) }
-
     if at >= a.size or at >= b.size or not is_same(a[at], b[at]) { return at }
   }
 

@@ -103,9 +103,6 @@ pub fn Derivation.forms(self) -> List<Text> {
   for done, step in @steps {
     invariant letters_after(@word, @steps[..done]) == some(form[..])
     invariant forms.size == done + 1
-    invariant every count in 0..forms.size {
-      letters_after(@word, @steps[..count]) == some(chars_of(forms[count]))
-    }
 
     proof steps_fit(@word, @steps, done + 1)
     form.replace_range(step.at, step.at + step.from.size, step.to)

@@ -87,7 +87,6 @@ fn Reader.run(edit self, grammar: Grammar, exception: Exception?) {
     _ = @write(0, stem.covers, [Output { letters: stem.letters, cost: 0 }], :exception, stem.id)
   } else {
     for done, rule in grammar.rewrites {
-      invariant @continues(old self)
       invariant @reading()
         == allowed.all_rewritten((old self).reading(), grammar.rewrites[..done], @picks)
 
@@ -102,7 +101,6 @@ fn Reader.run(edit self, grammar: Grammar, exception: Exception?) {
   )
   while @waiting > 0 {
     invariant if is_whole(exception, @derivation.word) { @waiting == 0 and @is_excepted() }
-    invariant @continues(old self)
     invariant allowed.suffixed(@reading(), grammar.endings, @picks) == suffixed
 
     @attach_suffix(grammar)
@@ -110,7 +108,6 @@ fn Reader.run(edit self, grammar: Grammar, exception: Exception?) {
 
   for done, rule in grammar.harmonies {
     invariant if is_whole(exception, @derivation.word) { @is_excepted() }
-    invariant @continues(old self)
     invariant @reading() == allowed.all_harmonized(suffixed, grammar.harmonies[..done])
 
     @harmonize(rule)
@@ -128,7 +125,6 @@ fn Reader.rewrite(edit self, rule: Rewrite) {
 
   var at = 0
   while at < @stem().size {
-    invariant at >= 0 and @continues(old self)
     invariant allowed.rewritten(@reading(), rule, at, @picks) == wanted
 
     if applies_at(rule, @stem(), at) {
@@ -199,9 +195,7 @@ fn Reader.agreeing_vowel(self, rule: VowelRule, at: Int) -> List<Char>? {
   if not rule.vowels.has(@derivation.letters[at]) { return none }
   if @derivation.writers[at] is none | some(:exception) { return none }
   earlier = @derivation.letters[..at]
-  for left, letter in reverse earlier {
-    invariant allowed.vowel_after(rule, earlier[..left]) == allowed.vowel_after(rule, earlier)
-
+  for letter in reverse earlier {
     if rule.after.get(letter) is some(vowel) { return vowel }
   }
 

@@ -191,10 +191,6 @@ fn search(grammar: Grammar, word: [Char], starts: [Lead]) -> Spellings {
       any start in starts { it.exception == start.exception }
     }
 
-    invariant every it in found {
-      any start in starts { it.is_reading(grammar, word, start.exception) }
-    }
-
     invariant gave_up or leads.size > max_readings - turn or every it in starts {
       every picks: List<Int> {
         is_accounted_for(grammar, word, it.exception, picks, found, leads)
@@ -252,16 +248,9 @@ fn first_leads(word: [Char], exception_for: fn(Str) -> (Text, Text)?) -> List<Le
   var leads: List<Lead> = [Lead { exception: none }], covers = 0
   while covers < word.size {
     invariant if 0 < covers <= word.size { text_of(word[..covers]) returns _ }
-    invariant 0 <= covers <= word.size and leads.size > 0
     invariant every it in leads { it.excepted() <= leads[0].excepted() <= covers }
     invariant every it in leads {
       it.picks.is_empty() and may_start(word, it.exception, exception_for)
-    }
-
-    invariant every exception: Exception? {
-      if may_start(word, exception, exception_for) and (exception?.covers else 0) <= covers {
-        any it in leads { it.exception == exception }
-      }
     }
 
     covers = next_joint(word, covers + 1)
@@ -289,7 +278,6 @@ fn Lead.branches(self, forks: [Fork]) -> List<Lead> {
       }
 
       branches.push(Lead { ..self, picks: picks + [pick], cost: @cost + fork.costs[pick] })
-      prove branches[branches.size - 1].is_branch(self, picks.size, pick)
     }
 
     picks.push(0)

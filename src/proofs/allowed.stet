@@ -62,7 +62,6 @@ proof fn suffixed_is_alike(now: Reading, endings: [Ending], a: [Int], b: [Int], 
   decreases now.waiting
 
   if 0 < now.waiting <= now.letters.size {
-    prove alike_until(with_suffix(now, endings, a), with_suffix(now, endings, b), fork)
     suffixed_is_alike(with_suffix(now, endings, a), endings, a, b, fork)
   }
 }

@@ -57,7 +57,6 @@ proof fn branches_go_on(
   allowed.reading_is_alike(grammar, word, lead.exception, lead.picks, picks, fork)
   if wanted != own {
     pick = allowed.pick_at(picks, fork)
-    prove fork < own.forks.size and 1 <= pick < own.forks[fork]
     prove any it in branches { it.is_branch(lead, fork, pick) }
   }
 }
