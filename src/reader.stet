@@ -22,6 +22,7 @@ pub data Attempt { derivation: Derivation?, forks: List<Fork> }
 type Reader { derivation: Derivation, waiting: Int, picks: [Int], forks: List<Fork> = [] }
 type TooLong {}
 
+// The reader's state, in the terms of allowed.stet.
 spec fn Reader.reading(self) -> Reading {
   Reading {
     letters: @derivation.letters,
@@ -33,6 +34,7 @@ spec fn Reader.reading(self) -> Reading {
 
 pub spec fn sizes_of(forks: [Fork]) -> [Int] { forks.map(fork => fork.costs.size) }
 
+// The exception covers the whole word, and fits in a reading.
 spec fn is_whole(exception: Exception?, word: [Char]) -> Bool {
   exception is some(it) and it.covers == word.size and it.letters.size <= max_letters
 }
@@ -41,6 +43,7 @@ spec fn Reader.is_excepted(self) -> Bool { @reading().is_only(@derivation.letter
 
 spec fn Reader.has_picked_well(self) -> Bool { @reading().is_picked_by(@picks) }
 
+// What every stage keeps: the word, the picks, and that each pick so far named an output.
 spec fn Reader.continues(self, earlier: Reader) -> Bool {
   @picks == earlier.picks
     and @derivation.word == earlier.derivation.word
@@ -194,8 +197,7 @@ fn Reader.agreeing_vowel(self, rule: VowelRule, at: Int) -> List<Char>? {
 
   if not rule.vowels.has(@derivation.letters[at]) { return none }
   if @derivation.writers[at] is none | some(:exception) { return none }
-  earlier = @derivation.letters[..at]
-  for letter in reverse earlier {
+  for letter in reverse @derivation.letters[..at] {
     if rule.after.get(letter) is some(vowel) { return vowel }
   }
 

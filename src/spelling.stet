@@ -137,6 +137,8 @@ pub fn spell(grammar: Grammar, text: Str, exception_for: fn(Str) -> (Text, Text)
   prove is_longest(word, starts[0].exception, exception_for)
   proof whole_word_exception(grammar, word, starts[0].exception, exception_for)
   spellings = search(grammar, word, starts)
+
+  // Only the first start covers the whole word, and it isn't given up, so it gave the best reading.
   prove if starts[0].exception is some(whole)
       and whole.covers == word.size
       and whole.letters.size <= reader.max_letters {
@@ -165,6 +167,7 @@ fn search(grammar: Grammar, word: [Char], starts: [Lead]) -> Spellings {
     any start in starts { it.is_reading(grammar, word, start.exception) }
   }
 
+  // The first start is always tried, and nothing with a shorter exception comes before it.
   claim if starts.first() is some(start) {
     reader.attempt(grammar, word, start.exception, []) returns _
   }
@@ -176,6 +179,7 @@ fn search(grammar: Grammar, word: [Char], starts: [Lead]) -> Spellings {
 
   var leads = copy starts, found = List<Candidate>(), gave_up = false
   for turn in 0..max_readings {
+    // The first turn goes to the first start, which has the longest exception.
     invariant if turn == 0 { leads == starts }
     invariant if turn > 0 and starts.first() is some(start) {
       reader.attempt(grammar, word, start.exception, []) returns _
@@ -191,6 +195,7 @@ fn search(grammar: Grammar, word: [Char], starts: [Lead]) -> Spellings {
       any start in starts { it.exception == start.exception }
     }
 
+    // No reading is lost, unless one was given up, or there are more leads than turns to take them.
     invariant gave_up or leads.size > max_readings - turn or every it in starts {
       every picks: List<Int> {
         is_accounted_for(grammar, word, it.exception, picks, found, leads)
