@@ -53,6 +53,12 @@ spec fn Parting.is_true_of(self, before: [Candidate], after: [Candidate]) -> Boo
   }
 }
 
+// It doesn't set a candidate beside itself.
+spec fn Parting.has_two_readings(self, before: [Candidate], after: [Candidate]) -> Bool {
+  (some(a), some(b)) = (@before, @after) else return true
+  before.get(a.rank - 1) != after.get(b.rank - 1)
+}
+
 spec fn Parting.describes(self, side: Branch, candidates: [Candidate]) -> Bool {
   candidate = candidates.get(side.rank - 1) else return false
   (word, steps) = (candidate.derivation.word, candidate.derivation.steps)
@@ -94,6 +100,7 @@ pub fn compare(before: Spellings, after: Spellings, expected: Str) -> Difference
   claim if result is some(it) and are_of_one_word(before.candidates, after.candidates) {
     match it.parted {
       some(parted) => parted.is_true_of(before.candidates, after.candidates)
+        and parted.has_two_readings(before.candidates, after.candidates)
       none => before.candidates == after.candidates
     }
   }
@@ -136,6 +143,7 @@ fn first_mismatch(
   b: [Candidate],
   is_same: fn(Candidate, Candidate) -> Bool,
 ) -> Int? {
+  claim if result is some(at) { a.get(at) != b.get(at) or not is_same(a[at], b[at]) }
   claim if result is none {
     a.size == b.size and every at in 0..a.size { is_same(a[at], b[at]) }
   }
@@ -151,6 +159,7 @@ fn first_mismatch(
 // up or down, so a reading that's gone or new is set beside its nearest relative instead.
 fn parting(before: [Candidate], after: [Candidate], at: Int) -> Parting {
   claim if are_of_one_word(before, after) { result.is_true_of(before, after) }
+  claim if before.get(at) != after.get(at) { result.has_two_readings(before, after) }
 
   if at < before.size and not after.has(before[at]) {
     return parting_of(before, at, after, nearest(after, before[at], at))

@@ -2,7 +2,7 @@
 import ./entry { Entries }
 import ./grammar { Grammar }
 import ./letters { letters_of, normalized }
-import ./reader
+import ./reader { Exception }
 import ./spelling { Spellings }
 import ./state { State }
 
@@ -24,8 +24,24 @@ pub fn Speller.spell(self, text: Str) -> Spellings {
     result.begins_with_exception(letters_of(spelled))
   }
 
-  claim result.is_cut_short or result.has_every_reading(@grammar, letters_of(text), none)
-  claim every it in result.candidates { it.derivation.word == letters_of(text) }
+  // Every reading is listed, by the general rules and by each exception, or the list is cut short.
+  claim result.is_cut_short or every exception: Exception? {
+    if @may_start(letters_of(text), exception) {
+      result.has_every_reading(@grammar, letters_of(text), exception)
+    }
+  }
+
+  // Nothing else is listed, so no exception is used before its approval or after its withdrawal.
+  claim every it in result.candidates {
+    any exception: Exception? {
+      @may_start(letters_of(text), exception)
+        and it.is_reading(@grammar, letters_of(text), exception)
+    }
+  }
 
   spelling.spell(@grammar, text, word => entry.approved_for(@exceptions, word))
+}
+
+spec fn Speller.may_start(self, word: [Char], exception: Exception?) -> Bool {
+  spelling.may_start(word, exception, stem => entry.approved_for(@exceptions, stem))
 }
