@@ -9,6 +9,9 @@
   the report says what broke. A scholar can preview an edit first.
 - SPEC.md doesn't say how a suffix is recognized. It's whatever follows a hyphen, so an ending that's
   written without one needs a rewrite rule, and a hyphenated compound needs an exception.
+- SPEC.md says that an exception outranks the rules, and sets no limit on a spelling. If suffixes
+  take a stem's exception past 256 letters or steps, that reading is given up like any other. The
+  general rules' readings may then come first, in a list that's cut short. Should they be withheld?
 - SPEC.md wants readers to find documents, but doesn't say how. Anyone, without signing in, can
   search the submissions that name a document. Should that be public?
 
@@ -20,7 +23,7 @@
 5. The steps that I'm shown really lead from my word to the spelling.
 6. No edit takes effect without a report of which approved examples it changed, and where their
    derivations parted.
-7. Only a scholar changes the rules, or approves an example or an exception.
+7. Only a scholar changes the rules, or approves an example or an exception. A withdrawal is final.
 
 ## Other rules
 - A word has 1 to 64 characters. It isn't trimmed, so a stray space is an uncovered letter.
@@ -33,7 +36,7 @@
 - If exceptions cover both a stem and that stem with a suffix, the longer one comes first. The
   general rules' readings still follow them.
 - An example's or an exception's spelling has to be Cyrillic, with any spaces or hyphens inside it.
-- A proposal isn't edited, and a withdrawal is final. To correct one, propose another.
+- A proposal isn't edited. To correct one, propose another.
 - To approve a second exception for a word, withdraw the first.
 - An example needn't pass to be approved. It passes if its spelling is first, with nothing uncovered.
 - An edit gets 409 `overtaken` if another edit, or a change to the approved examples, lands during
