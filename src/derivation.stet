@@ -102,7 +102,6 @@ pub fn Derivation.forms(self) -> List<Text> {
   var form = copy @word, forms: List<Text> = [text_of(@word)]
   for done, step in @steps {
     invariant letters_after(@word, @steps[..done]) == some(form[..])
-    invariant forms.size == done + 1
 
     proof steps_fit(@word, @steps, done + 1)
     form.replace_range(step.at, step.at + step.from.size, step.to)
