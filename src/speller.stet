@@ -24,6 +24,17 @@ pub fn Speller.spell(self, text: Str) -> Spellings {
     result.begins_with_exception(letters_of(spelled))
   }
 
+  // Otherwise it begins with a reading from its stem's longest exception, unless that's given up.
+  claim every exception: Exception? {
+    if @is_longest(letters_of(text), exception)
+        and reader.attempt(@grammar, letters_of(text), exception, []).derivation is not none {
+      result.candidates.first()?.excepted == some(exception?.covers else 0)
+    }
+  }
+
+  // All the way down the list, the general rules never come before an exception.
+  claim spelling.has_exceptions_first(result.candidates)
+
   // Every reading is listed, by the general rules and by each exception, or the list is cut short.
   claim result.is_cut_short or every exception: Exception? {
     if @may_start(letters_of(text), exception) {
@@ -44,4 +55,8 @@ pub fn Speller.spell(self, text: Str) -> Spellings {
 
 spec fn Speller.may_start(self, word: [Char], exception: Exception?) -> Bool {
   spelling.may_start(word, exception, stem => entry.approved_for(@exceptions, stem))
+}
+
+spec fn Speller.is_longest(self, word: [Char], exception: Exception?) -> Bool {
+  spelling.is_longest(word, exception, stem => entry.approved_for(@exceptions, stem))
 }

@@ -75,7 +75,7 @@ pub spec fn may_start(
     and it.letters == letters_of(spelling)
 }
 
-spec fn is_longest(
+pub spec fn is_longest(
   word: [Char],
   exception: Exception?,
   exception_for: fn(Str) -> (Text, Text)?,
@@ -93,6 +93,13 @@ pub spec fn Spellings.begins_with_exception(self, letters: [Char]) -> Bool {
     and best.excepted == best.derivation.word.size
     and chars_of(best.spelling) == letters
     and every writer in best.derivation.writers { writer is some(:exception) }
+}
+
+// No candidate comes before one with a longer exception, and the general rules have none.
+pub spec fn has_exceptions_first(candidates: [Candidate]) -> Bool {
+  every later in 0..candidates.size {
+    every earlier in 0..later { candidates[earlier].excepted >= candidates[later].excepted }
+  }
 }
 
 // `exception_for` gives the id and the spelling of a normalized word's approved exception.
@@ -113,6 +120,8 @@ pub fn spell(grammar: Grammar, text: Str, exception_for: fn(Str) -> (Text, Text)
       result.candidates.first()?.excepted == some(exception?.covers else 0)
     }
   }
+
+  claim has_exceptions_first(result.candidates)
 
   // Every reading is listed, by the general rules and by each exception, or the list is cut short.
   claim result.is_cut_short or every exception: Exception? {
@@ -166,6 +175,8 @@ fn search(grammar: Grammar, word: [Char], starts: [Lead]) -> Spellings {
   claim every it in result.candidates {
     any start in starts { it.is_reading(grammar, word, start.exception) }
   }
+
+  claim has_exceptions_first(result.candidates)
 
   // The first start is always tried, and nothing with a shorter exception comes before it.
   claim if starts.first() is some(start) {
@@ -316,9 +327,7 @@ fn ranked(take found: List<Candidate>) -> List<Candidate> {
   claim every kept in result { (old found).has(kept) }
 
   // Whatever the costs, the general rules never come before an exception.
-  claim every later in 0..result.size {
-    every earlier in 0..later { result[earlier].excepted >= result[later].excepted }
-  }
+  claim has_exceptions_first(result)
 
   var kept = List<Candidate>()
   for next in found.sorted_by(it => it.rank()) {
