@@ -40,6 +40,25 @@ test "a reading that's gone or new parts at the rule that was edited, whatever t
     == "respelled at тоm: 1.том by m, 3.тон by m"
 }
 
+fn parting_between(before: Spellings, after: Spellings) -> Text {
+  parted = compare(before, after, "том")?.parted else return "none"
+  "{parted.form}: {describe(parted.before)}, {describe(parted.after)}"
+}
+
+test "a reading that harmony merges with a better one parts at that harmony rule" {
+  harmony = `"harmony":[{"name":"h","vowels":"у","agree":[{"after":"т","to":"о"}]}],"rules"`
+  (apart, merged) = (spelled(book, "tom"), spelled(book.replace(`"rules"`, harmony), "tom"))
+  expect parting_between(apart, merged) == "тум: 2.тум ends, 1.том by h"
+  expect parting_between(merged, apart) == "тум: 1.том by h, 2.тум ends"
+}
+
+test "an exception that agrees with the rules parts from them at its own step" {
+  by_rules = spelled(book, "tom")
+  excepted = spelling.spell(grammar_of(book), "tom", _ => ("exception", "том"))
+  expect parting_between(by_rules, excepted) == "tom: 1.том by t, 1.том by exception"
+  expect parting_between(excepted, by_rules) == "tom: 1.том by exception, 1.том by t"
+}
+
 test "a reading with another spelling is shown ahead of a better one that only has other steps" {
   rule = `"name":"o","from":"o","to":"о","alternatives":[{"to":"у"`
   renamed = rule.replace(`"name":"o"`, `"name":"oh"`)
