@@ -340,3 +340,59 @@ test "after any edit, two derivations agree up to where they're said to part, an
     expect a.forms()[count] == parted.form and b.forms()[count] == parted.form
   }
 }
+
+// Adds one rule, suffix or harmony rule of the other rulebook, under the name "edited", or puts it
+// in the place of one that had that name.
+fn edited_books(edit rng: random.Rng, book: Rulebook, other: Rulebook) -> (Rulebook, Rulebook) {
+  var before = copy book, after = copy book
+  kind = rng.below(4)
+  if kind == 0 and other.harmony.first() is some(rule) {
+    after.harmony.insert(rng.below(book.harmony.size + 1), Harmony { ..rule, name: "edited" })
+  } else if kind == 1 and other.suffixes.first() is some(suffix) {
+    after.suffixes.insert(rng.below(book.suffixes.size + 1), Suffix { ..suffix, name: "edited" })
+  } else if other.rules.first() is some(rule) {
+    at = rng.below(book.rules.size + 1)
+    after.rules.insert(at, Rule { ..rule, name: "edited" })
+    if kind == 2 and other.rules.get(1) is some(was) {
+      before.rules.insert(at, Rule { ..was, name: "edited" })
+    }
+  }
+
+  (before, after)
+}
+
+// A list that's cut short may lack the reading that the edit led to.
+fn expect_blame_on_edit(before: spelling.Spellings, after: spelling.Spellings) {
+  if before.is_cut_short or after.is_cut_short { return }
+  for difference in [
+    comparison.compare(before, after, "аб"),
+    comparison.compare(after, before, "аб"),
+  ] {
+    parted = difference?.parted else continue
+    expect [parted.before, parted.after].any(side => side?.step?.rule == some("edited"))
+  }
+}
+
+test "after an edit of one rule or exception, derivations are said to part at that one" (
+  seed: u32,
+) {
+  var rng = random.new(seed)
+  for _ in 0..20 {
+    (book, other) = (random_rulebook(edit rng), random_rulebook(edit rng))
+    (before, after) = edited_books(edit rng, book, other)
+    word = draw(edit rng, "ab,bab,aab-a,ba-a-b")
+    expect_blame_on_edit(spelled(before, word), spelled(after, word))
+
+    // The exception's spelling is one that the rules give too, for the word or for its stem.
+    stem = if rng.below(2) == 0 { word[..] } else { word.cut('-').0 }
+    readings = spelled(book, stem).candidates
+    agreed = readings[rng.below(readings.size)].spelling
+    excepted = spelling.spell(grammar.compile(book), word, it => if it == stem {
+      some(("edited", copy agreed))
+    } else {
+      none
+    })
+
+    expect_blame_on_edit(spelled(book, word), excepted)
+  }
+}
