@@ -24,7 +24,8 @@ pub Outcome is Json { writes_null = true }
 pub data Parting { shared_steps: Int, form: Text, before: Branch?, after: Branch? }
 pub Parting is Json { writes_null = true }
 
-// `step` is none if this derivation ended where the other went on.
+// `step` is none if this derivation ended where the other went on. `rank` is its spelling's, which
+// may be listed with a better reading's steps.
 pub data Branch { rank: Int, spelling: Text, step: ShownStep? }
 pub Branch is Json { writes_null = true }
 
@@ -40,32 +41,50 @@ spec fn leads_with(spellings: Spellings, expected: Str) -> Bool {
     and best.uncovered.is_empty()
 }
 
-// Each side is a candidate that reaches `form` by the shared steps. Their next steps aren't shared.
-spec fn Parting.is_true_of(self, before: [Candidate], after: [Candidate]) -> Bool {
-  count = @shared_steps
-  match (@before, @after) {
-    (some(a), some(b)) => @describes(a, before)
-      and @describes(b, after)
-      and part_after(before[a.rank - 1].derivation.steps, after[b.rank - 1].derivation.steps, count)
-    (some(a), none) => @describes(a, before) and after.is_empty()
-    (none, some(b)) => @describes(b, after) and before.is_empty()
-    (none, none) => false
+spec fn has_reading(spellings: Spellings, reading: Candidate) -> Bool {
+  spellings.candidates.has(reading) or spellings.merged.has(reading)
+}
+
+// It sets an old reading beside a new one that differs from it. A side is none only if it has none.
+spec fn Parting.is_true_of(self, before: Spellings, after: Spellings) -> Bool {
+  any earlier: Candidate? {
+    any later: Candidate? {
+      may_show(before, earlier)
+        and may_show(after, later)
+        and earlier != later
+        and @compares(before, earlier, after, later)
+    }
   }
 }
 
-// It doesn't set a candidate beside itself.
-spec fn Parting.has_two_readings(self, before: [Candidate], after: [Candidate]) -> Bool {
-  (some(a), some(b)) = (@before, @after) else return true
-  before.get(a.rank - 1) != after.get(b.rank - 1)
+spec fn may_show(spellings: Spellings, reading: Candidate?) -> Bool {
+  it = reading else return spellings.candidates.is_empty()
+  has_reading(spellings, it)
 }
 
-spec fn Parting.describes(self, side: Branch, candidates: [Candidate]) -> Bool {
-  candidate = candidates.get(side.rank - 1) else return false
-  (word, steps) = (candidate.derivation.word, candidate.derivation.steps)
-  side.spelling == candidate.spelling
+// Each reading reaches `form` by the shared steps. Their next steps aren't shared.
+spec fn Parting.compares(
+  self,
+  before: Spellings,
+  earlier: Candidate?,
+  after: Spellings,
+  later: Candidate?,
+) -> Bool {
+  @describes(@before, earlier, before.candidates)
+    and @describes(@after, later, after.candidates)
+    and if earlier is some(a) and later is some(b) {
+      part_after(a.derivation.steps, b.derivation.steps, @shared_steps)
+    }
+}
+
+spec fn Parting.describes(self, shown: Branch?, reading: Candidate?, listed: [Candidate]) -> Bool {
+  (some(side), some(it)) = (shown, reading) else return shown is none and reading is none
+  (word, steps) = (it.derivation.word, it.derivation.steps)
+  side.spelling == it.spelling
+    and listed.get(side.rank - 1)?.spelling == some(it.spelling)
     and 0 <= @shared_steps <= steps.size
     and letters_after(word, steps[..@shared_steps]) == some(chars_of(@form))
-    and side.step == answer.shown_steps(candidate.derivation).get(@shared_steps)
+    and side.step == answer.shown_steps(it.derivation).get(@shared_steps)
 }
 
 spec fn part_after(a: [Step], b: [Step], count: Int) -> Bool {
@@ -74,9 +93,11 @@ spec fn part_after(a: [Step], b: [Step], count: Int) -> Bool {
     and (a.get(count) != b.get(count) or a == b)
 }
 
-spec fn are_of_one_word(before: [Candidate], after: [Candidate]) -> Bool {
-  every a in before {
-    every b in after { a.derivation.word == b.derivation.word }
+spec fn are_of_one_word(before: Spellings, after: Spellings) -> Bool {
+  every a: Candidate {
+    every b: Candidate {
+      if has_reading(before, a) and has_reading(after, b) { a.derivation.word == b.derivation.word }
+    }
   }
 }
 
@@ -87,7 +108,8 @@ pub fn passes(spellings: Spellings, expected: Str) -> Bool {
 }
 
 pub fn compare(before: Spellings, after: Spellings, expected: Str) -> Difference? {
-  claim (result is none) == (before == after)
+  claim (result is none)
+    == (before.candidates == after.candidates and before.is_cut_short == after.is_cut_short)
 
   // The verdict never hides that an example stopped passing, or says so when it didn't.
   claim if result is some(it) {
@@ -97,15 +119,14 @@ pub fn compare(before: Spellings, after: Spellings, expected: Str) -> Difference
   }
 
   // If any candidate changed, it says where two derivations parted.
-  claim if result is some(it) and are_of_one_word(before.candidates, after.candidates) {
+  claim if result is some(it) and are_of_one_word(before, after) {
     match it.parted {
-      some(parted) => parted.is_true_of(before.candidates, after.candidates)
-        and parted.has_two_readings(before.candidates, after.candidates)
+      some(parted) => parted.is_true_of(before, after)
       none => before.candidates == after.candidates
     }
   }
 
-  if before == after { return none }
+  if before.is_listed_like(after) { return none }
   (earlier, later) = (before.candidates, after.candidates)
   respelled_at = first_mismatch(
     earlier,
@@ -118,7 +139,7 @@ pub fn compare(before: Spellings, after: Spellings, expected: Str) -> Difference
     verdict: verdict(passes(before, expected), passes(after, expected), is_respelled),
     before: outcome(before, expected),
     after: outcome(after, expected),
-    parted: changed_at.map(at => parting(earlier, later, at)),
+    parted: changed_at.map(at => parting(before, after, at)),
   }
 }
 
@@ -156,56 +177,75 @@ fn first_mismatch(
 }
 
 // The lists first differ at `at`. The two candidates there may be unrelated, if one has only moved
-// up or down, so a reading that's gone or new is set beside its nearest relative instead.
-fn parting(before: [Candidate], after: [Candidate], at: Int) -> Parting {
-  claim if are_of_one_word(before, after) { result.is_true_of(before, after) }
-  claim if before.get(at) != after.get(at) { result.has_two_readings(before, after) }
-
-  if at < before.size and not after.has(before[at]) {
-    return parting_of(before, at, after, nearest(after, before[at], at))
-  }
-
-  if at < after.size and not before.has(after[at]) {
-    return parting_of(before, nearest(before, after[at], at), after, at)
-  }
-
-  parting_of(before, at, after, at)
-}
-
-// The candidate that shares the most steps with one that has position `at` in the other list.
-fn nearest(candidates: [Candidate], other: Candidate, at: Int) -> Int? {
-  claim (result is none) == candidates.is_empty()
-
-  List.filled_by(candidates.size, index => index).find_min_by(index => {
-    shared_count = shared_steps(candidates[index].derivation.steps, other.derivation.steps)
-    (-shared_count, index != at, candidates[index].spelling != other.spelling)
-  })
-}
-
-fn parting_of(before: [Candidate], before_at: Int?, after: [Candidate], after_at: Int?) -> Parting {
+// up or down, so a reading that's gone or new is set beside its nearest relative instead. Merged
+// readings count on both sides, or an edit that merges two would be blamed on the fork between
+// them.
+fn parting(before: Spellings, after: Spellings, at: Int) -> Parting {
   claim if are_of_one_word(before, after)
-      and (before_at is none) == before.is_empty()
-      and (after_at is none) == after.is_empty() {
+      and before.candidates.get(at) != after.candidates.get(at) {
     result.is_true_of(before, after)
   }
 
-  earlier = before_at.map(at => before[at].derivation)
-  later = after_at.map(at => after[at].derivation)
-  count = if earlier is some(a) and later is some(b) { shared_steps(a.steps, b.steps) } else { 0 }
+  (earlier, later) = (before.candidates + before.merged, after.candidates + after.merged)
+  if before.candidates.get(at) is some(gone) and not later.has(gone) {
+    return parting_of(before, gone, after, nearest(later, gone, at))
+  }
+
+  if after.candidates.get(at) is some(new) and not earlier.has(new) {
+    return parting_of(before, nearest(earlier, new, at), after, new)
+  }
+
+  parting_of(before, before.candidates[at], after, after.candidates[at])
+}
+
+// The reading that shares the most steps with one that has position `at` in the other list.
+fn nearest(readings: [Candidate], other: Candidate, at: Int) -> Candidate? {
+  claim (result is none) == readings.is_empty()
+  claim if result is some(it) { readings.has(it) }
+
+  found = try List.filled_by(readings.size, index => index).find_min_by(index => {
+    shared_count = shared_steps(readings[index].derivation.steps, other.derivation.steps)
+    (-shared_count, index != at, readings[index].spelling != other.spelling)
+  })
+
+  readings[found]
+}
+
+fn parting_of(
+  before: Spellings,
+  earlier: Candidate?,
+  after: Spellings,
+  later: Candidate?,
+) -> Parting {
+  claim if are_of_one_word(before, after)
+      and may_show(before, earlier)
+      and may_show(after, later)
+      and earlier != later {
+    result.is_true_of(before, after)
+  }
+
+  count = if earlier is some(a) and later is some(b) {
+    shared_steps(a.derivation.steps, b.derivation.steps)
+  } else {
+    0
+  }
+
   either = earlier else later else panic("one of the lists has the reading that changed")
   Parting {
     shared_steps: count,
-    form: either.forms()[count],
-    before: before_at.map(at => branch(before, at, count)),
-    after: after_at.map(at => branch(after, at, count)),
+    form: either.derivation.forms()[count],
+    before: earlier.map(it => branch(it, before.candidates, count)),
+    after: later.map(it => branch(it, after.candidates, count)),
   }
 }
 
-fn branch(candidates: [Candidate], at: Int, step: Int) -> Branch {
+fn branch(reading: Candidate, listed: [Candidate], step: Int) -> Branch {
+  at = listed.find_where(it => it.spelling == reading.spelling)
+    else panic("a reading is only merged with one that's listed")
   Branch {
     rank: at + 1,
-    spelling: candidates[at].spelling,
-    step: answer.shown_steps(candidates[at].derivation).get(step),
+    spelling: reading.spelling,
+    step: answer.shown_steps(reading.derivation).get(step),
   }
 }
 

@@ -315,6 +315,23 @@ fn spelled(book: Rulebook, word: Str) -> spelling.Spellings {
   spelling.spell(grammar.compile(book), word, _ => none)
 }
 
+// The shared steps of each reading that's as this side of the parting says.
+fn routes_to(
+  parted: comparison.Parting,
+  side: comparison.Branch,
+  spellings: spelling.Spellings,
+) -> List<List<ShownStep>> {
+  expect spellings.candidates[side.rank - 1].spelling == side.spelling
+  count = parted.shared_steps
+  (spellings.candidates + spellings.merged).filter_map(it => {
+    steps = answer.shown_steps(it.derivation)
+    fits = it.spelling == side.spelling
+      and it.derivation.forms().get(count) == some(parted.form)
+      and steps.get(count) == side.step
+    if fits { some(copy steps[..count]) } else { none }
+  })
+}
+
 test "after any edit, two derivations agree up to where they're said to part, and differ there" (
   seed: u32,
 ) {
@@ -333,11 +350,9 @@ test "after any edit, two derivations agree up to where they're said to part, an
     (before, after) = (spelled(book, word), spelled(edited, word))
     parted = comparison.compare(before, after, "аб")?.parted else continue
     (some(earlier), some(later)) = (parted.before, parted.after) else panic("a side is missing")
-    (a, b) =
-      (before.candidates[earlier.rank - 1].derivation, after.candidates[later.rank - 1].derivation)
-    count = parted.shared_steps
-    expect a.steps[..count] == b.steps[..count] and earlier.step != later.step
-    expect a.forms()[count] == parted.form and b.forms()[count] == parted.form
+    expect earlier.step != later.step
+    expect routes_to(parted, earlier, before)
+      .any(steps => routes_to(parted, later, after).has(steps))
   }
 }
 

@@ -37,7 +37,7 @@ spec fn is_true_change(
 }
 
 spec fn is_spelled_alike(word: Str, was: Speller, now: Speller) -> Bool {
-  was.spell(word) == now.spell(word)
+  was.spell(word).is_listed_like(now.spell(word))
 }
 
 pub fn run(before: State, after: State) -> Report {

@@ -23,7 +23,13 @@ pub type Candidate {
   claim @uncovered == @derivation.uncovered_positions()
 
 // `is_cut_short` means that the rules may allow a spelling that isn't among the candidates.
-pub data Spellings { candidates: List<Candidate>, is_cut_short: Bool }
+// `merged` has the readings that aren't listed because a better one has the same spelling.
+pub data Spellings { candidates: List<Candidate>, merged: List<Candidate>, is_cut_short: Bool }
+
+// Whether a cataloger would be sent the same answer.
+pub fn Spellings.is_listed_like(self, other: Spellings) -> Bool {
+  @candidates == other.candidates and @is_cut_short == other.is_cut_short
+}
 
 // A reading that's yet to be worked out. Its cost is already known, since it takes the usual
 // output, which is free, at every fork after its picks.
@@ -137,6 +143,13 @@ pub fn spell(grammar: Grammar, text: Str, exception_for: fn(Str) -> (Text, Text)
     }
   }
 
+  // A report may show a merged reading, so those are the word's own too.
+  claim every it in result.merged {
+    any exception: Exception? {
+      may_start(letters, exception, exception_for) and it.is_reading(grammar, letters, exception)
+    }
+  }
+
   word = letters_of(text)
   starts = first_leads(word, exception_for)
   prove if word.size > 0 { text_of(word) == normalized(text) } by {
@@ -173,6 +186,10 @@ fn search(grammar: Grammar, word: [Char], starts: [Lead]) -> Spellings {
     or every it in starts { result.has_every_reading(grammar, word, it.exception) }
 
   claim every it in result.candidates {
+    any start in starts { it.is_reading(grammar, word, start.exception) }
+  }
+
+  claim every it in result.merged {
     any start in starts { it.is_reading(grammar, word, start.exception) }
   }
 
@@ -243,7 +260,9 @@ fn search(grammar: Grammar, word: [Char], starts: [Lead]) -> Spellings {
     leads.truncate(max_readings)  // That's more than there are turns left, so some will remain.
   }
 
-  Spellings { candidates: ranked(found), is_cut_short: gave_up or not leads.is_empty() }
+  candidates = ranked(found)
+  merged = found.filter(it => not candidates.has(it))
+  Spellings { candidates, merged, is_cut_short: gave_up or not leads.is_empty() }
 }
 
 // An exception may cover the stem and any number of its suffixes. The longest comes first, and the
@@ -316,15 +335,15 @@ fn Lead.candidate(self, derivation: Derivation) -> Candidate {
 fn Candidate.rank(self) -> (Int, Int, Int) { (-@excepted, @cost, @uncovered.size) }
 
 // Sorts the candidates, and keeps the best of those that have the same spelling.
-fn ranked(take found: List<Candidate>) -> List<Candidate> {
+fn ranked(found: [Candidate]) -> List<Candidate> {
   // No spelling is lost or made up.
-  claim every one in old found {
+  claim every one in found {
     any kept in result {
       kept.spelling == one.spelling and kept.excepted >= one.excepted
     }
   }
 
-  claim every kept in result { (old found).has(kept) }
+  claim every kept in result { found.has(kept) }
 
   // Whatever the costs, the general rules never come before an exception.
   claim has_exceptions_first(result)
@@ -342,8 +361,10 @@ pub fn Spellings.limited_to(self, limit: Size) -> Spellings {
   claim result.candidates == @candidates[..min(limit, @candidates.size)]
   claim result.is_cut_short == (@is_cut_short or result.candidates.size < @candidates.size)
 
+  kept = @candidates.first_items(limit)
   Spellings {
-    candidates: @candidates.first_items(limit),
+    candidates: kept,
+    merged: @merged.filter(reading => kept.any(it => it.spelling == reading.spelling)),
     is_cut_short: @is_cut_short or @candidates.size > limit,
   }
 }
