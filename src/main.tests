@@ -81,6 +81,14 @@ test "only an admin gives a role, and it ends when it's taken away" with scenari
   })
 }
 
+test "a member who was made an admin by mistake can be demoted" with scenarios {
+  with_server(() => {
+    ann = sign_up("ann", :admin)
+    expect set_role(admin(), "ann", :cataloger) == 204
+    expect put_rulebook(ann, `{}`).status() == 403
+  })
+}
+
 test "a word has 1 to 64 characters" with scenarios {
   with_server(() => {
     ann = sign_up("ann", :cataloger)
