@@ -89,6 +89,23 @@ test "a member who was made an admin by mistake can be demoted" with scenarios {
   })
 }
 
+test "any role that can be given can be changed to any other, and its rights go with it"
+    with scenarios {
+  with_server(() => {
+    (root, ann, _) = (admin(), enter("/join", "ann"), enter("/join", "bat"))
+    for given in access.Role.all {
+      for role in access.Role.all {
+        expect set_role(root, "ann", given) == 204 and set_role(root, "ann", role) == 204
+        expect (spell(ann, "nom").status() == 200) == (role is not :visitor)
+        preview = ann.put("/rulebook?base=0&preview=true", `{}`)
+        expect (preview.status() == 200) == (role is :scholar | :admin)
+        expect (set_role(ann, "bat", :cataloger) == 204) == (role is :admin)
+        expect set_role(ann, "root", :visitor) == 403
+      }
+    }
+  })
+}
+
 test "a word has 1 to 64 characters" with scenarios {
   with_server(() => {
     ann = sign_up("ann", :cataloger)
