@@ -388,6 +388,15 @@ test "a reader finds a document by any finished spelling, until it's unlinked" w
   })
 }
 
+test "a reader finds a spelling that a suffix takes past 64 letters" with scenarios {
+  with_server(() => {
+    bat = first_scholar()
+    _ = approved(bat, "/exceptions", "nom", "о".repeat(64))
+    _ = bat.post("/submissions", `{"text":"nom-tur","document":"MS 1"}`)
+    expect found("о".repeat(64) + "т") == `[{"document":"MS 1","text":"nom-tur","rank":1}]`
+  })
+}
+
 test "respelling a word brings its answer and the search up to date" with scenarios {
   with_server(() => {
     bat = first_scholar()
