@@ -6,6 +6,7 @@ import server/request_search
 import server/scenarios { Reply, TestClient, anonymous, as_user, power_loss, start }
 import ./samples { sample_rulebook }
 import ./letters
+import ./reader
 
 fn with_server(scenario: fn()) {
   scenarios.run(main, settings: ["ADMIN_NAME=root", "ADMIN_PASSWORD=root password"], scenario)
@@ -394,6 +395,23 @@ test "a reader finds a spelling that a suffix takes past 64 letters" with scenar
     _ = approved(bat, "/exceptions", "nom", "о".repeat(64))
     _ = bat.post("/submissions", `{"text":"nom-tur","document":"MS 1"}`)
     expect found("о".repeat(64) + "т") == `[{"document":"MS 1","text":"nom-tur","rank":1}]`
+  })
+}
+
+test "a finished spelling of any length is found, however it's typed" with scenarios {
+  with_server(() => {
+    bat = sign_up("bat", :scholar)
+    book = `{"rules":[{"name":"a","from":"a","to":"й"},{"name":"b","from":"b","to":"ЙЙЙЙ"},`
+      + `{"name":"c","from":"c","to":"йййййййй"}]}`
+    expect put_rulebook(bat, book).status() == 200
+    for size in 1..=reader.max_letters {
+      word = "c".repeat(size / 8) + "b".repeat(size % 8 / 4) + "a".repeat(size % 4)
+      sent = json.object().put("text", word).put("document", "MS 1").finish()
+      spelling = bat.post("/submissions", sent).text_at("answer.candidates.0.marked")
+      expect spelling == "й".repeat(size)
+      expect found(spelling).contains(word)
+      expect found(spelling.replace("й", "И\u{306}")) == found(spelling)
+    }
   })
 }
 
