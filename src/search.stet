@@ -2,13 +2,16 @@
 import json { Json }
 import server/http { Anyone, Request }
 import server/verbs { Verbs }
-import ./letters { normalized, Word }
+import ./letters { letters_of, normalized }
 import ./paging { Page, Wanted }
+import ./reader { max_letters }
 import ./state { database, State }
 
 pub fn add_routes(edit router: http.Router<Text>) { router.read("GET /search", search) }
 
-data Sought is http.Query { spelling: Word }
+// It can be as long as any reading's, which is longer than a word or an entry's spelling.
+type AnySpelling = Text where 1 <= letters_of(it).size <= max_letters, "must have 1 to 256 letters"
+data Sought is http.Query { spelling: AnySpelling }
 
 // `rank` is the spelling's place among the word's candidates, counting from 1.
 data Hit is Json { document: Text, text: Text, rank: Int }
