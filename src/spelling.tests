@@ -82,13 +82,13 @@ test "an exception takes suffixes, and governs their vowels without losing its o
   expect listed(book, "o-a", [("o", "оа"), ("o-a", "оэ")]) == "оэ:0 оаа:0 оаад:9 оо:0 оод:9"
 }
 
-test "a stem's exception gives way only if its suffixes take it past 256 letters" {
+test "the general rules don't stand in for an exception that suffixes take past 256 letters" {
   book = `{"suffixes":[{"name":"s","forms":["-a"],"to":"` + "а".repeat(64) + `"}]}`
   fits = spelled(book, "o-a-a-a", [("o", "ө".repeat(64))])
   expect fits.candidates.map(it => it.excepted) == [1, 0] and not fits.is_cut_short
 
   too_long = spelled(book, "o-a-a-a-", [("o", "ө".repeat(64))])
-  expect too_long.candidates.map(it => it.excepted) == [0] and too_long.is_cut_short
+  expect too_long.candidates.is_empty() and too_long.is_cut_short
 }
 
 fn by_sample(word: Str) -> Text {
