@@ -24,7 +24,15 @@ pub fn Speller.spell(self, text: Str) -> Spellings {
     result.begins_with_exception(letters_of(spelled))
   }
 
-  // Otherwise it begins with a reading from its stem's longest exception, unless that's given up.
+  // Whatever is given up, nothing takes the place of the longest exception for the word or its
+  // stem.
+  claim every exception: Exception? {
+    if @is_longest(letters_of(text), exception) and result.candidates.first() is some(best) {
+      best.excepted == (exception?.covers else 0)
+    }
+  }
+
+  // There is such a first reading, unless its usual one is given up.
   claim every exception: Exception? {
     if @is_longest(letters_of(text), exception)
         and reader.attempt(@grammar, letters_of(text), exception, []).derivation is not none {

@@ -119,7 +119,15 @@ pub fn spell(grammar: Grammar, text: Str, exception_for: fn(Str) -> (Text, Text)
     result.begins_with_exception(letters_of(spelling))
   }
 
-  // So does a reading from the longest exception for its stem, unless that reading is given up.
+  // Whatever is given up, nothing takes the place of the longest exception for the word or its
+  // stem.
+  claim every exception: Exception? {
+    if is_longest(letters, exception, exception_for) and result.candidates.first() is some(best) {
+      best.excepted == (exception?.covers else 0)
+    }
+  }
+
+  // There is such a first reading, unless its usual one is given up.
   claim every exception: Exception? {
     if is_longest(letters, exception, exception_for)
         and reader.attempt(grammar, letters, exception, []).derivation is not none {
@@ -194,6 +202,10 @@ fn search(grammar: Grammar, word: [Char], starts: [Lead]) -> Spellings {
   }
 
   claim has_exceptions_first(result.candidates)
+
+  claim if starts.first() is some(start) and result.candidates.first() is some(best) {
+    best.excepted >= start.excepted()
+  }
 
   // The first start is always tried, and nothing with a shorter exception comes before it.
   claim if starts.first() is some(start) {
