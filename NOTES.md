@@ -9,9 +9,6 @@
   the report says what broke. A scholar can preview an edit first.
 - SPEC.md doesn't say how a suffix is recognized. It's whatever follows a hyphen, so an ending that's
   written without one needs a rewrite rule, and a hyphenated compound needs an exception.
-- SPEC.md says that an exception outranks the rules, and sets no limit on a spelling. If suffixes
-  take a stem's exception past 256 letters or steps, that reading is given up like any other. The
-  general rules' readings may then come first, in a list that's cut short. Should they be withheld?
 - SPEC.md wants readers to find documents, but doesn't say how. Anyone, without signing in, can
   search the submissions that name a document. Should that be public?
 

@@ -272,6 +272,11 @@ fn search(grammar: Grammar, word: [Char], starts: [Lead]) -> Spellings {
     leads.truncate(max_readings)  // That's more than there are turns left, so some will remain.
   }
 
+  // If the longest exception's readings were all given up, the ones that it overrules are withheld.
+  if starts.first() is some(start) and not found.any(it => it.excepted == start.excepted()) {
+    return Spellings { candidates: [], merged: [], is_cut_short: true }
+  }
+
   candidates = ranked(found)
   merged = found.filter(it => not candidates.has(it))
   Spellings { candidates, merged, is_cut_short: gave_up or not leads.is_empty() }
