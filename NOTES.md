@@ -11,6 +11,14 @@
   written without one needs a rewrite rule, and a hyphenated compound needs an exception.
 - SPEC.md wants readers to find documents, but doesn't say how. Anyone, without signing in, can
   search the submissions that name a document. Should that be public?
+- The search only knows a submission's kept candidates: 10, unless `?limit=` asked for more. A respell
+  without `?limit=` goes back to 10, and readers aren't told. Should all 64 be searchable?
+- A kept answer stays in the search after its exception is withdrawn or its rule is corrected, until
+  someone respells that one submission. Should an edit respell them all?
+- Deciding on an example isn't an edit, so it ignores `?preview=true`, and a withdrawal sent with
+  that is final. Should it be refused, or previewed?
+- If two readings have the same spelling, the cheaper one's marks are shown even if the other has
+  none, and the search then leaves it out. Should the one without marks be kept?
 
 ## What must always hold
 1. The text that I submitted is kept exactly as I sent it.
