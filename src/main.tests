@@ -429,6 +429,36 @@ test "respelling a word brings its answer and the search up to date" with scenar
   })
 }
 
+fn expect_preview_refused(reply: Reply) {
+  expect reply.status() == 400 and reply.text_at("field") == "preview"
+}
+
+test "a decision on an example refuses to be previewed" with scenarios {
+  with_server(() => {
+    bat = first_scholar()
+    qota = approved(bat, "/examples", "qota", "хот")
+    expect_preview_refused(bat.post("/examples/{qota}/withdraw?preview=true", ""))
+    expect bat.get("/examples").text_at("items.0.status") == "approved"
+
+    usun = propose(bat, "/examples", "usun", "ус").text_at("id")
+    expect_preview_refused(bat.post("/examples/{usun}/approve?preview=true", ""))
+    expect bat.get("/examples").text_at("items.1.status") == "proposed"
+    expect bat.post("/examples/{usun}/approve?preview=false", "").text_at("status") == "approved"
+  })
+}
+
+test "a submission, and the removal of its document, refuse to be previewed" with scenarios {
+  with_server(() => {
+    (bat, usun) = (first_scholar(), `{"text":"usun","document":"MS 1"}`)
+    expect_preview_refused(bat.post("/submissions?preview=true", usun))
+    expect bat.get("/submissions").int_at("items.size") == 0
+
+    id = bat.post("/submissions", usun).text_at("id")
+    expect_preview_refused(bat.delete("/submissions/{id}/document?preview=true"))
+    expect found("усан") == `[{"document":"MS 1","text":"usun","rank":2}]`
+  })
+}
+
 // This has every part of a rulebook, and is quick to apply.
 const small_rulebook = `
   {"classes":{"v":"ao"},"rules":[{"name":"q","from":"q","to":"х"},
