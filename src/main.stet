@@ -18,6 +18,11 @@ import ./search
 import ./state { database }
 import ./submissions
 
+// No route saves anything before it has read that its request isn't a preview.
+claim before saved_state.Database.write(_, _, _, _) inside http.run_route {
+  any http.has_read<revisions.Previewing>(_, _, asked) returned _ { not asked.preview }
+}
+
 fn add_routes(edit router: http.Router<Text>) {
   accounts.add_routes(edit router)
   history.add_routes(edit router)

@@ -459,6 +459,41 @@ test "a submission, and the removal of its document, refuse to be previewed" wit
   })
 }
 
+// The edit goes first, and what it makes of the value says what the other writes have to do.
+test "every other write goes ahead just when an edit with the same ?preview= is saved"
+    with scenarios {
+  value = each("true", "false", "", "1", "0", "on", "TRUE", "maybe", "false&preview=true")
+  with_server(() => {
+    (bat, ann) = (first_scholar(), enter("/join", "ann"))
+    (word, entry) = (`{"text":"nom","document":"MS 1"}`, `{"word":"nom","spelling":"ном"}`)
+    submission = bat.post("/submissions", word).text_at("id")
+    example = bat.post("/examples", entry).text_at("id")
+    _ = put_rule(bat, "m", "н", "base=1&preview={value}")
+    is_meant = revision(bat) == 2
+
+    (root, pages) =
+      (admin(), ["/submissions/{submission}", "/submissions", "/examples", "/exceptions"])
+    writes: List<(Text, Text, Text)> = [
+      ("POST", "/submissions", word),
+      ("POST", "/submissions/{submission}/respell", ""),
+      ("DELETE", "/submissions/{submission}/document", ""),
+      ("POST", "/examples", entry),
+      ("POST", "/exceptions", entry),
+      ("POST", "/examples/{example}/approve", ""),
+      ("POST", "/examples/{example}/withdraw", ""),
+      ("PUT", "/members/ann/role", `{"role":"cataloger"}`),
+    ]
+
+    for (method, path, body) in writes {
+      before = pages.flat_map(page => [bat.get(page).body, ann.get(page).body])
+      reply = root.call(method, "{path}?preview={value}", body)
+      if is_meant { expect reply.status() < 300 } else { expect_preview_refused(reply) }
+      expect (pages.flat_map(page => [bat.get(page).body, ann.get(page).body]) != before)
+        == is_meant
+    }
+  })
+}
+
 // This has every part of a rulebook, and is quick to apply.
 const small_rulebook = `
   {"classes":{"v":"ao"},"rules":[{"name":"q","from":"q","to":"х"},

@@ -44,7 +44,8 @@ fn show_rulebook(_: Cataloger, request: Request, wanted: AtRevision) -> Rulebook
 data EditOptions is http.Query { base: Size }
 
 // A preview gets the report, and saves nothing.
-data Previewing is http.Query { preview: Bool = false }
+pub data Previewing { preview: Bool = false }
+pub Previewing is http.Query
 
 type Edit = rulebook(Size, Rulebook) | rule(Size, Rule) | exception(Text, Decision)
 
