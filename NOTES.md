@@ -15,8 +15,6 @@
   without `?limit=` goes back to 10, and readers aren't told. Should all 64 be searchable?
 - A kept answer stays in the search after its exception is withdrawn or its rule is corrected, until
   someone respells that one submission. Should an edit respell them all?
-- Deciding on an example isn't an edit, so it ignores `?preview=true`, and a withdrawal sent with
-  that is final. Should it be refused, or previewed?
 - If two readings have the same spelling, the cheaper one's marks are shown even if the other has
   none, and the search then leaves it out. Should the one without marks be kept?
 
@@ -29,6 +27,7 @@
 6. No edit takes effect without a report of which approved examples it changed, and where their
    derivations parted.
 7. Only a scholar changes the rules, or approves an example or an exception. A withdrawal is final.
+8. A request marked as a preview never changes the rules, the catalog or a role.
 
 ## Other rules
 - A word has 1 to 64 characters. It isn't trimmed, so a stray space is an uncovered letter.

@@ -5,6 +5,7 @@ import server/http { Anyone, NoLimit, Request, Response, SignedIn }
 import server/members
 import server/verbs { Verbs }
 import ./access { Admin, Role }
+import ./preview { NoPreview }
 import ./state { database }
 
 pub fn add_routes(edit router: http.Router<Text>) {
@@ -33,7 +34,7 @@ fn log_out(caller: SignedIn<Text>, request: Request) -> Response {
 
 data NewRole is Json { role: Role }
 
-fn set_role(admin: Admin, request: Request, name: Str, new: NewRole) -> Response {
+fn set_role(admin: Admin, request: Request, _: NoPreview, name: Str, new: NewRole) -> Response {
   database.write(request, admin, (_, tx) => {
     member = error.found(tx.members.by_name(name))
     members.set_role(

@@ -12,6 +12,7 @@ import server/saved_state
 import ./access
 import ./accounts
 import ./history
+import ./preview { NoPreview, Previewing }
 import ./proposals
 import ./revisions
 import ./search
@@ -20,7 +21,8 @@ import ./submissions
 
 // No route saves anything before it has read that its request isn't a preview.
 claim before saved_state.Database.write(_, _, _, _) inside http.run_route {
-  any http.has_read<revisions.Previewing>(_, _, asked) returned _ { not asked.preview }
+  (any http.has_read<Previewing>(_, _, asked) returned _ { not asked.preview })
+    or any http.has_read<NoPreview>(_, _, asked) returned _ { not asked.preview }
 }
 
 fn add_routes(edit router: http.Router<Text>) {

@@ -459,37 +459,41 @@ test "a submission, and the removal of its document, refuse to be previewed" wit
   })
 }
 
+// The method, path and body of each write that isn't an edit, in an order in which they all work.
+fn other_writes(cataloger: TestClient, member: Str) -> List<(Text, Text, Text)> {
+  (word, entry) = (`{"text":"nom","document":"MS 1"}`, `{"word":"nom","spelling":"ном"}`)
+  submission = cataloger.post("/submissions", word).text_at("id")
+  example = cataloger.post("/examples", entry).text_at("id")
+  [
+    ("POST", "/submissions", word),
+    ("POST", "/submissions/{submission}/respell", ""),
+    ("DELETE", "/submissions/{submission}/document", ""),
+    ("POST", "/examples", entry),
+    ("POST", "/exceptions", entry),
+    ("POST", "/examples/{example}/approve", ""),
+    ("POST", "/examples/{example}/withdraw", ""),
+    ("PUT", "/members/{member}/role", `{"role":"cataloger"}`),
+  ]
+}
+
 // The edit goes first, and what it makes of the value says what the other writes have to do.
 test "every other write goes ahead just when an edit with the same ?preview= is saved"
     with scenarios {
   value = each("true", "false", "", "1", "0", "on", "TRUE", "maybe", "false&preview=true")
   with_server(() => {
-    (bat, ann) = (first_scholar(), enter("/join", "ann"))
-    (word, entry) = (`{"text":"nom","document":"MS 1"}`, `{"word":"nom","spelling":"ном"}`)
-    submission = bat.post("/submissions", word).text_at("id")
-    example = bat.post("/examples", entry).text_at("id")
+    (bat, ann, root) = (first_scholar(), enter("/join", "ann"), admin())
+    writes = other_writes(bat, "ann")
     _ = put_rule(bat, "m", "н", "base=1&preview={value}")
     is_meant = revision(bat) == 2
 
-    (root, pages) =
-      (admin(), ["/submissions/{submission}", "/submissions", "/examples", "/exceptions"])
-    writes: List<(Text, Text, Text)> = [
-      ("POST", "/submissions", word),
-      ("POST", "/submissions/{submission}/respell", ""),
-      ("DELETE", "/submissions/{submission}/document", ""),
-      ("POST", "/examples", entry),
-      ("POST", "/exceptions", entry),
-      ("POST", "/examples/{example}/approve", ""),
-      ("POST", "/examples/{example}/withdraw", ""),
-      ("PUT", "/members/ann/role", `{"role":"cataloger"}`),
-    ]
-
+    submission = bat.get("/submissions").text_at("items.0.id")
+    pages = ["/submissions/{submission}", "/submissions", "/examples", "/exceptions"]
     for (method, path, body) in writes {
       before = pages.flat_map(page => [bat.get(page).body, ann.get(page).body])
       reply = root.call(method, "{path}?preview={value}", body)
+      after = pages.flat_map(page => [bat.get(page).body, ann.get(page).body])
       if is_meant { expect reply.status() < 300 } else { expect_preview_refused(reply) }
-      expect (pages.flat_map(page => [bat.get(page).body, ann.get(page).body]) != before)
-        == is_meant
+      expect (after != before) == is_meant
     }
   })
 }
@@ -579,6 +583,10 @@ fn set_up_customer(name: Str) -> Customer {
   _ = cataloger.post("/submissions", `{"text":"qo","document":"MS 1"}`)
   _ = cataloger.get("/search?spelling={"хо".percent_encode()}")
   _ = put_rule(scholar, "q", "к", "base={revision(scholar)}")
+  for (method, path, body) in other_writes(cataloger, "{name}-cataloger") {
+    _ = admin().call(method, "{path}?preview=false", body)
+  }
+
   Customer {
     people: [scholar, cataloger, visitor],
     staff: [admin()],

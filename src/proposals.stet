@@ -8,6 +8,7 @@ import ./access { Cataloger, Scholar }
 import ./entry { Decision, Entries, Entry, Status }
 import ./letters { Spelling, Word }
 import ./paging { Page, Wanted }
+import ./preview { NoPreview }
 import ./rulebook { Note }
 import ./state { database, scholars_stamp, stamp, Stamp }
 
@@ -16,13 +17,8 @@ pub fn add_routes(edit router: http.Router<Text>) {
   router.read("GET /exceptions", list_exceptions)
   router.write("POST /examples", propose_example)
   router.read("GET /examples", list_examples)
-  router.write("POST /examples/:id/approve", (scholar: Scholar, request: Request, id: Str) => {
-    decide_example(scholar, request, id, :approve)
-  })
-
-  router.write("POST /examples/:id/withdraw", (scholar: Scholar, request: Request, id: Str) => {
-    decide_example(scholar, request, id, :withdraw)
-  })
+  router.write("POST /examples/:id/approve", approve_example)
+  router.write("POST /examples/:id/withdraw", withdraw_example)
 }
 
 data EntryView is Json {
@@ -61,7 +57,12 @@ fn list(entries: Entries, filter: Filter, wanted: Wanted) -> Page<EntryView> {
   })
 }
 
-fn propose_exception(cataloger: Cataloger, request: Request, proposal: Proposal) -> Response {
+fn propose_exception(
+  cataloger: Cataloger,
+  request: Request,
+  _: NoPreview,
+  proposal: Proposal,
+) -> Response {
   database.write(
     request,
     cataloger.caller,
@@ -78,7 +79,12 @@ fn list_exceptions(
   database.read(request, state => list(state.exceptions, filter, wanted))
 }
 
-fn propose_example(cataloger: Cataloger, request: Request, proposal: Proposal) -> Response {
+fn propose_example(
+  cataloger: Cataloger,
+  request: Request,
+  _: NoPreview,
+  proposal: Proposal,
+) -> Response {
   database.write(
     request,
     cataloger.caller,
@@ -93,6 +99,14 @@ fn list_examples(
   wanted: Wanted,
 ) -> Page<EntryView> {
   database.read(request, state => list(state.examples, filter, wanted))
+}
+
+fn approve_example(scholar: Scholar, request: Request, _: NoPreview, id: Str) -> Response {
+  decide_example(scholar, request, id, :approve)
+}
+
+fn withdraw_example(scholar: Scholar, request: Request, _: NoPreview, id: Str) -> Response {
+  decide_example(scholar, request, id, :withdraw)
 }
 
 fn decide_example(scholar: Scholar, request: Request, id: Str, decision: Decision) -> Response {

@@ -9,6 +9,7 @@ import ./entry { Decision }
 import ./grammar
 import ./history
 import ./paging
+import ./preview { Previewing }
 import ./replay { Report }
 import ./rulebook { Rule, Rulebook }
 import ./state { database, scholars_stamp, Revision, Stamp, State }
@@ -42,10 +43,6 @@ fn show_rulebook(_: Cataloger, request: Request, wanted: AtRevision) -> Rulebook
 
 // `base` is the revision that the scholar was looking at.
 data EditOptions is http.Query { base: Size }
-
-// A preview gets the report, and saves nothing.
-pub data Previewing { preview: Bool = false }
-pub Previewing is http.Query
 
 type Edit = rulebook(Size, Rulebook) | rule(Size, Rule) | exception(Text, Decision)
 
@@ -82,6 +79,8 @@ fn withdraw_exception(scholar: Scholar, request: Request, id: Str, dry: Previewi
 // A replay can take seconds, so it's done before the write, where it holds up no other writer.
 fn revise(scholar: Scholar, request: Request, change: Edit, is_preview: Bool) -> Response {
   report = database.read(request, state => try_out(state, change)) catch refusal {
+    if is_preview { fail refusal }
+
     // The edit may be refused only because this request has already made it. A write knows that by
     // its idempotency key, and then sends the first response again.
     return database.write(request, scholar.caller, (_, _) => fail refusal)

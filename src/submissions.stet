@@ -7,6 +7,7 @@ import ./access { Cataloger }
 import ./answer { Answer }
 import ./letters { letters_of, Word }
 import ./paging { Page, Wanted }
+import ./preview { NoPreview }
 import ./speller { Speller }
 import ./spelling { max_readings }
 import ./state { database, stamp, Stamp, State, Submission }
@@ -72,7 +73,13 @@ data NewSubmission is Json { text: Word, document: Document? = none }
 
 // The word is spelled first, so that other writers don't wait for that. If the rules are edited
 // meanwhile, the answer is still true of the revision that it names.
-fn submit(cataloger: Cataloger, request: Request, wanted: HowMany, new: NewSubmission) -> Response {
+fn submit(
+  cataloger: Cataloger,
+  request: Request,
+  _: NoPreview,
+  wanted: HowMany,
+  new: NewSubmission,
+) -> Response {
   answer = database.read(request, state => answer_for(state, new.text, wanted))
   database.write(request, cataloger.caller, (state, tx) => {
     id = tx.new_id()
@@ -84,7 +91,13 @@ fn submit(cataloger: Cataloger, request: Request, wanted: HowMany, new: NewSubmi
 }
 
 // Replaces the answer with one by today's rules, so that a search finds the word by those.
-fn respell(cataloger: Cataloger, request: Request, id: Str, wanted: HowMany) -> Response {
+fn respell(
+  cataloger: Cataloger,
+  request: Request,
+  _: NoPreview,
+  id: Str,
+  wanted: HowMany,
+) -> Response {
   answer = database.read(request, state => answer_for(state, summary(state, id).text, wanted))
   database.write(request, cataloger.caller, (state, _) => {
     // Another request may have saved an answer by later rules since this one was worked out.
@@ -94,7 +107,7 @@ fn respell(cataloger: Cataloger, request: Request, id: Str, wanted: HowMany) -> 
 }
 
 // Takes the word out of the public search.
-fn unlink(cataloger: Cataloger, request: Request, id: Str) -> Response {
+fn unlink(cataloger: Cataloger, request: Request, _: NoPreview, id: Str) -> Response {
   database.write(request, cataloger.caller, (state, _) => {
     if not state.documents.has(id) { fail error.not_found() }
     state.documents.remove(id)
