@@ -7,6 +7,7 @@ import server/scenarios { Reply, TestClient, anonymous, as_user, power_loss, sta
 import ./samples { sample_rulebook }
 import ./letters
 import ./reader
+import ./rulebook
 
 fn with_server(scenario: fn()) {
   scenarios.run(main, settings: ["ADMIN_NAME=root", "ADMIN_PASSWORD=root password"], scenario)
@@ -30,6 +31,10 @@ fn sign_up(name: Str, role: access.Role) -> TestClient {
 
 fn submit(client: TestClient, text: Str) -> Reply {
   client.post("/submissions", json.object().put("text", text).finish())
+}
+
+fn submit_in(client: TestClient, text: Str, document: Str) -> Reply {
+  client.post("/submissions", json.object().put("text", text).put("document", document).finish())
 }
 
 fn spell(client: TestClient, text: Str) -> Reply {
@@ -415,17 +420,79 @@ test "a finished spelling of any length is found, however it's typed" with scena
   })
 }
 
-test "respelling a word brings its answer and the search up to date" with scenarios {
+test "respelling a word brings its answer up to date, and the search needs none" with scenarios {
   with_server(() => {
     bat = first_scholar()
-    id = bat.post("/submissions", `{"text":"Tngri","document":"MS 1"}`).text_at("id")
+    id = submit_in(bat, "Tngri", "MS 1").text_at("id")
     _ = approved(bat, "/exceptions", "tngri", "тэнгэр")
-    expect found("тэнгэр") == "[]"
+    expect found("тэнгэр") == `[{"document":"MS 1","text":"Tngri","rank":1}]`
 
     reply = bat.post("/submissions/{id}/respell", "")
     expect reply.int_at("answer.revision") == 2 and reply.text_at("text") == "Tngri"
     expect found("тэнгэр") == `[{"document":"MS 1","text":"Tngri","rank":1}]`
     expect bat.post("/submissions/nothing/respell", "").status() == 404
+  })
+}
+
+test "the search follows an exception from its approval to its withdrawal" with scenarios {
+  with_server(() => {
+    bat = first_scholar()
+    first = `[{"document":"MS 6","text":"teüke","rank":1}]`
+    submitted = submit_in(bat, "teüke", "MS 6")
+    kept = "/submissions/{submitted.text_at("id")}"
+    id = propose(bat, "/exceptions", "teüke", "түүх").text_at("id")
+    expect bat.post("/exceptions/{id}/approve?preview=true", "").status() == 200
+    expect found("түүх") == "[]" and found("тэүх") == first
+
+    expect bat.post("/exceptions/{id}/approve", "").status() == 200
+    expect found("түүх") == first and found("тэүх") == first.replace("1}", "2}")
+    expect bat.get(kept).body == submitted.body and submitted.int_at("answer.candidates.size") == 1
+
+    expect bat.post("{kept}/respell", "").status() == 200
+    expect bat.post("/exceptions/{id}/withdraw", "").status() == 200
+    for _ in 0..2 {
+      expect found("түүх") == "[]" and found("тэүх") == first
+      expect bat.get(kept).text_at("answer.candidates.0.spelling") == "түүх"
+      power_loss()
+      start([])
+    }
+  })
+}
+
+test "the search follows a corrected rule, and a new one" with scenarios {
+  with_server(() => {
+    bat = first_scholar()
+    _ = submit_in(bat, "qota", "MS 7")
+    removed = submit_in(bat, "qota", "MS 8").text_at("id")
+    _ = submit(bat, "qota")
+    expect bat.delete("/submissions/{removed}/document").status() == 204
+    expect put_rule(bat, "q", "к", "base=1").status() == 200
+    expect found("хот") == "[]" and found("кот") == `[{"document":"MS 7","text":"qota","rank":1}]`
+
+    expect submit_in(bat, "qotax", "MS 9").text_at("answer.candidates.0.marked") == "кото[x]"
+    expect found("котоx") == "[]" and found("котос") == "[]"
+    var book = json.decode<rulebook.Rulebook>(bat.get("/rulebook").json_at("rulebook"))
+    book.rules.push(rulebook.Rule { name: "x", from: "x", to: "с" })
+    expect put_rulebook(bat, json.encode(book)).status() == 200
+    expect found("котос") == `[{"document":"MS 9","text":"qotax","rank":1}]`
+  })
+}
+
+test "how many candidates a cataloger asks for doesn't decide what readers find" with scenarios {
+  with_server(() => {
+    bat = first_scholar()
+    short = bat.post("/submissions?limit=1", `{"text":"usun","document":"MS 1"}`)
+    expect short.int_at("answer.candidates.size") == 1
+      and short.json_at("answer.cut_short") == "true"
+    expect found("усан") == `[{"document":"MS 1","text":"usun","rank":2}]`
+
+    book = `{"rules":[{"name":"a","from":"a","to":"а","alternatives":[{"to":"э","cost":1}]}]}`
+    expect put_rulebook(bat, book).status() == 200
+    long = submit_in(bat, "aaaa", "MS 10")
+    expect long.int_at("answer.candidates.size") == 10
+      and long.json_at("answer.cut_short") == "true"
+    expect found("ээээ") == `[{"document":"MS 10","text":"aaaa","rank":16}]`
+    expect found("ус") == "[]"
   })
 }
 
