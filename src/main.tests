@@ -5,6 +5,7 @@ import server/access_test { Customer }
 import server/request_search
 import server/scenarios { Reply, TestClient, anonymous, as_user, power_loss, start }
 import ./samples { sample_rulebook }
+import ./answer
 import ./letters
 import ./reader
 import ./rulebook
@@ -636,6 +637,120 @@ test "a report names just the approved examples whose answers a cataloger sees c
         .count(word => spell(bat, word).text_at("answer.candidates.0.marked") == "хо")
       expect bat.get("/revisions/{revision(bat)}").body == report.body
     }
+  })
+}
+
+// Every hit, read two to a page.
+fn all_hits(spelling: Str) -> List<Text> {
+  var hits = List<Text>(), from = ""
+  loop {
+    page = anonymous().get("/search?spelling={spelling.percent_encode()}&limit=2&from={from}")
+    for at in 0..page.int_at("items.size") { hits.push(page.json_at("items.{at}")) }
+    if page.json_at("next") == "null" { return hits }
+    expect page.int_at("items.size") == 2
+    from = page.text_at("next")
+  }
+}
+
+// Works out the hits from the catalog and GET /spellings. `seen` gathers every spelling that a word
+// has had, finished or not, since those that it has lost have to find nothing.
+fn expect_search_is_current(cataloger: TestClient, edit seen: Set<Text>) {
+  var hits = Map<Text, List<Text>>()
+  catalog = json.parse(cataloger.get("/submissions?limit=200").body)
+  for submission in catalog.at("items").items() {
+    text = submission.at("text").text()
+    tried = json.parse(cataloger.get("/spellings?limit=64&text={text.percent_encode()}").body)
+    for at, choice in tried.at("answer").decode<answer.Answer>().candidates {
+      seen.add(choice.spelling)
+      if choice.uncovered.is_empty() and submission.at("document").opt_text() is some(document) {
+        hit = json.object().put("document", document).put("text", text).put("rank", at + 1)
+        hits.get_or_insert(choice.spelling, []).push(hit.finish())
+      }
+    }
+  }
+
+  for spelling in seen { expect all_hits(spelling) == (hits.get(spelling) else []) }
+}
+
+type CatalogAction =
+  | toggle_exception(Sample)
+  | edit_rule(Bool)
+  | restore_rulebook
+  | lose_power
+  | preview_edit
+  | send_stale_edit
+  | add_word(Sample, has_document: Bool, is_short: Bool)
+  | respell(u8)
+  | remove_document(u8)
+
+type CatalogActions = List<CatalogAction> where it.size <= 10
+
+test "whatever is done, readers find just what GET /spellings lists now" (actions: CatalogActions)
+    with scenarios {
+  set_time_limit(120s)
+  with_server(() => {
+    bat = sign_up("bat", :scholar)
+    var ids = Sample.all.map(it => submit_in(bat, it.word().upper_ascii(), "MS").text_at("id"))
+    var exceptions = Map<Text, Text>(), seen = Set<Text>()
+    for action in [CatalogAction.restore_rulebook] + actions {
+      _ = match action {
+        :toggle_exception(it) => toggle(bat, "/exceptions", edit exceptions, it.word())
+        :edit_rule(is_back) =>
+          put_rule(bat, "q", if is_back { "х" } else { "к" }, "base={revision(bat)}")
+        :restore_rulebook => put_rulebook(bat, small_rulebook)
+        :lose_power => {
+          power_loss()
+          start([])
+          bat.get("/healthz")
+        }
+        :preview_edit => put_rule(bat, "q", "г", "base={revision(bat)}&preview=true")
+        :send_stale_edit => put_rule(bat, "q", "г", "base=0")
+        :add_word(sample, has_document, is_short) => {
+          document: Text? = if has_document { "MS {ids.size}" } else { none }
+          word = json.object().put("text", sample.word()).put("document", document).finish()
+          reply = bat.post(if is_short { "/submissions?limit=1" } else { "/submissions" }, word)
+          ids.push(reply.text_at("id"))
+          reply
+        }
+        :respell(n) => bat.post("/submissions/{ids[Int(n) % ids.size]}/respell?limit=1", "")
+        :remove_document(n) => bat.delete("/submissions/{ids[Int(n) % ids.size]}/document")
+      }
+
+      expect_search_is_current(bat, edit seen)
+    }
+  })
+}
+
+test "words that are submitted during an edit are found by its rules, and don't make it fail"
+    with scenarios {
+  with_server(() => {
+    bat = sign_up("bat", :scholar)
+    var seen = Set<Text>()
+    _ = put_rulebook(bat, small_rulebook)
+    _ = submit_in(bat, "qo", "MS 1")
+    expect_search_is_current(bat, edit seen)
+
+    statuses = simulate(only: [], () => tasks.map_index(3, i => {
+      if i == 0 { return [put_rule(bat, "q", "к", "base=1").status()] }
+      List.filled_by(2, n => submit_in(bat, "qo", "MS {i}.{n}").status())
+    }))
+
+    expect statuses == [[200], [201, 201], [201, 201]]
+    expect_search_is_current(bat, edit seen)
+  })
+}
+
+test "whatever fails, the search goes by the edits and the words that were saved" with scenarios {
+  with_server(() => {
+    bat = sign_up("bat", :scholar)
+    var seen = Set<Text>()
+    _ = put_rulebook(bat, small_rulebook)
+    _ = submit_in(bat, "qo", "MS 1")
+    expect_search_is_current(bat, edit seen)
+
+    _ = simulate(() => (put_rule(bat, "q", "к", "base=1"), submit_in(bat, "Qo", "MS 2")))
+    seen.add("ко")
+    expect_search_is_current(bat, edit seen)
   })
 }
 
