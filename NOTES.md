@@ -1,22 +1,7 @@
 # Notes
 
 ## Open questions
-- SPEC.md names no romanization and gives no rules. The service starts with an empty rulebook, and
-  scholars supply everything.
-- SPEC.md doesn't say how spellings are ranked. Scholars give each alternative a cost, and the
-  cheapest reading comes first, after any that rest on an exception.
-- SPEC.md doesn't say whether an edit that breaks an approved example is refused. It's saved, and
-  the report says what broke. A scholar can preview an edit first.
-- SPEC.md doesn't say how a suffix is recognized. It's whatever follows a hyphen, so an ending that's
-  written without one needs a rewrite rule, and a hyphenated compound needs an exception.
-- SPEC.md wants readers to find documents, but doesn't say how. Anyone, without signing in, can
-  search the submissions that name a document. Should that be public?
-- The search only knows a submission's kept candidates: 10, unless `?limit=` asked for more. A respell
-  without `?limit=` goes back to 10, and readers aren't told. Should all 64 be searchable?
-- A kept answer stays in the search after its exception is withdrawn or its rule is corrected, until
-  someone respells that one submission. Should an edit respell them all?
-- If two readings have the same spelling, the cheaper one's marks are shown even if the other has
-  none, and the search then leaves it out. Should the one without marks be kept?
+None.
 
 ## What must always hold
 1. The text that I submitted is kept exactly as I sent it.
@@ -28,12 +13,21 @@
    derivations parted.
 7. Only a scholar changes the rules, or approves an example or an exception. A withdrawal is final.
 8. A request marked as a preview never changes the rules, the catalog or a role.
+9. Readers find a document by just the finished spellings that today's rules and exceptions give its
+   words.
 
 ## Other rules
+- The service starts with an empty rulebook, and scholars supply everything.
+- Scholars' costs rank the readings. The cheapest comes first, after any that rest on an exception.
+- An edit that breaks an approved example is saved, and its report says what broke.
+- Only a hyphen marks a suffix. So an ending that's written without one needs a rewrite rule, and a
+  hyphenated compound needs an exception.
+- The search is public. Anyone, without signing in, can find the submissions that name a document.
 - A word has 1 to 64 characters. It isn't trimmed, so a stray space is an uncovered letter.
 - A letter is one Unicode character after NFC. An accent that doesn't compose is a letter of its own.
 - Spellings are given in lower case, even an exception's.
-- Readings that end in the same spelling are listed once, with the best one's steps.
+- Of two readings with one spelling, the better one's steps and marks are shown. If it has a mark,
+  the search leaves that spelling out, even if the other has none.
 - A rule doesn't rewrite its own output, but sees it as a left context.
 - A suffix that no entry fits is left as it is, and marked.
 - Harmony changes neither an exception's letters nor an uncovered letter that no rule wrote.
@@ -43,12 +37,10 @@
 - A proposal isn't edited. To correct one, propose another.
 - To approve a second exception for a word, withdraw the first.
 - An example needn't pass to be approved. It passes if its spelling is first, with nothing uncovered.
-- An edit gets 409 `overtaken` if another edit, or a change to the approved examples, lands during
-  its replay. It can be sent again.
-- A replay that takes over ten minutes saves nothing. Withdrawing examples needs no replay.
+- An edit gets 409 `overtaken` if another edit lands while it's under way, or a change to the
+  approved examples does once its replay has begun. It can be sent again.
+- An edit that takes over ten minutes saves nothing. Withdrawing examples needs no replay.
 - A kept answer stays as it is when the rules change, until someone respells it.
-- The search matches a whole spelling among a submission's kept candidates, if none of its letters is
-  uncovered.
 - A rulebook has at most 1,000 rules, 1,000 suffixes, 32 harmony rules and 200 classes, and a rule
   has at most 7 alternatives, each costing 0 to 1,000 (1 if it isn't given). At most 10,000 examples
   are approved at a time.

@@ -12,6 +12,7 @@ import server/saved_state
 import ./access
 import ./accounts
 import ./history
+import ./lexicon { Lexicon }
 import ./preview { NoPreview, Previewing }
 import ./proposals
 import ./revisions
@@ -59,16 +60,19 @@ fn main() {
       database,
       role: access.operator_level,
     )
-    cores.each(config.core_count(port), _ => {
-      http.serve(
-        host,
-        port,
-        http_config,
-        sign_in,
-        http.coded_errors,
-        add_routes,
-        store: database.upkeep(),
-      )
-    })
+
+    with settings.Given = settings.give(Lexicon.of(database.state().value)) {
+      cores.each(config.core_count(port), _ => {
+        http.serve(
+          host,
+          port,
+          http_config,
+          sign_in,
+          http.coded_errors,
+          add_routes,
+          store: database.upkeep(),
+        )
+      })
+    }
   }
 }

@@ -3,7 +3,7 @@ import json
 import tasks
 import server/access_test { Customer }
 import server/request_search
-import server/scenarios { Reply, TestClient, anonymous, as_user, power_loss, start }
+import server/scenarios { Reply, TestClient, anonymous, as_user, power_loss, set_disk_fault, start }
 import ./samples { sample_rulebook }
 import ./answer
 import ./letters
@@ -494,6 +494,35 @@ test "how many candidates a cataloger asks for doesn't decide what readers find"
       and long.json_at("answer.cut_short") == "true"
     expect found("ээээ") == `[{"document":"MS 10","text":"aaaa","rank":16}]`
     expect found("ус") == "[]"
+  })
+}
+
+test "a page of hits goes on from its cursor after an edit, and any other cursor starts again"
+    with scenarios {
+  with_server(() => {
+    bat = first_scholar()
+    ids = ["usun", "us", "usun", "usun"].map(it => submit_in(bat, it, "MS 1").text_at("id"))
+    (us, usan) =
+      ("/search?spelling={"ус".percent_encode()}", "/search?spelling={"усан".percent_encode()}")
+    cursor = anonymous().get("{us}&limit=1").text_at("next")
+    expect anonymous().get("{usan}&from={cursor}").int_at("items.size") == 3
+    expect anonymous().get("{us}&from=nonsense").int_at("items.size") == 4
+
+    for at in [0, 3] { _ = bat.delete("/submissions/{ids[at]}/document") }
+    expect put_rule(bat, "q", "к", "base=1").status() == 200
+    rest = anonymous().get("{us}&limit=2&from={cursor}")
+    expect rest.text_at("items.0.text") == "us" and rest.text_at("items.1.text") == "usun"
+    expect rest.json_at("next") == "null"
+  })
+}
+
+test "the search works after a start on a full disk" with scenarios {
+  with_server(() => {
+    _ = submit_in(first_scholar(), "usun", "MS 1")
+    set_disk_fault(:full)
+    power_loss()
+    start([])
+    expect found("ус") == `[{"document":"MS 1","text":"usun","rank":1}]`
   })
 }
 

@@ -8,6 +8,7 @@ import ./access { Cataloger, Scholar }
 import ./entry { Decision }
 import ./grammar
 import ./history
+import ./lexicon { Lexicon }
 import ./paging
 import ./preview { Previewing }
 import ./replay { Report }
@@ -76,32 +77,55 @@ fn withdraw_exception(scholar: Scholar, request: Request, id: Str, dry: Previewi
   revise(scholar, request, :exception(id, :withdraw), dry.preview)
 }
 
-// A replay can take seconds, so it's done before the write, where it holds up no other writer.
 fn revise(scholar: Scholar, request: Request, change: Edit, is_preview: Bool) -> Response {
-  report = database.read(request, state => try_out(state, change)) catch refusal {
-    if is_preview { fail refusal }
+  if is_preview {
+    report = database.read(request, state => try_out(state, change))
+    return http.json_of(200, history.preview(report))
+  }
 
+  (report, lexicon) = prepare(request, change) catch refusal {
     // The edit may be refused only because this request has already made it. A write knows that by
     // its idempotency key, and then sends the first response again.
     return database.write(request, scholar.caller, (_, _) => fail refusal)
   }
 
-  if is_preview { return http.json_of(200, history.preview(report)) }
   database.write(request, scholar.caller, (state, tx) => {
-    commit(edit state, change, report, scholars_stamp(tx))
+    commit(edit state, change, report, lexicon.value, scholars_stamp(tx))
     http.json_of(200, history.view(state, state.revision(), paging.Wanted {}))
   })
 }
 
-fn try_out(state: State, change: Edit) -> Report {
-  var edited = copy state
-
-  // allow(lost-edit): this is the trial, and `commit` makes the edit that's saved.
-  apply(edit edited, change, Stamp { by: "trial", at: Moment.epoch() })
-  replay.run(state, edited)
+// These can each take seconds, so they're done before the write, where they hold up no other
+// writer. The replay comes second, to leave less time for a decision on an example to overtake it.
+fn prepare(request: Request, change: Edit) -> (Report, Frozen<Lexicon>) {
+  lexicon = database.read(request, state => caught_up(Lexicon(state.revision() + 1), state, change))
+  (database.read(request, state => try_out(state, change)), lexicon)
 }
 
-fn commit(edit state: State, change: Edit, report: Report, made: Stamp) {
+// The state as the edit would leave its rules and exceptions.
+fn trial(state: State, change: Edit) -> State {
+  var edited = copy state
+  apply(edit edited, change, Stamp { by: "trial", at: Moment.epoch() })
+  edited
+}
+
+fn try_out(state: State, change: Edit) -> Report { replay.run(state, trial(state, change)) }
+
+// Adds the words that the edit's lexicon lacks.
+fn caught_up(take lexicon: Lexicon, state: State, change: Edit) -> Frozen<Lexicon> {
+  if lexicon.revision != state.revision() + 1 { fail overtaken() }
+  lexicon.catch_up(trial(state, change))
+  Frozen.of(lexicon)
+}
+
+fn overtaken() -> error.Error {
+  error.conflict(
+    "the rules or the examples changed during the replay, so send it again",
+    code: "overtaken",
+  )
+}
+
+fn commit(edit state: State, change: Edit, report: Report, take lexicon: Lexicon, made: Stamp) {
   // An edit is saved only if no revision or decision on an example came during its replay.
   claim if succeeds {
     report.revision == (old state).revision()
@@ -116,19 +140,17 @@ fn commit(edit state: State, change: Edit, report: Report, made: Stamp) {
       }
   }
 
-  if not report.is_current(state) {
-    fail error.conflict(
-      "the rules or the examples changed during the replay, so send it again",
-      code: "overtaken",
-    )
-  }
-
   number = state.revision() + 1
+  if not report.is_current(state) or lexicon.revision != number { fail overtaken() }
+
   apply(edit state, change, made)
   state.revisions.insert(number, Revision { subject: change.subject(), made, tally: report.tally })
   for (example, difference) in report.changes {
     state.changes.insert((number, example), difference)
   }
+
+  lexicon.catch_up(state)
+  state.set_lexicon(lexicon)
 }
 
 fn Edit.subject(self) -> state.Subject {

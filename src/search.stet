@@ -1,8 +1,10 @@
 // Lets any reader find documents by a modern spelling.
+import crc
 import json { Json }
 import server/http { Anyone, Request }
 import server/verbs { Verbs }
 import ./letters { letters_of, normalized }
+import ./lexicon { Lexicon }
 import ./paging { Page, Wanted }
 import ./reader { max_letters }
 import ./state { database, State }
@@ -17,20 +19,23 @@ data Sought is http.Query { spelling: AnySpelling }
 data Hit is Json { document: Text, text: Text, rank: Int }
 
 fn search(_: Anyone, request: Request, sought: Sought, wanted: Wanted) -> Page<Hit> {
-  spelling = normalized(sought.spelling)
-  database.read(request, state => {
-    answers = state.answers.all_with_key(it => it.spelling, spelling)
-    paging.reply(answers.page(wanted.from, wanted.limit, (id, answer) => {
-      at = answer.candidates.find_where(it => it.spelling == spelling)
-        else panic("the index has this spelling")
-      hit(state, id, at + 1)
-    }))
-  })
+  database.read(request, state => hits(state, normalized(sought.spelling), wanted))
 }
 
-// A submission that names no document isn't shown to the public.
-fn hit(state: State, id: Str, rank: Int) -> Hit? {
-  document = try state.documents.get(id)
-  submission = state.submissions.get(id) else panic("an answer is saved with its submission")
-  Hit { document, text: submission.text, rank }
+// A cursor is a tag and the last hit's id. As in the store's own lists, one that came from anywhere
+// else gets the first page.
+fn hits(state: State, spelling: Str, wanted: Wanted) -> Page<Hit> {
+  tag = "{crc.crc32(0, spelling).hex(8)}-"
+  after = wanted.from.strip_prefix(tag) else ""
+  lexicon = Lexicon.in_force(state)
+  var items = List<Hit>(), last = after
+  for (id, rank) in lexicon.find(spelling) {
+    if id <= after { continue }
+    document = state.documents.get(id) else continue  // It has been removed.
+    if items.size == wanted.limit { return Page { items, next: "{tag}{last}" } }
+    items.push(Hit { document, text: state.submitted_text(id), rank })
+    last = id
+  }
+
+  Page { items, next: none }
 }

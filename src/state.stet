@@ -7,6 +7,7 @@ import ./access
 import ./answer { Answer }
 import ./entry { Entries }
 import ./letters { Word }
+import ./lexicon { Lexicon }
 import ./replay { Change, Tally }
 import ./rulebook { Rulebook }
 
@@ -29,16 +30,6 @@ pub fn scholars_stamp(tx: Tx) -> Stamp {
 // A word exactly as a cataloger sent it.
 pub data Submission { text: Word, submitted: Stamp }
 
-pub data AnswerIndexes { spelling: store.Index<Text> }
-
-pub AnswerIndexes is store.Indexes<Text, Answer> {
-  fn add_keys(edit self, _id: Text, answer: Answer) {
-    for choice in answer.candidates {
-      if choice.uncovered.is_empty() { @spelling.add(choice.spelling) }
-    }
-  }
-}
-
 // What a revision changed.
 pub type Subject = rulebook | rule(Text) | approved_exception(Text) | withdrawn_exception(Text)
 pub Subject is Json
@@ -54,8 +45,12 @@ pub type State {
   pub submissions: store.Table<Text, Submission> = store.Table(),
 
   // These two are by their submission's id.
-  pub answers: store.Table<Text, Answer, store.InMemory, AnswerIndexes> = store.Table(),
+  pub answers: store.Table<Text, Answer> = store.Table(),
   pub documents: store.Table<Text, Text> = store.Table(),
+
+  // The search's index, once it has changed since the start. This has one row, and is a table
+  // because no other kind of field can be left unsaved.
+  pub lexicons: store.Table<Int, Frozen<Lexicon>, store.Unsaved> = store.Table(),
 }
 
 pub State is store.Tables
@@ -69,6 +64,12 @@ pub fn State.rulebook(self) -> Rulebook { @rulebook_at(Int.max_value()) }
 pub fn State.rulebook_at(self, revision: Int) -> Rulebook {
   @rulebooks.all().through(revision).reversed().limit(1).values().first() else Rulebook {}
 }
+
+pub fn State.submitted_text(self, id: Str) -> Text {
+  (@submissions.get(id) else panic("a document is saved with its submission")).text
+}
+
+pub fn State.set_lexicon(edit self, take new: Lexicon) { @lexicons.put(0, Frozen.of(new)) }
 
 pub const database = saved_state.Database<State>.new()
 
@@ -86,7 +87,8 @@ pub State is saved_state.Stored {
       exceptions,
       submissions,
       answers: _,
-      documents: _,
+      documents,
+      lexicons,
     } = after
 
     is_scholar = tx.role >= access.scholar_level
@@ -163,6 +165,13 @@ pub State is saved_state.Stored {
     decisions_are_final =
       tx.keeps_rule("a withdrawal is final, and an approval stays on record", is_final)
     proved require decisions_are_final
+
+    is_searchable = match lexicons.get(0) {
+      some(it) => it.revision == after.revision() and it.missing_count(after) == 0
+      none => not is_revised and documents.all_changes(before.documents, (_, _, now) => now is none)
+    }
+
+    tx.guard_rule("the search has the latest revision and the latest document", is_searchable)
 
     // Each edit replays them all, and has to finish within one request.
     tx.guard_rule(

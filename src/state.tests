@@ -15,6 +15,7 @@ fn revise(edit state: State, replayed: Int = 0, changed: Int = 0) {
   number = state.revision() + 1
   state.rulebooks.insert(number, Rulebook {})
   state.revisions.insert(number, Revision { subject: :rulebook, made: long_ago, tally })
+  state.set_lexicon(Lexicon(number))
 }
 
 fn sample_state() -> State {
@@ -164,4 +165,29 @@ test "an exception is approved only in a revision, and only one for a word" {
   })
 
   expect is_saved == (second_word == "ger")
+}
+
+test "the search has the latest revision and the latest document" {
+  (revision, has_word) = (each(1, 2, 3), each(false, true))
+  is_saved = is_allowed(state => {
+    revise(edit state)
+    state.documents.put("s", "MS 1")
+    var searched = Lexicon(revision)
+    if has_word { searched.catch_up(state) }
+    state.set_lexicon(searched)
+  })
+
+  expect is_saved == (revision == 2 and has_word)
+}
+
+test "the search that the server started with lasts until a revision or a new document" {
+  var started = sample_state()
+  started.documents.put("s", "MS 1")
+  started.lexicons.remove(0)
+  expect is_allowed_from(started, state => state.documents.remove("s"), :cataloger)
+  expect not is_allowed_from(started, state => state.documents.put("t", "MS 2"), :cataloger)
+  expect not is_allowed_from(started, state => {
+    revise(edit state)
+    state.lexicons.remove(0)
+  }, :scholar)
 }

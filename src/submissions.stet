@@ -6,6 +6,7 @@ import server/verbs { Verbs }
 import ./access { Cataloger }
 import ./answer { Answer }
 import ./letters { letters_of, Word }
+import ./lexicon { Lexicon, Ranks, ranks_of }
 import ./paging { Page, Wanted }
 import ./preview { NoPreview }
 import ./speller { Speller }
@@ -24,18 +25,27 @@ pub fn add_routes(edit router: http.Router<Text>) {
 type CandidateCount = Int where 1 <= it <= max_readings
 data HowMany is http.Query { limit: CandidateCount = 10 }
 
-fn answer_for(state: State, text: Str, wanted: HowMany) -> Answer {
+// The ranks are for the search, so they're of every candidate, however many are wanted.
+data Spelled { answer: Answer, ranks: Ranks }
+
+fn spell(state: State, text: Str, wanted: HowMany) -> Spelled {
   spec all = Speller(state).spell(text)
 
   // Whatever is sent can be followed from the word that was asked about.
-  claim every choice in result.candidates { choice.follows_from(letters_of(text)) }
+  claim every choice in result.answer.candidates { choice.follows_from(letters_of(text)) }
 
   // It's the best of the speller's candidates, in order, and it's all of them unless it says so.
-  claim result.candidates.size == min(wanted.limit, all.candidates.size)
-  claim every at, choice in result.candidates { choice.shows(all.candidates[at].derivation) }
-  claim result.cut_short == (all.is_cut_short or wanted.limit < all.candidates.size)
+  claim result.answer.candidates.size == min(wanted.limit, all.candidates.size)
+  claim every at, choice in result.answer.candidates { choice.shows(all.candidates[at].derivation) }
+  claim result.answer.cut_short == (all.is_cut_short or wanted.limit < all.candidates.size)
 
-  Answer(state.revision(), Speller(state).spell(text).limited_to(wanted.limit))
+  claim result.ranks == ranks_of(all)
+
+  spellings = Speller(state).spell(text)
+  Spelled {
+    answer: Answer(state.revision(), spellings.limited_to(wanted.limit)),
+    ranks: ranks_of(spellings),
+  }
 }
 
 data Asked is http.Query { text: Word }
@@ -45,7 +55,7 @@ data Tried is Json { text: Text, answer: Answer }
 fn try_word(_: Cataloger, request: Request, asked: Asked, wanted: HowMany) -> Tried {
   database.read(request, state => Tried {
     text: asked.text,
-    answer: answer_for(state, asked.text, wanted),
+    answer: spell(state, asked.text, wanted).answer,
   })
 }
 
@@ -80,17 +90,30 @@ fn submit(
   wanted: HowMany,
   new: NewSubmission,
 ) -> Response {
-  answer = database.read(request, state => answer_for(state, new.text, wanted))
+  spelled = database.read(request, state => spell(state, new.text, wanted))
   database.write(request, cataloger.caller, (state, tx) => {
     id = tx.new_id()
     state.submissions.insert(id, Submission { text: new.text, submitted: stamp(tx) })
-    state.answers.put(id, answer)
-    if new.document is some(document) { state.documents.put(id, document) }
+    state.answers.put(id, spelled.answer)
+    if new.document is some(document) { link(edit state, id, document, spelled) }
     Created(view(state, id)).respond()
   })
 }
 
-// Replaces the answer with one by today's rules, so that a search finds the word by those.
+// Puts the word in the public search. If an edit has come since it was spelled, it's spelled again.
+fn link(edit state: State, id: Str, document: Str, spelled: Spelled) {
+  state.documents.put(id, document)
+  var lexicon = copy Lexicon.in_force(state).value
+  if spelled.answer.revision == state.revision() {
+    lexicon.add(id, spelled.ranks)
+  } else {
+    lexicon.catch_up(state)
+  }
+
+  state.set_lexicon(lexicon)
+}
+
+// Replaces the answer with one by today's rules.
 fn respell(
   cataloger: Cataloger,
   request: Request,
@@ -98,7 +121,7 @@ fn respell(
   id: Str,
   wanted: HowMany,
 ) -> Response {
-  answer = database.read(request, state => answer_for(state, summary(state, id).text, wanted))
+  answer = database.read(request, state => spell(state, summary(state, id).text, wanted).answer)
   database.write(request, cataloger.caller, (state, _) => {
     // Another request may have saved an answer by later rules since this one was worked out.
     _ = state.answers.update(id, kept => if kept.revision <= answer.revision { kept = answer })
