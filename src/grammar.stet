@@ -1,17 +1,41 @@
 // A rulebook that has been checked, with its patterns parsed.
 import error
+import ./allowed
 import ./derivation { Cost }
 import ./letters { letters_of }
 import ./pattern { Classes, Pattern }
 import ./rulebook { Alternative, Harmony, Rule, Rulebook, Suffix }
+import ./signature { Signature, signature_of }
 
 pub data Grammar { rewrites: List<Rewrite>, endings: List<Ending>, harmonies: List<VowelRule> }
 
 // What a rule may write. A rule's first output is its usual one, and costs nothing.
 pub data Output { letters: List<Char>, cost: Cost }
 
-pub data Rewrite { name: Text, left: Pattern, from: Pattern, right: Pattern, outputs: List<Output> }
-  where not from.slots.is_empty()
+// `needs` has a signature for each slot of `left`, `from` and `right`.
+pub type Rewrite {
+  pub readonly name: Text,
+  pub readonly left: Pattern,
+  pub readonly from: Pattern,
+  pub readonly right: Pattern,
+  pub readonly outputs: List<Output>,
+  needs: List<Signature>,
+} where not from.slots.is_empty()
+  claim every need in @needs {
+    any slot in @left.slots + @from.slots + @right.slots { signature.covers(need, slot) }
+  }
+
+// Most rules need a letter that the stem lacks, and that's quicker to see than to try each
+// position.
+pub fn Rewrite.may_apply(self, stem: Signature) -> Bool {
+  claim result or every letters: List<Char> {
+    if signature.covers(stem, letters) {
+      every at in 0..letters.size { not allowed.applies(self, letters, at) }
+    }
+  }
+
+  @needs.all(need => signature.may_share(need, stem))
+}
 
 pub data Ending { name: Text, forms: List<List<Char>>, left: Pattern, outputs: List<Output> }
 
@@ -100,13 +124,12 @@ fn compile_outputs(field: Str, usual: Str, alternatives: [Alternative]) -> List<
 
 fn compile_rule(field: Str, rule: Rule, classes: Classes) -> Rewrite {
   if rule.from.is_empty() { fail invalid("{field}.from", "can't be empty") }
-  Rewrite {
-    name: rule.name,
-    left: parsed("{field}.left", () => pattern.parse_left(rule.left, classes)),
-    from: parsed("{field}.from", () => pattern.parse(rule.from, classes)),
-    right: parsed("{field}.right", () => pattern.parse_right(rule.right, classes)),
-    outputs: compile_outputs(field, rule.to, rule.alternatives),
-  }
+  left = parsed("{field}.left", () => pattern.parse_left(rule.left, classes))
+  from = parsed("{field}.from", () => pattern.parse(rule.from, classes))
+  right = parsed("{field}.right", () => pattern.parse_right(rule.right, classes))
+  outputs = compile_outputs(field, rule.to, rule.alternatives)
+  needs = (left.slots + from.slots + right.slots).map(slot => signature_of(slot))
+  Rewrite { name: rule.name, left, from, right, outputs, needs }
 }
 
 fn compile_suffix(field: Str, suffix: Suffix, classes: Classes) -> Ending {

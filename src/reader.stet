@@ -3,6 +3,7 @@ import ./allowed { Reading }
 import ./derivation { Derivation, Kind }
 import ./grammar { Ending, Grammar, Output, Rewrite, VowelRule }
 import ./letters { next_joint }
+import ./signature { signature_of }
 
 // A few rules that each double a letter would fill any memory, so a reading is given up when it
 // would pass one of these.
@@ -89,11 +90,18 @@ fn Reader.run(edit self, grammar: Grammar, exception: Exception?) {
   if exception is some(stem) {
     _ = @write(0, stem.covers, [Output { letters: stem.letters, cost: 0 }], :exception, stem.id)
   } else {
+    var present = signature_of(@stem())
     for done, rule in grammar.rewrites {
+      invariant signature.covers(present, @reading().stem())
       invariant @reading()
         == allowed.all_rewritten((old self).reading(), grammar.rewrites[..done], @picks)
 
-      @rewrite(rule)
+      if rule.may_apply(present) {
+        @rewrite(rule)
+        present = signature_of(@stem())
+      } else {
+        proof allowed.idle_rule_changes_nothing(@reading(), rule, 0, @picks)
+      }
     }
   }
 

@@ -1,4 +1,5 @@
-// Why a search that leaves each reading at its later forks comes to every reading.
+// Why a search that leaves each reading at its later forks comes to every reading, and why it may
+// skip some rules.
 part of allowed
 
 // Both lists of picks take the same output at each of the first `count` forks.
@@ -94,4 +95,13 @@ proof fn harmony_spares(now: Reading, rule: VowelRule, at: Int) {
   decreases now.letters.size - at
 
   if 0 <= at < now.letters.size { harmony_spares(now, rule, at + 1) }
+}
+
+// The reader passes over a rule that applies nowhere.
+pub proof fn idle_rule_changes_nothing(now: Reading, rule: Rewrite, from: Int, picks: [Int]) {
+  require every at in 0..now.stem().size { not applies(rule, now.stem(), at) }
+  claim rewritten(now, rule, from, picks) == now
+  decreases now.stem().size - from
+
+  if 0 <= from < now.stem().size { idle_rule_changes_nothing(now, rule, from + 1, picks) }
 }
