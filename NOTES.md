@@ -37,8 +37,10 @@ None.
 - A proposal isn't edited. To correct one, propose another.
 - To approve a second exception for a word, withdraw the first.
 - An example needn't pass to be approved. It passes if its spelling is first, with nothing uncovered.
-- An edit gets 409 `overtaken` if another edit lands while it's under way, or a change to the
-  approved examples does once its replay has begun. It can be sent again.
+- An edit gets 409 if another edit lands while it's under way, or a change to the approved examples
+  does once its replay has begun. If the code is `overtaken`, it can be sent again as it is.
+- A submission with a document waits while an edit finishes, and during the edit if words come in
+  over half as fast as it can spell them. If that takes 30 s, it gets 503 and isn't saved.
 - An edit that takes over ten minutes saves nothing. Withdrawing examples needs no replay.
 - A kept answer stays as it is when the rules change, until someone respells it.
 - A rulebook has at most 1,000 rules, 1,000 suffixes, 32 harmony rules and 200 classes, and a rule

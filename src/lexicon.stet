@@ -78,13 +78,18 @@ pub fn Lexicon.missing_count(self, state: State) -> Int {
 
 // Adds those submissions, as the state's rules and exceptions spell them.
 pub fn Lexicon.catch_up(edit self, state: State) {
-  ids = state.documents.all().after(@last_id).keys()
-  if ids.is_empty() { return }
+  count = @missing_count(state)
+  var known = Known()
+  if count > 0 { @add_missing(state, Speller(state), edit known, count) }
+}
 
-  // Each word is spelled once. What's Frozen doesn't count toward a request's limit on memory.
-  rules = Speller(state)
-  var known = Map<Text, Frozen<Ranks>>()
-  for id in ids {
+// The words that have been spelled, since many documents may have the same one. What's Frozen
+// doesn't count toward a request's limit on memory.
+pub type Known = Map<Text, Frozen<Ranks>>
+
+// Adds the first `limit` of them.
+pub fn Lexicon.add_missing(edit self, state: State, rules: Speller, edit known: Known, limit: Int) {
+  for id in state.documents.all().after(@last_id).limit(limit).keys() {
     word = state.submitted_text(id)
     @add(id, known.get_or_insert_by(word, () => Frozen.of(ranks_of(rules.spell(word)))).value)
   }

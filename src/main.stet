@@ -2,6 +2,7 @@
 // NOTES.md lists what must always hold.
 
 import cores
+import semaphore
 import settings
 import system
 import server/auth
@@ -15,6 +16,7 @@ import ./history
 import ./lexicon { Lexicon }
 import ./preview { NoPreview, Previewing }
 import ./proposals
+import ./rebuild
 import ./revisions
 import ./search
 import ./state { database }
@@ -61,7 +63,8 @@ fn main() {
       role: access.operator_level,
     )
 
-    with settings.Given = settings.give(Lexicon.of(database.state().value)) {
+    with settings.Given = settings.give(Lexicon.of(database.state().value)),
+        rebuild.Intake = semaphore.Semaphore.new(1) {
       cores.each(config.core_count(port), _ => {
         http.serve(
           host,

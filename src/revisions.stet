@@ -11,6 +11,7 @@ import ./history
 import ./lexicon { Lexicon }
 import ./paging
 import ./preview { Previewing }
+import ./rebuild { Draft }
 import ./replay { Report }
 import ./rulebook { Rule, Rulebook }
 import ./state { database, scholars_stamp, Revision, Stamp, State }
@@ -83,23 +84,24 @@ fn revise(scholar: Scholar, request: Request, change: Edit, is_preview: Bool) ->
     return http.json_of(200, history.preview(report))
   }
 
-  (report, lexicon) = prepare(request, change) catch refusal {
+  var (report, draft) = prepare(request, change) catch refusal {
     // The edit may be refused only because this request has already made it. A write knows that by
     // its idempotency key, and then sends the first response again.
     return database.write(request, scholar.caller, (_, _) => fail refusal)
   }
 
-  database.write(request, scholar.caller, (state, tx) => {
-    commit(edit state, change, report, lexicon.value, scholars_stamp(tx))
+  draft.finish(request, lexicon => database.write(request, scholar.caller, (state, tx) => {
+    commit(edit state, change, report, lexicon, scholars_stamp(tx))
     http.json_of(200, history.view(state, state.revision(), paging.Wanted {}))
-  })
+  }))
 }
 
 // These can each take seconds, so they're done before the write, where they hold up no other
 // writer. The replay comes second, to leave less time for a decision on an example to overtake it.
-fn prepare(request: Request, change: Edit) -> (Report, Frozen<Lexicon>) {
-  lexicon = database.read(request, state => caught_up(Lexicon(state.revision() + 1), state, change))
-  (database.read(request, state => try_out(state, change)), lexicon)
+fn prepare(request: Request, change: Edit) -> (Report, Draft) {
+  var draft = database.read(request, state => Draft(trial(state, change)))
+  draft.nearly_finish(request)
+  (database.read(request, state => try_out(state, change)), draft)
 }
 
 // The state as the edit would leave its rules and exceptions.
@@ -110,20 +112,6 @@ fn trial(state: State, change: Edit) -> State {
 }
 
 fn try_out(state: State, change: Edit) -> Report { replay.run(state, trial(state, change)) }
-
-// Adds the words that the edit's lexicon lacks.
-fn caught_up(take lexicon: Lexicon, state: State, change: Edit) -> Frozen<Lexicon> {
-  if lexicon.revision != state.revision() + 1 { fail overtaken() }
-  lexicon.catch_up(trial(state, change))
-  Frozen.of(lexicon)
-}
-
-fn overtaken() -> error.Error {
-  error.conflict(
-    "the rules or the examples changed during the replay, so send it again",
-    code: "overtaken",
-  )
-}
 
 fn commit(edit state: State, change: Edit, report: Report, take lexicon: Lexicon, made: Stamp) {
   // An edit is saved only if no revision or decision on an example came during its replay.
@@ -141,7 +129,12 @@ fn commit(edit state: State, change: Edit, report: Report, take lexicon: Lexicon
   }
 
   number = state.revision() + 1
-  if not report.is_current(state) or lexicon.revision != number { fail overtaken() }
+  if not report.is_current(state) or lexicon.revision != number {
+    fail error.conflict(
+      "the rules or the examples changed during the replay, so send it again",
+      code: "overtaken",
+    )
+  }
 
   apply(edit state, change, made)
   state.revisions.insert(number, Revision { subject: change.subject(), made, tally: report.tally })

@@ -9,6 +9,7 @@ import ./letters { letters_of, Word }
 import ./lexicon { Lexicon, Ranks, ranks_of }
 import ./paging { Page, Wanted }
 import ./preview { NoPreview }
+import ./rebuild
 import ./speller { Speller }
 import ./spelling { max_readings }
 import ./state { database, stamp, Stamp, State, Submission }
@@ -90,6 +91,7 @@ fn submit(
   wanted: HowMany,
   new: NewSubmission,
 ) -> Response {
+  if new.document is not none { rebuild.wait_for_intake() }
   spelled = database.read(request, state => spell(state, new.text, wanted))
   database.write(request, cataloger.caller, (state, tx) => {
     id = tx.new_id()
