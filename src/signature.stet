@@ -13,11 +13,7 @@ pub fn signature_of(letters: [Char]) -> Signature {
   claim covers(result, letters)
 
   var signature: Signature = 0
-  for done, letter in letters {
-    invariant covers(signature, letters[..done])
-
-    signature |= bit_of(letter)
-  }
+  for letter in letters { signature |= bit_of(letter) }
 
   signature
 }
