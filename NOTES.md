@@ -1,7 +1,8 @@
 # Notes
 
 ## Open questions
-None.
+- Should `1921` find the title `1921-dür`? Today it doesn't. That part is a word, so its stem is
+  spelled by the rules like any other, and digits that no rule covers are marked.
 
 ## What must always hold
 1. The text that I submitted is kept exactly as I sent it.
@@ -15,6 +16,11 @@ None.
 8. A request marked as a preview never changes the rules, the catalog or a role.
 9. Readers find a document by just the finished spellings that today's rules and exceptions give its
    words.
+10. A title's parts, joined, are exactly what I sent.
+11. Each word in a title is spelled as it is alone, unless an approved exception joins it to its
+    neighbors.
+12. Searching by words lists, once each, just the documents that match every word by today's rules
+    and exceptions.
 
 ## Other rules
 - The service starts with an empty rulebook, and scholars supply everything.
@@ -23,7 +29,16 @@ None.
 - Only a hyphen marks a suffix. So an ending that's written without one needs a rewrite rule, and a
   hyphenated compound needs an exception.
 - The search is public. Anyone, without signing in, can find the submissions that name a document.
-- A word has 1 to 64 characters. It isn't trimmed, so a stray space is an uncovered letter.
+- A `text` has 1 to 64 characters. It isn't trimmed, so a stray space is an uncovered letter in its
+  answer. Only the search by words reads it as a title.
+- A title is divided and measured as it was typed, before any words are joined. So a joined part may
+  have over 64 characters.
+- An exception joins words only if it has single spaces between them, and covers some of the last.
+  It never joins a number.
+- A search's words are put in lower case and NFC before they're divided. They may be of any length
+  within its 500 characters.
+- A page of documents goes on from the last one's place in the order. If an edit or a submission
+  moves a document past that place between pages, it's missed or shown again.
 - A letter is one Unicode character after NFC. An accent that doesn't compose is a letter of its own.
 - Spellings are given in lower case, even an exception's.
 - Of two readings with one spelling, the better one's steps and marks are shown. If it has a mark,
