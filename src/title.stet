@@ -1,0 +1,97 @@
+// Divides a title into its words, numbers and gaps.
+import json { Json }
+import ./letters { normalized, text_of }
+
+// A romanized title, as someone wrote it.
+pub type Title = Text
+  where it.char_count() <= 500 and has_title_words(it),
+    "must have at most 500 characters, and 1 to 50 words and numbers of at most 64 each"
+
+fn has_title_words(text: Str) -> Bool {
+  found = between_gaps(text)
+  1 <= found.size <= 50 and found.all(it => it.char_count() <= 64)
+}
+
+pub type PartKind = word | number | gap
+pub PartKind is Json
+
+// `text` is as it was written.
+pub data Part { kind: PartKind, text: Text }
+
+fn is_gap(char: Char) -> Bool {
+  char is ' ' | '\t' | '\r' | '\n' | '.' | ',' | ';' | ':' | '!' | '?'
+    or char is '(' | ')' | '"' | '«' | '»' | '/'
+}
+
+// The words and numbers, with none of them joined.
+pub fn between_gaps(text: Str) -> List<Text> {
+  chars = text.char_list()
+  chars.split_where(it => is_gap(it)).filter(run => not run.is_empty()).map(run => text_of(run))
+}
+
+// `has_exception` says whether a normalized word has an approved exception. Any text can be
+// divided, since the search also reads those that were sent as one word.
+pub fn parts_of(text: Str, has_exception: fn(Str) -> Bool) -> List<Part> {
+  chars = text.char_list()
+  var parts = List<Part>(), start = 0
+  while start < chars.size {
+    var end = run_end(chars, start)
+    kind = kind_of(chars[start..end])
+    if kind is :word { end = joined_end(chars, start, end, has_exception) }
+    parts.push(Part { kind, text: text_of(chars[start..end]) })
+    start = end
+  }
+
+  parts
+}
+
+// Where the gap, the word or the number that begins at `start` ends.
+fn run_end(chars: [Char], start: Int) -> Int {
+  var end = start + 1
+  while end < chars.size and is_gap(chars[end]) == is_gap(chars[start]) { end += 1 }
+  end
+}
+
+fn kind_of(run: [Char]) -> PartKind {
+  if is_gap(run[0]) { :gap } else if run.all(it => it is '0'..='9') { :number } else { :word }
+}
+
+// The end of the most words that an exception joins to the one at `start..end`.
+fn joined_end(chars: [Char], start: Int, end: Int, has_exception: fn(Str) -> Bool) -> Int {
+  var longest = end, reached = end
+  while neighbor_end(chars, reached) is some(next) {
+    if is_covered(text_of(chars[start..next]), has_exception) { longest = next }
+    reached = next
+  }
+
+  longest
+}
+
+// The end of the word that follows the one ending at `end`, if only spaces are between them.
+fn neighbor_end(chars: [Char], end: Int) -> Int? {
+  start = end + try chars[end..].find_where(it => it != ' ')
+  next = run_end(chars, start)
+  if kind_of(chars[start..next]) is :word { next } else { none }
+}
+
+// Whether an exception covers these words, with or without more suffixes on the last.
+fn is_covered(words: Str, has_exception: fn(Str) -> Bool) -> Bool {
+  whole = normalized(single_spaced(words))
+  last_start = whole.size - (whole.cut_last(' ').1 else whole).size
+  has_exception(whole) or stems_of(whole).any(it => it.size > last_start and has_exception(it))
+}
+
+// A word part in the form in which it's spelled.
+pub fn single_spaced(words: Str) -> Text {
+  words.split(' ').filter(it => not it.is_empty()).join(" ")
+}
+
+// The word cut off before each of its hyphens, where that leaves something.
+pub fn stems_of(word: Str) -> List<Str> {
+  var stems = List<Str>()
+  for at in 1..word.size {
+    if word[at] == '-' { stems.push(word[..at]) }
+  }
+
+  stems
+}
