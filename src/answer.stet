@@ -1,12 +1,24 @@
-// A word's spellings, as they're sent to a cataloger and kept with a submission.
+// A word's or a title's spellings, as they're sent to a cataloger and kept with a submission.
 import json { Json }
 import ./derivation { Derivation, Kind, letters_after }
 import ./letters { chars_of, text_of }
 import ./spelling { Candidate, Spellings }
+import ./title { PartKind }
 
 // `revision` is that of the rules that were applied.
 pub data Answer { revision: Int, candidates: List<Choice>, cut_short: Bool }
 pub Answer is Json
+
+pub data TitleAnswer { revision: Int, line: Text, parts: List<ShownPart>, cut_short: Bool }
+pub TitleAnswer is Json
+
+// Only a word has `candidates` and `cut_short`.
+pub data ShownPart {
+  kind: PartKind,
+  text: Text,
+  candidates: List<Choice>? = none,
+  cut_short: Bool? = none,
+}
 
 // `marked` is the spelling with brackets around each uncovered letter.
 pub data Choice {
@@ -99,6 +111,17 @@ pub fn Answer.new(revision: Int, spellings: Spellings) -> Answer {
     candidates: spellings.candidates.map(candidate => choice(candidate)),
     cut_short: spellings.is_cut_short,
   }
+}
+
+pub fn TitleAnswer.new(revision: Int, take parts: List<ShownPart>) -> TitleAnswer {
+  line = parts.map(part => part.in_line()).join("")
+  cut_short = parts.any(part => part.cut_short == some(true))
+  TitleAnswer { revision, line, parts, cut_short }
+}
+
+fn ShownPart.in_line(self) -> Text {
+  candidates = @candidates else return @text
+  candidates.first()?.marked else "[{@text}]"
 }
 
 fn choice(candidate: Candidate) -> Choice {

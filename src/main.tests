@@ -783,6 +783,108 @@ test "whatever fails, the search goes by the edits and the words that were saved
   })
 }
 
+const history_title = "Mongγol ulus-un teüke (1921)."
+
+fn spell_title(client: TestClient, title: Str, limit: Int = 10) -> Reply {
+  client.get("/spellings?title={title.percent_encode()}&limit={limit}")
+}
+
+fn line_of(client: TestClient, title: Str) -> Text {
+  spell_title(client, title).text_at("answer.line")
+}
+
+fn parts_in(reply: Reply) -> List<Text> {
+  List.filled_by(
+    reply.int_at("answer.parts.size"),
+    at => reply.text_at("answer.parts.{at}.kind") + ":" + reply.text_at("answer.parts.{at}.text"),
+  )
+}
+
+test "a title is spelled part by part, and each word as it is alone" with scenarios {
+  with_server(() => {
+    bat = first_scholar()
+    reply = spell_title(bat, history_title)
+    expect reply.text_at("title") == history_title and reply.int_at("answer.revision") == 1
+    expect parts_in(reply).join("|")
+      == "word:Mongγol|gap: |word:ulus-un|gap: |word:teüke|gap: (|number:1921|gap:)."
+    expect reply.text_at("answer.line") == "монгол улсын тэүх (1921)."
+    expect reply.json_at("answer.cut_short") == "false"
+    expect reply.json_at("answer.parts.2.candidates")
+      == spell(bat, "ulus-un").json_at("answer.candidates")
+    expect spell_title(bat, "1.").body
+      == `{"title":"1.","answer":{"revision":1,"line":"1.","parts":`
+        + `[{"kind":"number","text":"1"},{"kind":"gap","text":"."}],"cut_short":false}}`
+  })
+}
+
+test "a title's words get their exceptions, their marks and their limit" with scenarios {
+  with_server(() => {
+    (bat, title) = (first_scholar(), "sayin kümün-ü qotax 3a")
+    _ = approved(bat, "/exceptions", "kümün", "хүн")
+    expect line_of(bat, title) == "сайн хүний хото[x] [3]а"
+
+    short = spell_title(bat, title, limit: 1)
+    expect short.int_at("answer.parts.2.candidates.size") == 1
+    expect short.text_at("answer.parts.2.candidates.0.spelling") == "хүний"
+    expect short.text_at("answer.parts.2.candidates.0.basis") == "stem_exception"
+    expect short.json_at("answer.parts.2.cut_short") == "true"
+    expect short.json_at("answer.cut_short") == "true"
+    expect short.json_at("answer.parts.0.cut_short") == "false"
+  })
+}
+
+test "an exception joins a title's words, from its approval to its withdrawal" with scenarios {
+  with_server(() => {
+    bat = first_scholar()
+    id = propose(bat, "/exceptions", "köke qota", "хөххот").text_at("id")
+    expect line_of(bat, "köke qota") == "хөх хот"
+    expect bat.post("/exceptions/{id}/approve", "").status() == 200
+    _ = approved(bat, "/exceptions", "qota ger", "хот айл")
+
+    reply = spell_title(bat, "Köke  qota-yin nom")
+    expect parts_in(reply) == ["word:Köke  qota-yin", "gap: ", "word:nom"]
+    expect reply.text_at("answer.line") == "хөххотын ном"
+    expect reply.json_at("answer.parts.0.candidates")
+      == spell(bat, "Köke qota-yin").json_at("answer.candidates")
+    expect line_of(bat, "köke, qota") == "хөх, хот"
+    expect line_of(bat, "köke qota ger") == "хөххот гэр"
+    expect line_of(bat, "qota ger") == "хот айл"
+
+    expect bat.post("/exceptions/{id}/withdraw", "").status() == 200
+    expect line_of(bat, "köke qota ger") == "хөх хот айл"
+  })
+}
+
+test "a word without candidates is in brackets in its title's line" with scenarios {
+  with_server(() => {
+    bat = sign_up("bat", :scholar)
+    book = `{"rules":[{"name":"a","from":"a","to":"ааааа"},{"name":"b","from":"b","to":"б"}]}`
+    expect put_rulebook(bat, book).status() == 200
+    reply = spell_title(bat, "b {"A".repeat(64)}.")
+    expect reply.text_at("answer.line") == "б [{"A".repeat(64)}]."
+    expect reply.json_at("answer.parts.2.candidates") == "[]"
+    expect reply.json_at("answer.cut_short") == "true"
+  })
+}
+
+fn expect_refused(reply: Reply, field: Str) {
+  expect reply.status() == 400 and reply.text_at("field") == field
+}
+
+fn bad_titles() -> List<Text> {
+  ["", "...", "a ".repeat(51), "a".repeat(65), "nom" + " ".repeat(498)]
+}
+
+test "a spelling is asked for by a text or by a title that's within its limits" with scenarios {
+  with_server(() => {
+    ann = sign_up("ann", :cataloger)
+    for title in bad_titles() { expect_refused(spell_title(ann, title), "title") }
+    for query in ["", "text=", "text=nom&title=nom", "text=&title=nom"] {
+      expect_refused(ann.get("/spellings?{query}"), "text")
+    }
+  })
+}
+
 fn set_up_customer(name: Str) -> Customer {
   (scholar, cataloger) = (sign_up(name, :scholar), sign_up("{name}-cataloger", :cataloger))
   visitor = sign_up("{name}-visitor", :visitor)
@@ -792,6 +894,7 @@ fn set_up_customer(name: Str) -> Customer {
   _ = approved(scholar, "/exceptions", name, "хот")
   _ = propose(cataloger, "/exceptions", "{name}-u", "ном")
   _ = cataloger.post("/submissions", `{"text":"qo","document":"MS 1"}`)
+  _ = spell_title(cataloger, "qo 1")
   _ = cataloger.get("/search?spelling={"хо".percent_encode()}")
   _ = put_rule(scholar, "q", "к", "base={revision(scholar)}")
   for (method, path, body) in other_writes(cataloger, "{name}-cataloger") {

@@ -5,6 +5,7 @@ import ./letters { letters_of, normalized }
 import ./reader { Exception }
 import ./spelling { Spellings }
 import ./state { State }
+import ./title { Part }
 
 pub type Speller { grammar: Grammar, exceptions: Entries }
 
@@ -59,6 +60,10 @@ pub fn Speller.spell(self, text: Str) -> Spellings {
   }
 
   spelling.spell(@grammar, text, word => entry.approved_for(@exceptions, word))
+}
+
+pub fn Speller.parts_of(self, text: Str) -> List<Part> {
+  title.parts_of(text, word => entry.approved_for(@exceptions, word) is not none)
 }
 
 spec fn Speller.may_start(self, word: [Char], exception: Exception?) -> Bool {

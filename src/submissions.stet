@@ -1,10 +1,10 @@
-// The words that catalogers submit, and the answers that they get.
+// The words and titles that catalogers submit, and the answers that they get.
 import error
-import json { Json }
+import json { Json, RawJson }
 import server/http { Created, Reply, Request, Response }
 import server/verbs { Verbs }
 import ./access { Cataloger }
-import ./answer { Answer }
+import ./answer { Answer, ShownPart, TitleAnswer }
 import ./letters { letters_of, Word }
 import ./lexicon { Lexicon, Ranks, ranks_of }
 import ./paging { Page, Wanted }
@@ -13,9 +13,10 @@ import ./rebuild
 import ./speller { Speller }
 import ./spelling { max_readings }
 import ./state { database, stamp, Stamp, State, Submission }
+import ./title { single_spaced, Title }
 
 pub fn add_routes(edit router: http.Router<Text>) {
-  router.read("GET /spellings", try_word)
+  router.read("GET /spellings", try_spelling)
   router.write("POST /submissions", submit)
   router.read("GET /submissions", list)
   router.read("GET /submissions/:id", show)
@@ -29,8 +30,8 @@ data HowMany is http.Query { limit: CandidateCount = 10 }
 // The ranks are for the search, so they're of every candidate, however many are wanted.
 data Spelled { answer: Answer, ranks: Ranks }
 
-fn spell(state: State, text: Str, wanted: HowMany) -> Spelled {
-  spec all = Speller(state).spell(text)
+fn spell(rules: Speller, revision: Int, text: Str, wanted: HowMany) -> Spelled {
+  spec all = rules.spell(text)
 
   // Whatever is sent can be followed from the word that was asked about.
   claim every choice in result.answer.candidates { choice.follows_from(letters_of(text)) }
@@ -42,21 +43,70 @@ fn spell(state: State, text: Str, wanted: HowMany) -> Spelled {
 
   claim result.ranks == ranks_of(all)
 
-  spellings = Speller(state).spell(text)
+  spellings = rules.spell(text)
   Spelled {
-    answer: Answer(state.revision(), spellings.limited_to(wanted.limit)),
+    answer: Answer(revision, spellings.limited_to(wanted.limit)),
     ranks: ranks_of(spellings),
   }
 }
 
-data Asked is http.Query { text: Word }
-data Tried is Json { text: Text, answer: Answer }
+fn spell_title(rules: Speller, revision: Int, text: Str, wanted: HowMany) -> TitleAnswer {
+  var parts = List<ShownPart>()
+  for part in rules.parts_of(text) {
+    var shown = ShownPart { kind: part.kind, text: part.text }
+    if part.kind is :word {
+      Spelled { answer, .. } = spell(rules, revision, single_spaced(part.text), wanted)
+      shown.cut_short = answer.cut_short
+      shown.candidates = answer.candidates
+    }
+
+    parts.push(shown)
+  }
+
+  TitleAnswer(revision, parts)
+}
+
+type AnyAnswer = word(Answer) | title(TitleAnswer)
+
+fn AnyAnswer.shown(self) -> RawJson {
+  match self {
+    :word(answer) => json.encode_raw(answer)
+    :title(answer) => json.encode_raw(answer)
+  }
+}
+
+// What a cataloger sent, as `text` or as `title`.
+data Sent { text: Text, is_title: Bool }
+
+fn Sent.new(text: Word?, title: Title?) -> Sent {
+  match (text, title) {
+    (some(word), none) => Sent { text: word, is_title: false }
+    (none, some(whole)) => Sent { text: whole, is_title: true }
+    else => fail error.with_field(error.bad_request("give either text or title"), "text")
+  }
+}
+
+fn answer_to(state: State, sent: Sent, wanted: HowMany) -> AnyAnswer {
+  (rules, revision) = (Speller(state), state.revision())
+  if sent.is_title {
+    :title(spell_title(rules, revision, sent.text, wanted))
+  } else {
+    :word(spell(rules, revision, sent.text, wanted).answer)
+  }
+}
+
+data Asked { text: Word? = none, title: Title? = none }
+Asked is http.Query { null_is_none = false }
+
+data Tried is Json { text: Text?, title: Text?, answer: RawJson }
 
 // Answers without saving anything.
-fn try_word(_: Cataloger, request: Request, asked: Asked, wanted: HowMany) -> Tried {
+fn try_spelling(_: Cataloger, request: Request, asked: Asked, wanted: HowMany) -> Tried {
+  sent = Sent(asked.text, asked.title)
   database.read(request, state => Tried {
     text: asked.text,
-    answer: spell(state, asked.text, wanted).answer,
+    title: asked.title,
+    answer: answer_to(state, sent, wanted).shown(),
   })
 }
 
@@ -92,7 +142,8 @@ fn submit(
   new: NewSubmission,
 ) -> Response {
   if new.document is not none { rebuild.wait_for_intake() }
-  spelled = database.read(request, state => spell(state, new.text, wanted))
+  spelled =
+    database.read(request, state => spell(Speller(state), state.revision(), new.text, wanted))
   database.write(request, cataloger.caller, (state, tx) => {
     id = tx.new_id()
     state.submissions.insert(id, Submission { text: new.text, submitted: stamp(tx) })
@@ -123,7 +174,10 @@ fn respell(
   id: Str,
   wanted: HowMany,
 ) -> Response {
-  answer = database.read(request, state => spell(state, summary(state, id).text, wanted).answer)
+  answer = database.read(
+    request,
+    state => spell(Speller(state), state.revision(), summary(state, id).text, wanted).answer,
+  )
   database.write(request, cataloger.caller, (state, _) => {
     // Another request may have saved an answer by later rules since this one was worked out.
     _ = state.answers.update(id, kept => if kept.revision <= answer.revision { kept = answer })
