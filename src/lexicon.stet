@@ -6,7 +6,7 @@
 import settings
 import ./speller { Speller }
 import ./spelling { Spellings }
-import ./state { State }
+import ./state { State, Submission }
 
 // A word's finished spellings, each with its place among all of the candidates, counting from 1.
 pub type Ranks = List<(Text, Int)>
@@ -90,7 +90,12 @@ pub type Known = Map<Text, Frozen<Ranks>>
 // Adds the first `limit` of them.
 pub fn Lexicon.add_missing(edit self, state: State, rules: Speller, edit known: Known, limit: Int) {
   for id in state.documents.all().after(@last_id).limit(limit).keys() {
-    word = state.submitted_text(id)
+    Submission { text: word, is_title, .. } = state.linked_submission(id)
+    if is_title {
+      @add(id, [])
+      continue
+    }
+
     @add(id, known.get_or_insert_by(word, () => Frozen.of(ranks_of(rules.spell(word)))).value)
   }
 }

@@ -885,6 +885,85 @@ test "a spelling is asked for by a text or by a title that's within its limits" 
   })
 }
 
+fn submit_title(client: TestClient, title: Str, document: Str, query: Str = "") -> Reply {
+  sent = json.object().put("title", title).put("document", document).finish()
+  client.post("/submissions?{query}", sent)
+}
+
+test "a title is kept exactly, with its answer, through an edit and a power loss" (
+  text: letters.Word,
+) with scenarios {
+  with_server(() => {
+    bat = first_scholar()
+    titles: List<Text> = [
+      "{text}/ a",
+      "\r\n KO\u{308}ke\u{202f}\"\\\u{0}\t",
+      "nom" + " ".repeat(497),
+    ]
+    replies = titles.map(title => submit_title(bat, title, "MS 1"))
+    expect put_rule(bat, "k", "к", "base=1").status() == 200
+    power_loss()
+    start([])
+    for at, reply in replies {
+      kept = bat.get("/submissions/{reply.text_at("id")}")
+      expect kept.text_at("title") == titles[at] and kept.body == reply.body
+      parts = json.decode<answer.TitleAnswer>(kept.json_at("answer")).parts
+      expect parts.map(part => part.text).join("") == titles[at]
+    }
+  })
+}
+
+test "a title is listed, respelled and unlinked as a word is" with scenarios {
+  with_server(() => {
+    bat = first_scholar()
+    submitted = submit_title(bat, history_title, "MS 1")
+    kept = "/submissions/{submitted.text_at("id")}"
+    expect submitted.json_at("answer") == spell_title(bat, history_title).json_at("answer")
+    _ = submit_in(bat, "nom", "MS 2")
+    names = json.parse(bat.get("/submissions").body)
+      .at("items")
+      .items()
+      .map(it => (it.at("text").opt_text(), it.at("title").opt_text()))
+    expect names == [(none, some(history_title)), (some("nom"), none)]
+
+    _ = approved(bat, "/exceptions", "teüke", "түүх")
+    expect bat.get(kept).body == submitted.body
+    respelled = bat.post("{kept}/respell?limit=1", "")
+    expect respelled.text_at("answer.line") == "монгол улсын түүх (1921)."
+    expect respelled.json_at("answer") == spell_title(bat, history_title, 1).json_at("answer")
+    expect bat.get(kept).body == respelled.body
+
+    expect bat.delete("{kept}/document").status() == 204
+    expect not bat.get(kept).contains("MS 1") and bat.get(kept).text_at("title") == history_title
+  })
+}
+
+test "a title that's refused isn't saved" with scenarios {
+  with_server(() => {
+    ann = sign_up("ann", :cataloger)
+    for title in bad_titles() { expect_refused(submit_title(ann, title, "MS 1"), "title") }
+    for body in [`{"text":"nom","title":"nom"}`, `{}`, `{"document":"MS 1"}`, `{"title":null}`] {
+      expect_refused(ann.post("/submissions", body), "text")
+    }
+
+    expect_preview_refused(submit_title(ann, "nom", "MS 1", "preview=true"))
+    expect submit_title(enter("/join", "bat"), "nom", "MS 1").status() == 403
+    expect ann.get("/submissions").int_at("items.size") == 0
+  })
+}
+
+test "the search by a spelling leaves out titles" with scenarios {
+  with_server(() => {
+    bat = first_scholar()
+    _ = submit_title(bat, "ulus", "MS 1")
+    _ = submit_in(bat, "ulus", "MS 2")
+    for _ in 0..2 {
+      expect found("улс") == `[{"document":"MS 2","text":"ulus","rank":1}]`
+      expect put_rule(bat, "q", "к", "base={revision(bat)}").status() == 200
+    }
+  })
+}
+
 fn set_up_customer(name: Str) -> Customer {
   (scholar, cataloger) = (sign_up(name, :scholar), sign_up("{name}-cataloger", :cataloger))
   visitor = sign_up("{name}-visitor", :visitor)
@@ -894,7 +973,9 @@ fn set_up_customer(name: Str) -> Customer {
   _ = approved(scholar, "/exceptions", name, "хот")
   _ = propose(cataloger, "/exceptions", "{name}-u", "ном")
   _ = cataloger.post("/submissions", `{"text":"qo","document":"MS 1"}`)
-  _ = spell_title(cataloger, "qo 1")
+  _ = cataloger.get("/spellings?text=qo&limit=1")
+  _ = spell_title(cataloger, "qo 1", limit: 1)
+  _ = submit_title(cataloger, "qo 1", "MS 2")
   _ = cataloger.get("/search?spelling={"хо".percent_encode()}")
   _ = put_rule(scholar, "q", "к", "base={revision(scholar)}")
   for (method, path, body) in other_writes(cataloger, "{name}-cataloger") {

@@ -33,7 +33,7 @@ fn hits(state: State, spelling: Str, wanted: Wanted) -> Page<Hit> {
     if id <= after { continue }
     document = state.documents.get(id) else continue  // It has been removed.
     if items.size == wanted.limit { return Page { items, next: "{tag}{last}" } }
-    items.push(Hit { document, text: state.submitted_text(id), rank })
+    items.push(Hit { document, text: state.linked_submission(id).text, rank })
     last = id
   }
 

@@ -4,9 +4,8 @@ import json { Json }
 import server/saved_state { Tx }
 import server/store
 import ./access
-import ./answer { Answer }
+import ./answer { Answer, TitleAnswer }
 import ./entry { Entries }
-import ./letters { Word }
 import ./lexicon { Lexicon }
 import ./replay { Change, Tally }
 import ./rulebook { Rulebook }
@@ -27,8 +26,9 @@ pub fn scholars_stamp(tx: Tx) -> Stamp {
   stamp(tx)
 }
 
-// A word exactly as a cataloger sent it.
-pub data Submission { text: Word, submitted: Stamp }
+// A word or a title, exactly as a cataloger sent it.
+pub data Submission { text: SubmittedText, submitted: Stamp, is_title: Bool = false }
+pub type SubmittedText = Text where 1 <= it.char_count() <= 500
 
 // What a revision changed.
 pub type Subject = rulebook | rule(Text) | approved_exception(Text) | withdrawn_exception(Text)
@@ -44,8 +44,9 @@ pub type State {
   pub exceptions: Entries = store.Table(),
   pub submissions: store.Table<Text, Submission> = store.Table(),
 
-  // These two are by their submission's id.
+  // These three are by their submission's id.
   pub answers: store.Table<Text, Answer> = store.Table(),
+  pub title_answers: store.Table<Text, TitleAnswer> = store.Table(),
   pub documents: store.Table<Text, Text> = store.Table(),
 
   // The search's index, once it has changed since the start. This has one row, and is a table
@@ -65,8 +66,8 @@ pub fn State.rulebook_at(self, revision: Int) -> Rulebook {
   @rulebooks.all().through(revision).reversed().limit(1).values().first() else Rulebook {}
 }
 
-pub fn State.submitted_text(self, id: Str) -> Text {
-  (@submissions.get(id) else panic("a document is saved with its submission")).text
+pub fn State.linked_submission(self, id: Str) -> Submission {
+  @submissions.get(id) else panic("a document is saved with its submission")
 }
 
 pub fn State.set_lexicon(edit self, take new: Lexicon) { @lexicons.put(0, Frozen.of(new)) }
@@ -87,6 +88,7 @@ pub State is saved_state.Stored {
       exceptions,
       submissions,
       answers: _,
+      title_answers: _,
       documents,
       lexicons,
     } = after

@@ -12,7 +12,7 @@ import ./preview { NoPreview }
 import ./rebuild
 import ./speller { Speller }
 import ./spelling { max_readings }
-import ./state { database, stamp, Stamp, State, Submission }
+import ./state { database, stamp, Stamp, State, Submission, SubmittedText }
 import ./title { single_spaced, Title }
 
 pub fn add_routes(edit router: http.Router<Text>) {
@@ -68,6 +68,13 @@ fn spell_title(rules: Speller, revision: Int, text: Str, wanted: HowMany) -> Tit
 
 type AnyAnswer = word(Answer) | title(TitleAnswer)
 
+fn AnyAnswer.revision(self) -> Int {
+  match self {
+    :word(answer) => answer.revision
+    :title(answer) => answer.revision
+  }
+}
+
 fn AnyAnswer.shown(self) -> RawJson {
   match self {
     :word(answer) => json.encode_raw(answer)
@@ -75,8 +82,20 @@ fn AnyAnswer.shown(self) -> RawJson {
   }
 }
 
+fn kept_answer(state: State, id: Str) -> AnyAnswer {
+  if state.answers.get(id) is some(answer) { return :word(answer) }
+  :title(state.title_answers.get(id) else panic("a submission is saved with its answer"))
+}
+
+fn keep_answer(edit state: State, id: Str, take new: AnyAnswer) {
+  match take new {
+    :word(answer) => state.answers.put(id, answer)
+    :title(answer) => state.title_answers.put(id, answer)
+  }
+}
+
 // What a cataloger sent, as `text` or as `title`.
-data Sent { text: Text, is_title: Bool }
+data Sent { text: SubmittedText, is_title: Bool }
 
 fn Sent.new(text: Word?, title: Title?) -> Sent {
   match (text, title) {
@@ -86,13 +105,16 @@ fn Sent.new(text: Word?, title: Title?) -> Sent {
   }
 }
 
-fn answer_to(state: State, sent: Sent, wanted: HowMany) -> AnyAnswer {
+data Answered { answer: AnyAnswer, ranks: Ranks }
+
+fn answer_to(state: State, sent: Sent, wanted: HowMany) -> Answered {
   (rules, revision) = (Speller(state), state.revision())
   if sent.is_title {
-    :title(spell_title(rules, revision, sent.text, wanted))
-  } else {
-    :word(spell(rules, revision, sent.text, wanted).answer)
+    return Answered { answer: :title(spell_title(rules, revision, sent.text, wanted)), ranks: [] }
   }
+
+  Spelled { answer, ranks } = spell(rules, revision, sent.text, wanted)
+  Answered { answer: :word(answer), ranks }
 }
 
 data Asked { text: Word? = none, title: Title? = none }
@@ -106,34 +128,44 @@ fn try_spelling(_: Cataloger, request: Request, asked: Asked, wanted: HowMany) -
   database.read(request, state => Tried {
     text: asked.text,
     title: asked.title,
-    answer: answer_to(state, sent, wanted).shown(),
+    answer: answer_to(state, sent, wanted).answer.shown(),
   })
 }
 
 // A list leaves out the answers.
 data SubmissionView is Json {
   id: Text,
-  text: Text,
+  text: Text?,
+  title: Text?,
   document: Text?,
   submitted: Stamp,
-  answer: Answer?,
+  answer: RawJson?,
 }
 
 fn summary(state: State, id: Str) -> SubmissionView {
-  Submission { text, submitted } = error.found(state.submissions.get(id))
-  SubmissionView { id, text, document: state.documents.get(id), submitted, answer: none }
+  Submission { text, submitted, is_title } = error.found(state.submissions.get(id))
+  SubmissionView {
+    id,
+    text: if is_title { none } else { text },
+    title: if is_title { text } else { none },
+    document: state.documents.get(id),
+    submitted,
+    answer: none,
+  }
 }
 
 fn view(state: State, id: Str) -> SubmissionView {
-  SubmissionView { ..summary(state, id), answer: state.answers.get(id) }
+  var shown = summary(state, id)
+  shown.answer = kept_answer(state, id).shown()
+  shown
 }
 
-// The archive's own reference to the document that has the word, such as a shelf mark.
+// The archive's own reference to the document that has the text, such as a shelf mark.
 type Document = Text where 1 <= it.char_count() <= 500
-data NewSubmission is Json { text: Word, document: Document? = none }
+data NewSubmission is Json { text: Word? = none, title: Title? = none, document: Document? = none }
 
-// The word is spelled first, so that other writers don't wait for that. If the rules are edited
-// meanwhile, the answer is still true of the revision that it names.
+// It's spelled first, so that other writers don't wait for that. If the rules are edited meanwhile,
+// the answer is still true of the revision that it names.
 fn submit(
   cataloger: Cataloger,
   request: Request,
@@ -141,24 +173,25 @@ fn submit(
   wanted: HowMany,
   new: NewSubmission,
 ) -> Response {
+  sent = Sent(new.text, new.title)
   if new.document is not none { rebuild.wait_for_intake() }
-  spelled =
-    database.read(request, state => spell(Speller(state), state.revision(), new.text, wanted))
+  answered = database.read(request, state => answer_to(state, sent, wanted))
   database.write(request, cataloger.caller, (state, tx) => {
     id = tx.new_id()
-    state.submissions.insert(id, Submission { text: new.text, submitted: stamp(tx) })
-    state.answers.put(id, spelled.answer)
-    if new.document is some(document) { link(edit state, id, document, spelled) }
+    submission = Submission { text: sent.text, submitted: stamp(tx), is_title: sent.is_title }
+    state.submissions.insert(id, submission)
+    keep_answer(edit state, id, answered.answer)
+    if new.document is some(document) { link(edit state, id, document, answered) }
     Created(view(state, id)).respond()
   })
 }
 
-// Puts the word in the public search. If an edit has come since it was spelled, it's spelled again.
-fn link(edit state: State, id: Str, document: Str, spelled: Spelled) {
+// Puts it in the public search. If an edit has come since it was spelled, it's spelled again.
+fn link(edit state: State, id: Str, document: Str, answered: Answered) {
   state.documents.put(id, document)
   var lexicon = copy Lexicon.in_force(state).value
-  if spelled.answer.revision == state.revision() {
-    lexicon.add(id, spelled.ranks)
+  if answered.answer.revision() == state.revision() {
+    lexicon.add(id, answered.ranks)
   } else {
     lexicon.catch_up(state)
   }
@@ -174,18 +207,22 @@ fn respell(
   id: Str,
   wanted: HowMany,
 ) -> Response {
-  answer = database.read(
-    request,
-    state => spell(Speller(state), state.revision(), summary(state, id).text, wanted).answer,
-  )
+  answer = database.read(request, state => {
+    Submission { text, is_title, .. } = error.found(state.submissions.get(id))
+    answer_to(state, Sent { text, is_title }, wanted).answer
+  })
+
   database.write(request, cataloger.caller, (state, _) => {
     // Another request may have saved an answer by later rules since this one was worked out.
-    _ = state.answers.update(id, kept => if kept.revision <= answer.revision { kept = answer })
+    if kept_answer(state, id).revision() <= answer.revision() {
+      keep_answer(edit state, id, answer)
+    }
+
     http.json_of(200, view(state, id))
   })
 }
 
-// Takes the word out of the public search.
+// Takes the submission out of the public search.
 fn unlink(cataloger: Cataloger, request: Request, _: NoPreview, id: Str) -> Response {
   database.write(request, cataloger.caller, (state, _) => {
     if not state.documents.has(id) { fail error.not_found() }
