@@ -4,9 +4,12 @@
 // which is too many for one change to the store. So it's a single value, which an edit builds
 // beforehand and then puts in the old one's place.
 import settings
+import server/store
+import ./letters { normalized }
 import ./speller { Speller }
 import ./spelling { Spellings }
 import ./state { State, Submission }
+import ./title { single_spaced, stems_of }
 
 // A word's finished spellings, each with its place among all of the candidates, counting from 1.
 pub type Ranks = List<(Text, Int)>
@@ -30,20 +33,70 @@ pub fn ranks_of(spellings: Spellings) -> Ranks {
   ranks
 }
 
-// Copies of a lexicon share its full blocks, so a submission only copies the open one. A search
-// makes one lookup in each.
+// What a submission is found by. The search by a spelling takes its `text`, which a title doesn't
+// have, and the search by words takes the rest.
+pub data Terms {
+  text: Text? = none,
+  words: List<Text> = [],
+  stems: List<Text> = [],
+  numbers: List<Text> = [],
+}
+
+pub fn Terms.new(rules: Speller, text: Str, is_title: Bool) -> Terms {
+  var terms = Terms { text: if is_title { none } else { text } }
+  for part in rules.parts_of(text) {
+    match part.kind {
+      :word => {
+        word = single_spaced(part.text)
+        for stem in stems_of(word) { terms.stems.push(stem) }
+        terms.words.push(word)
+      }
+      :number => terms.numbers.push(part.text)
+      :gap => {}
+    }
+  }
+
+  terms
+}
+
+// All of them but the numbers.
+pub fn Terms.to_spell(self) -> List<Text> {
+  var all = @words + @stems
+  if @text is some(text) { all.push(text) }
+  all
+}
+
+// Copies of a lexicon share their full blocks, so a submission only copies the open ones.
 const block_size = 64
 
-// Some submissions, in the order of their ids. `at` is a position in `ids`.
-type Block { ids: List<Text> = [], by_spelling: Map<Text, List<Place>> = Map() }
-type Place { at: Int, rank: Int }
+// A word's position among those that the lexicon has spelled.
+type WordId = Int
+
+// The spellings of some words. A search makes one lookup in each block.
+type Block = Map<Text, List<Place>>
+
+// `is_piece` means that it's just one of the pieces between a candidate's spaces.
+type Place { word: WordId, rank: Int, is_piece: Bool }
+
+// A submission's terms, with an id for each that's spelled.
+type Listing {
+  id: Text,
+  text: WordId?,
+  words: List<WordId>,
+  stems: List<WordId>,
+  numbers: List<Text>,
+}
 
 // It has each submission that named a document, up to `last_id`. The document may be gone by now.
+// Titles repeat their words a great deal, so it spells each word once, and listings refer to that.
 pub type Lexicon {
   pub readonly revision: Int,
   last_id: Text = "",
+  word_ids: store.Table<Text, WordId, store.Unsaved> = store.Table(),  // which is cheap to copy
   full: List<Frozen<Block>> = [],
-  open: Block = Block {},
+  open: Block = Map(),
+  listings: List<Frozen<List<Listing>>> = [],
+  open_listings: List<Listing> = [],
 }
 
 pub fn Lexicon.new(revision: Int) -> Lexicon { Lexicon { revision } }
@@ -60,15 +113,37 @@ pub fn Lexicon.in_force(state: State) -> Frozen<Lexicon> {
   state.lexicons.get(0) else settings.Given<Lexicon>.get()
 }
 
-pub fn Lexicon.add(edit self, id: Str, ranks: Ranks) {
+// `ranks_for` is only asked about the words that are new.
+pub fn Lexicon.add(edit self, id: Str, terms: Terms, ranks_for: fn(Str) -> Ranks) {
   if id <= @last_id { panic("later submissions have later ids") }
-  for (spelling, rank) in ranks {
-    @open.by_spelling.get_or_insert(spelling, []).push(Place { at: @open.ids.size, rank })
+  var listing = Listing { id, text: none, words: [], stems: [], numbers: terms.numbers }
+  if terms.text is some(text) { listing.text = @learn(text, ranks_for) }
+  for word in terms.words { listing.words.push(@learn(word, ranks_for)) }
+  for stem in terms.stems { listing.stems.push(@learn(stem, ranks_for)) }
+
+  @open_listings.push(listing)
+  @last_id = id
+  if @open_listings.size == block_size {
+    @listings.push(Frozen.of(replace(edit @open_listings, [])))
+  }
+}
+
+// Returns the word's id, and adds its spellings if it's new.
+fn Lexicon.learn(edit self, text: Str, ranks_for: fn(Str) -> Ranks) -> WordId {
+  key = normalized(text)
+  if @word_ids.get(key) is some(known) { return known }
+  word = @word_ids.size()
+  @word_ids.insert(key, word)
+  for (spelling, rank) in ranks_for(text) {
+    @open.get_or_insert(spelling, []).push(Place { word, rank, is_piece: false })
+    if not spelling.has(' ') { continue }
+    for piece in spelling.split(' ') {
+      @open.get_or_insert(piece, []).push(Place { word, rank, is_piece: true })
+    }
   }
 
-  @open.ids.push(id)
-  @last_id = id
-  if @open.ids.size == block_size { @full.push(Frozen.of(replace(edit @open, Block {}))) }
+  if @word_ids.size() % block_size == 0 { @full.push(Frozen.of(replace(edit @open, Map()))) }
+  word
 }
 
 // How many submissions with a document have come since its last.
@@ -79,35 +154,67 @@ pub fn Lexicon.missing_count(self, state: State) -> Int {
 // Adds those submissions, as the state's rules and exceptions spell them.
 pub fn Lexicon.catch_up(edit self, state: State) {
   count = @missing_count(state)
-  var known = Known()
-  if count > 0 { @add_missing(state, Speller(state), edit known, count) }
+  if count > 0 { @add_missing(state, Speller(state), count) }
 }
 
-// The words that have been spelled, since many documents may have the same one. What's Frozen
-// doesn't count toward a request's limit on memory.
-pub type Known = Map<Text, Frozen<Ranks>>
-
 // Adds the first `limit` of them.
-pub fn Lexicon.add_missing(edit self, state: State, rules: Speller, edit known: Known, limit: Int) {
+pub fn Lexicon.add_missing(edit self, state: State, rules: Speller, limit: Int) {
   for id in state.documents.all().after(@last_id).limit(limit).keys() {
-    Submission { text: word, is_title, .. } = state.linked_submission(id)
-    if is_title {
-      @add(id, [])
-      continue
-    }
-
-    @add(id, known.get_or_insert_by(word, () => Frozen.of(ranks_of(rules.spell(word)))).value)
+    Submission { text, is_title, .. } = state.linked_submission(id)
+    @add(id, Terms(rules, text, is_title), word => ranks_of(rules.spell(word)))
   }
 }
 
-// The id of each submission that has this spelling, in order, with its rank.
-pub fn Lexicon.find(self, spelling: Str) -> List<(Str, Int)> {
-  var found = List<(Str, Int)>()
-  for block in @full { found.append(block.find(spelling)) }
-  found + @open.find(spelling)
+// The best rank that the spelling has for each word, by the word's id.
+fn Lexicon.ranks_by_word(self, spelling: Str, with_pieces: Bool) -> List<Int?> {
+  var ranks = List<Int?>.filled(@word_ids.size(), none)
+  for block in @full { note_ranks(edit ranks, block.value, spelling, with_pieces) }
+  note_ranks(edit ranks, @open, spelling, with_pieces)
+  ranks
 }
 
-fn Block.find(self, spelling: Str) -> List<(Str, Int)> {
-  places = @by_spelling.get(spelling) else return []
-  places.map(it => (@ids[it.at][..], it.rank))
+// A word's places are in the order of their ranks, so its first is its best.
+fn note_ranks(edit ranks: List<Int?>, block: Block, spelling: Str, with_pieces: Bool) {
+  for place in block.get(spelling) else return {
+    if ranks[place.word] is none and (with_pieces or not place.is_piece) {
+      ranks[place.word] = place.rank
+    }
+  }
 }
+
+// Goes through the listings from the oldest, and returns what `pick` makes of each.
+fn Lexicon.pick<T: Owned>(self, pick: fn(Listing) -> T?) -> List<T> {
+  var picked = List<T>()
+  for block in @listings { picked.append(block.value.filter_map(pick)) }
+  picked.append(@open_listings.filter_map(pick))
+  picked
+}
+
+// The id of each submission whose `text` has this spelling, in order, with its rank.
+pub fn Lexicon.find(self, spelling: Str) -> List<(Text, Int)> {
+  ranks = @ranks_by_word(spelling, with_pieces: false)
+  @pick(listing => {
+    rank = try ranks[try listing.text]
+    some((listing.id, rank))
+  })
+}
+
+// How a submission matches a sought word. `stem` is true if only a word's stem does.
+pub data Match { stem: Bool, rank: Int }
+
+// Each submission that matches any of these words, in order, with its best match for each of them.
+pub fn Lexicon.find_words(self, sought: [Text]) -> List<(Text, List<Match?>)> {
+  ranks = sought.map(word => @ranks_by_word(word, with_pieces: true))
+  @pick(listing => {
+    matches = List.filled_by(sought.size, at => listing.best_match(sought[at], ranks[at]))
+    if matches.any(it => it is not none) { some((listing.id, matches)) } else { none }
+  })
+}
+
+fn Listing.best_match(self, sought: Str, ranks: [Int?]) -> Match? {
+  if @numbers.any(it => it == sought) { return Match { stem: false, rank: 1 } }
+  if best_rank(@words, ranks) is some(rank) { return Match { stem: false, rank } }
+  Match { stem: true, rank: try best_rank(@stems, ranks) }
+}
+
+fn best_rank(words: [WordId], ranks: [Int?]) -> Int? { words.filter_map(word => ranks[word]).min() }

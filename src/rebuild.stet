@@ -6,7 +6,7 @@ import error
 import semaphore
 import tasks
 import server/http { Request }
-import ./lexicon { Known, Lexicon }
+import ./lexicon { Lexicon }
 import ./speller { Speller }
 import ./state { database, State }
 
@@ -26,7 +26,7 @@ pub fn wait_for_intake() {
 // This is more than the requests that run at once, so a round outdoes those that waited for it.
 const round_size = 1_000
 
-pub type Draft { lexicon: Lexicon, rules: Frozen<Speller>, known: Known = Map() }
+pub type Draft { lexicon: Lexicon, rules: Frozen<Speller> }
 
 // `edited` has the edit's rules and exceptions, but not yet its revision.
 pub fn Draft.new(edited: State) -> Draft {
@@ -42,7 +42,7 @@ fn Draft.words_left(self) -> Int {
 fn Draft.after_round(self, request: Request) -> Draft {
   database.read(request, state => {
     var next = copy self
-    next.lexicon.add_missing(state, @rules.value, edit next.known, round_size)
+    next.lexicon.add_missing(state, @rules.value, round_size)
     next
   })
 }
@@ -63,7 +63,7 @@ pub fn Draft.nearly_finish(edit self, request: Request) {
 
 // When `save` is called, the lexicon only lacks the words that were already on their way.
 pub fn Draft.finish<R: Owned>(
-  edit self,
+  take self,
   request: Request,
   save: fn(Lexicon) -> R fails error.Error,
 ) -> R {

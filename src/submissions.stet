@@ -6,7 +6,7 @@ import server/verbs { Verbs }
 import ./access { Cataloger }
 import ./answer { Answer, ShownPart, TitleAnswer }
 import ./letters { letters_of, Word }
-import ./lexicon { Lexicon, Ranks, ranks_of }
+import ./lexicon { Lexicon, Ranks, ranks_of, Terms }
 import ./paging { Page, Wanted }
 import ./preview { NoPreview }
 import ./rebuild
@@ -50,12 +50,17 @@ fn spell(rules: Speller, revision: Int, text: Str, wanted: HowMany) -> Spelled {
   }
 }
 
-fn spell_title(rules: Speller, revision: Int, text: Str, wanted: HowMany) -> TitleAnswer {
-  var parts = List<ShownPart>()
+// The ranks of each word that has been spelled, so that the search needn't spell it again.
+type Known = Map<Text, Ranks>
+
+fn spell_title(rules: Speller, revision: Int, text: Str, wanted: HowMany) -> (TitleAnswer, Known) {
+  var parts = List<ShownPart>(), known = Known()
   for part in rules.parts_of(text) {
     var shown = ShownPart { kind: part.kind, text: part.text }
     if part.kind is :word {
-      Spelled { answer, .. } = spell(rules, revision, single_spaced(part.text), wanted)
+      word = single_spaced(part.text)
+      Spelled { answer, ranks } = spell(rules, revision, word, wanted)
+      known[word] = ranks
       shown.cut_short = answer.cut_short
       shown.candidates = answer.candidates
     }
@@ -63,7 +68,7 @@ fn spell_title(rules: Speller, revision: Int, text: Str, wanted: HowMany) -> Tit
     parts.push(shown)
   }
 
-  TitleAnswer(revision, parts)
+  (TitleAnswer(revision, parts), known)
 }
 
 type AnyAnswer = word(Answer) | title(TitleAnswer)
@@ -105,16 +110,29 @@ fn Sent.new(text: Word?, title: Title?) -> Sent {
   }
 }
 
-data Answered { answer: AnyAnswer, ranks: Ranks }
+// It has `terms` if it's going into the search, and then each of those is known.
+data Answered { answer: AnyAnswer, known: Known, terms: Terms? = none }
 
-fn answer_to(state: State, sent: Sent, wanted: HowMany) -> Answered {
+fn answer_to(state: State, sent: Sent, wanted: HowMany, is_searched: Bool = false) -> Answered {
   (rules, revision) = (Speller(state), state.revision())
-  if sent.is_title {
-    return Answered { answer: :title(spell_title(rules, revision, sent.text, wanted)), ranks: [] }
+  var answered = if sent.is_title {
+    (answer, known) = spell_title(rules, revision, sent.text, wanted)
+    Answered { answer: :title(answer), known }
+  } else {
+    Spelled { answer, ranks } = spell(rules, revision, sent.text, wanted)
+    Answered { answer: :word(answer), known: Map.of_pairs([(sent.text, ranks)]) }
   }
 
-  Spelled { answer, ranks } = spell(rules, revision, sent.text, wanted)
-  Answered { answer: :word(answer), ranks }
+  if is_searched {
+    terms = Terms(rules, sent.text, sent.is_title)
+    for word in terms.to_spell() {
+      if not answered.known.has(word) { answered.known[word] = ranks_of(rules.spell(word)) }
+    }
+
+    answered.terms = terms
+  }
+
+  answered
 }
 
 data Asked { text: Word? = none, title: Title? = none }
@@ -174,8 +192,9 @@ fn submit(
   new: NewSubmission,
 ) -> Response {
   sent = Sent(new.text, new.title)
-  if new.document is not none { rebuild.wait_for_intake() }
-  answered = database.read(request, state => answer_to(state, sent, wanted))
+  is_searched = new.document is not none
+  if is_searched { rebuild.wait_for_intake() }
+  answered = database.read(request, state => answer_to(state, sent, wanted, is_searched))
   database.write(request, cataloger.caller, (state, tx) => {
     id = tx.new_id()
     submission = Submission { text: sent.text, submitted: stamp(tx), is_title: sent.is_title }
@@ -190,8 +209,8 @@ fn submit(
 fn link(edit state: State, id: Str, document: Str, answered: Answered) {
   state.documents.put(id, document)
   var lexicon = copy Lexicon.in_force(state).value
-  if answered.answer.revision() == state.revision() {
-    lexicon.add(id, answered.ranks)
+  if answered.terms is some(terms) and answered.answer.revision() == state.revision() {
+    lexicon.add(id, terms, word => answered.known.get(word) else panic("its terms are known"))
   } else {
     lexicon.catch_up(state)
   }
