@@ -964,6 +964,130 @@ test "the search by a spelling leaves out titles" with scenarios {
   })
 }
 
+fn search_words(words: Str, query: Str = "") -> Reply {
+  anonymous().get("/search?words={words.percent_encode()}&{query}")
+}
+
+// Each document of a page with its matches' ranks, and an s after one that's by a stem.
+fn ranks_in(page: Reply) -> List<Text> {
+  json.parse(page.body).at("items").items().map(item => {
+    ranks = item.at("matches")
+      .items()
+      .map(it => "{it.at("rank").int()}{if it.at("stem").bool() { "s" } else { "" }}")
+    "{item.at("document").text()}: {ranks.join(" ")}"
+  })
+}
+
+fn found_by(words: Str) -> List<Text> { ranks_in(search_words(words)) }
+
+// Returns the path of the submission in MS 1.
+fn submit_uluses(cataloger: TestClient) -> Text {
+  id = submit_title(cataloger, history_title, "MS 1").text_at("id")
+  for _ in 0..2 { _ = submit_title(cataloger, "mongγol ulus", "MS 3") }
+  for word in ["ulus", "mongγol"] { _ = submit_in(cataloger, word, "MS 2") }
+  "/submissions/{id}"
+}
+
+test "a document is found once, when every word matches in any of its submissions" with scenarios {
+  with_server(() => {
+    _ = submit_uluses(first_scholar())
+    words = "УЛС, монгол улс"
+    expect found_by(words) == ["MS 2: 1 1", "MS 3: 1 1", "MS 1: 1s 1"]
+    expect search_words(words).json_at("items.2.matches.0")
+      == `{"word":"улс","text":"Mongγol ulus-un teüke (1921).","rank":1,"stem":true}`
+    expect search_words(words).text_at("items.0.matches.1.text") == "mongγol"
+
+    cursor = search_words(words, "limit=2").text_at("next")
+    rest = search_words(words, "limit=2&from={cursor}")
+    expect ranks_in(rest) == ["MS 1: 1s 1"] and rest.json_at("next") == "null"
+
+    expect found_by("улсын 1921") == ["MS 1: 1 1"] and found_by("улс ном").is_empty()
+    expect found("улс") == `[{"document":"MS 2","text":"ulus","rank":1}]`
+  })
+}
+
+test "a word is found by any finished spelling of it or its stem, even in a text" with scenarios {
+  with_server(() => {
+    bat = first_scholar()
+    _ = submit_title(bat, "usun-u erdeni-yin qotax", "MS 4", "limit=1")
+    id = submit_in(bat, "usun nom", "MS 5").text_at("id")
+    expect found_by("усан") == ["MS 5: 2", "MS 4: 2s"]
+    expect found_by("эрдэн") == ["MS 4: 1s"] and found_by("хотоx").is_empty()
+    expect bat.delete("/submissions/{id}/document").status() == 204
+    expect found_by("усан") == ["MS 4: 2s"]
+  })
+}
+
+test "the search by words follows an exception, though a kept title doesn't" with scenarios {
+  with_server(() => {
+    bat = first_scholar()
+    kept = submit_uluses(bat)
+    _ = submit_title(bat, "teükü", "MS 6")
+    expect found_by("тэүх") == ["MS 1: 1", "MS 6: 1"]
+    id = propose(bat, "/exceptions", "teüke", "түүх").text_at("id")
+    expect bat.post("/exceptions/{id}/approve?preview=true", "").status() == 200
+    expect found_by("түүх").is_empty()
+
+    expect bat.post("/exceptions/{id}/approve", "").status() == 200
+    expect found_by("түүх") == ["MS 1: 1"] and found_by("тэүх") == ["MS 6: 1", "MS 1: 2"]
+    expect bat.get(kept).text_at("answer.line") == "монгол улсын тэүх (1921)."
+    expect bat.post("{kept}/respell", "").text_at("answer.line") == "монгол улсын түүх (1921)."
+  })
+}
+
+test "withdrawing an exception regroups an old title's words in the search" with scenarios {
+  with_server(() => {
+    bat = first_scholar()
+    id = approved(bat, "/exceptions", "köke qota", "хөххот")
+    _ = approved(bat, "/exceptions", "qota ger", "хот айл")
+    kept = "/submissions/{submit_title(bat, "köke qota-yin nom", "MS 7").text_at("id")}"
+    _ = submit_title(bat, "qota ger", "MS 8")
+    expect found_by("хөххот") == ["MS 7: 1s"]
+    expect found_by("айл") == ["MS 8: 1"] and found_by("хот") == ["MS 8: 1"]
+
+    expect bat.post("/exceptions/{id}/withdraw", "").status() == 200
+    for _ in 0..2 {
+      expect found_by("хөххот").is_empty() and found_by("хот") == ["MS 8: 1", "MS 7: 1s"]
+      expect bat.get(kept).int_at("answer.parts.size") == 3
+      power_loss()
+      start([])
+    }
+  })
+}
+
+test "a search has 1 to 10 different words within 500 characters, or else a spelling"
+    with scenarios {
+  with_server(() => {
+    ten = "а б в г д е ж з й 1"
+    for words in ["", "...", "{ten} 2", "ө" + " ".repeat(500)] {
+      expect_refused(search_words(words), "words")
+    }
+
+    for words in ["{ten} А И\u{306}", "ө".repeat(500)] { expect found_by(words).is_empty() }
+    for query in ["", "spelling=", "spelling=a&words=a"] {
+      expect_refused(anonymous().get("/search?{query}"), "spelling")
+    }
+  })
+}
+
+test "a page of documents goes on from its cursor after a removal, and any other starts again"
+    with scenarios {
+  with_server(() => {
+    bat = first_scholar()
+    names: List<Text> = ["MS", "MS ", "ms", "\u{ff21}-&", "\u{20000}".repeat(500)]
+    ids = names.reversed().map(it => submit_title(bat, "usun 1", it).text_at("id")).reversed()
+    all = names.map(it => "{it}: 1")
+    cursor = search_words("ус", "limit=2").text_at("next")
+    expect found_by("ус") == all and ranks_in(search_words("1", "from={cursor}")) == all
+    for other in ["nonsense", "{cursor}0", "{cursor}ff", "{cursor}-1"] {
+      expect ranks_in(search_words("ус", "from={other}")) == all
+    }
+
+    for at in 0..2 { _ = bat.delete("/submissions/{ids[at]}/document") }
+    expect ranks_in(search_words("УС.", "from={cursor}")) == all[2..]
+  })
+}
+
 fn set_up_customer(name: Str) -> Customer {
   (scholar, cataloger) = (sign_up(name, :scholar), sign_up("{name}-cataloger", :cataloger))
   visitor = sign_up("{name}-visitor", :visitor)
@@ -977,6 +1101,7 @@ fn set_up_customer(name: Str) -> Customer {
   _ = spell_title(cataloger, "qo 1", limit: 1)
   _ = submit_title(cataloger, "qo 1", "MS 2")
   _ = cataloger.get("/search?spelling={"хо".percent_encode()}")
+  _ = cataloger.get("/search?words=1")
   _ = put_rule(scholar, "q", "к", "base={revision(scholar)}")
   for (method, path, body) in other_writes(cataloger, "{name}-cataloger") {
     _ = admin().call(method, "{path}?preview=false", body)

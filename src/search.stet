@@ -1,26 +1,43 @@
-// Lets any reader find documents by a modern spelling.
+// Lets any reader find documents by a modern spelling, or by several words.
+import codec
 import crc
+import error
 import json { Json }
-import server/http { Anyone, Request }
+import server/http { Anyone, Request, Response }
 import server/verbs { Verbs }
+import ./finding { Finding, Lead, Standing }
 import ./letters { letters_of, normalized }
 import ./lexicon { Lexicon }
 import ./paging { Page, Wanted }
 import ./reader { max_letters }
 import ./state { database, State }
+import ./title
 
 pub fn add_routes(edit router: http.Router<Text>) { router.read("GET /search", search) }
 
 // It can be as long as any reading's, which is longer than a word or an entry's spelling.
 type AnySpelling = Text where 1 <= letters_of(it).size <= max_letters, "must have 1 to 256 letters"
-data Sought is http.Query { spelling: AnySpelling }
+
+type Words = Text
+  where it.char_count() <= 500 and 1 <= words_in(it).size <= 10,
+    "must have 1 to 10 different words or numbers, within 500 characters"
+
+// They're normalized, and repeats are left out.
+fn words_in(text: Str) -> List<Text> { Set.of(title.between_gaps(normalized(text))).keys() }
+
+data Sought { spelling: AnySpelling? = none, words: Words? = none }
+Sought is http.Query { null_is_none = false }
+
+fn search(_: Anyone, request: Request, sought: Sought, wanted: Wanted) -> Response {
+  database.read(request, state => match (sought.spelling, sought.words) {
+    (some(spelling), none) => http.json_of(200, hits(state, normalized(spelling), wanted))
+    (none, some(words)) => http.json_of(200, documents(state, words_in(words), wanted))
+    else => fail error.with_field(error.bad_request("give either spelling or words"), "spelling")
+  })
+}
 
 // `rank` is the spelling's place among the word's candidates, counting from 1.
 data Hit is Json { document: Text, text: Text, rank: Int }
-
-fn search(_: Anyone, request: Request, sought: Sought, wanted: Wanted) -> Page<Hit> {
-  database.read(request, state => hits(state, normalized(sought.spelling), wanted))
-}
 
 // A cursor is a tag and the last hit's id. As in the store's own lists, one that came from anywhere
 // else gets the first page.
@@ -38,4 +55,55 @@ fn hits(state: State, spelling: Str, wanted: Wanted) -> Page<Hit> {
   }
 
   Page { items, next: none }
+}
+
+data FoundDocument is Json { document: Text, matches: List<ShownMatch> }
+
+// `text` is the whole of the submission that matches the word.
+data ShownMatch { word: Text, text: Text, rank: Int, stem: Bool }
+
+// A cursor is a tag and the last document's standing, so it still works if that document has gone.
+fn documents(state: State, words: [Text], wanted: Wanted) -> Page<FoundDocument> {
+  tag = "{crc.crc32(0, words.join(" ")).hex(8)}w-"
+  var rest = finding.findings(leads(state, words), words.size)
+  if standing_in(wanted.from, tag) is some(after) { rest.retain(it => it.standing() > after) }
+
+  page = rest.first_items(wanted.limit)
+  Page {
+    items: page.map(it => shown(state, words, it)),
+    next: if page.size < rest.size { cursor_at(page[page.size - 1].standing(), tag) } else { none },
+  }
+}
+
+fn leads(state: State, words: [Text]) -> List<Lead> {
+  var found = List<Lead>()
+  for (id, matches) in take Lexicon.in_force(state).find_words(words) {
+    document = state.documents.get(id) else continue  // It has been removed.
+    found.push(Lead { id, document, matches })
+  }
+
+  found
+}
+
+fn shown(state: State, words: [Text], found: Finding) -> FoundDocument {
+  matches = List.filled_by(words.size, at => {
+    finding.Evidence { id, how } = found.evidence[at]
+    text = state.linked_submission(id).text
+    ShownMatch { word: words[at], text, rank: how.rank, stem: how.stem }
+  })
+
+  FoundDocument { document: found.document, matches }
+}
+
+fn cursor_at(standing: Standing, tag: Str) -> Text {
+  "{tag}{standing.stems}-{standing.ranks}-{codec.hex(standing.document)}"
+}
+
+fn standing_in(cursor: Str, tag: Str) -> Standing? {
+  [stems, ranks, name] = (try cursor.strip_prefix(tag)).split('-').list() else return none
+  Standing {
+    stems: try stems.to_int(),
+    ranks: try ranks.to_int(),
+    document: try (try codec.from_hex(name)).into_text(),
+  }
 }
