@@ -6,6 +6,7 @@ import server/request_search
 import server/scenarios { Reply, TestClient, anonymous, as_user, power_loss, set_disk_fault, start }
 import ./samples { sample_rulebook }
 import ./answer
+import ./catalog_model { Catalog, Filed }
 import ./letters
 import ./reader
 import ./rulebook
@@ -687,7 +688,7 @@ fn expect_search_is_current(cataloger: TestClient, edit seen: Set<Text>) {
   var hits = Map<Text, List<Text>>()
   catalog = json.parse(cataloger.get("/submissions?limit=200").body)
   for submission in catalog.at("items").items() {
-    text = submission.at("text").text()
+    text = submission.at("text").opt_text() else continue
     tried = json.parse(cataloger.get("/spellings?limit=64&text={text.percent_encode()}").body)
     for at, choice in tried.at("answer").decode<answer.Answer>().candidates {
       seen.add(choice.spelling)
@@ -699,16 +700,45 @@ fn expect_search_is_current(cataloger: TestClient, edit seen: Set<Text>) {
   }
 
   for spelling in seen { expect all_hits(spelling) == (hits.get(spelling) else []) }
+  expect_words_are_current(cataloger, edit seen)
+}
+
+fn catalog_of(cataloger: TestClient) -> Catalog {
+  submissions = json.parse(cataloger.get("/submissions?limit=200").body)
+  filed = submissions.at("items").items().filter_map(it => {
+    text = it.at("text").opt_text() else it.at("title").text()
+    some(Filed { document: try it.at("document").opt_text(), text })
+  })
+
+  exceptions = json.parse(cataloger.get("/exceptions?status=approved").body)
+  Catalog(filed, exceptions.at("items").items().map(it => it.at("word").text()), word => {
+    tried = cataloger.get("/spellings?limit=64&text={word.percent_encode()}")
+    json.decode<answer.Answer>(tried.json_at("answer")).candidates
+  })
+}
+
+// Seeks each spelling alone, and one of them with a number that only titles have.
+fn expect_words_are_current(cataloger: TestClient, edit seen: Set<Text>) {
+  model = catalog_of(cataloger)
+  seen.extend(model.spellings())
+  for word in seen {
+    if word.has(' ') { continue }
+    expect search_words(word).json_at("items") == "[{model.search([word]).join(",")}]"
+  }
+
+  expect search_words("1 хо").json_at("items") == "[{model.search(["1", "хо"]).join(",")}]"
 }
 
 type CatalogAction =
   | toggle_exception(Sample)
+  | toggle_joining
   | edit_rule(Bool)
   | restore_rulebook
   | lose_power
   | preview_edit
   | send_stale_edit
   | add_word(Sample, has_document: Bool, is_short: Bool)
+  | add_title(Sample, is_in_new_document: Bool)
   | respell(u8)
   | remove_document(u8)
 
@@ -724,6 +754,7 @@ test "whatever is done, readers find just what GET /spellings lists now" (action
     for action in [CatalogAction.restore_rulebook] + actions {
       _ = match action {
         :toggle_exception(it) => toggle(bat, "/exceptions", edit exceptions, it.word())
+        :toggle_joining => toggle(bat, "/exceptions", edit exceptions, "ta qo")
         :edit_rule(is_back) =>
           put_rule(bat, "q", if is_back { "х" } else { "к" }, "base={revision(bat)}")
         :restore_rulebook => put_rulebook(bat, small_rulebook)
@@ -738,6 +769,12 @@ test "whatever is done, readers find just what GET /spellings lists now" (action
           document: Text? = if has_document { "MS {ids.size}" } else { none }
           word = json.object().put("text", sample.word()).put("document", document).finish()
           reply = bat.post(if is_short { "/submissions?limit=1" } else { "/submissions" }, word)
+          ids.push(reply.text_at("id"))
+          reply
+        }
+        :add_title(sample, is_in_new_document) => {
+          document = if is_in_new_document { "MS {ids.size}" } else { "MS" }
+          reply = submit_title(bat, "Ta  {sample.word()}, 1", document, "limit=1")
           ids.push(reply.text_at("id"))
           reply
         }
@@ -762,9 +799,10 @@ test "words that are submitted during an edit are found by its rules, and don't 
     statuses = simulate(only: [], () => tasks.map_index(3, i => {
       if i == 0 { return [put_rule(bat, "q", "к", "base=1").status()] }
       List.filled_by(2, n => submit_in(bat, "qo", "MS {i}.{n}").status())
+        + [submit_title(bat, "q{"o".repeat(i)}-un 1", "MS {i}").status()]
     }))
 
-    expect statuses == [[200], [201, 201], [201, 201]]
+    expect statuses == [[200], [201, 201, 201], [201, 201, 201]]
     expect_search_is_current(bat, edit seen)
   })
 }
@@ -777,7 +815,13 @@ test "whatever fails, the search goes by the edits and the words that were saved
     _ = submit_in(bat, "qo", "MS 1")
     expect_search_is_current(bat, edit seen)
 
-    _ = simulate(() => (put_rule(bat, "q", "к", "base=1"), submit_in(bat, "Qo", "MS 2")))
+    _ = simulate(
+      () => (
+        put_rule(bat, "q", "к", "base=1"),
+        submit_in(bat, "Qo", "MS 2"),
+        submit_title(bat, "Qo-un 1", "MS 3"),
+      )
+    )
     seen.add("ко")
     expect_search_is_current(bat, edit seen)
   })
@@ -1101,7 +1145,7 @@ fn set_up_customer(name: Str) -> Customer {
   _ = spell_title(cataloger, "qo 1", limit: 1)
   _ = submit_title(cataloger, "qo 1", "MS 2")
   _ = cataloger.get("/search?spelling={"хо".percent_encode()}")
-  _ = cataloger.get("/search?words=1")
+  _ = cataloger.get("/search?words=1&limit=1&from=0")
   _ = put_rule(scholar, "q", "к", "base={revision(scholar)}")
   for (method, path, body) in other_writes(cataloger, "{name}-cataloger") {
     _ = admin().call(method, "{path}?preview=false", body)
