@@ -217,4 +217,11 @@ fn Listing.best_match(self, sought: Str, ranks: [Int?]) -> Match? {
   Match { stem: true, rank: try best_rank(@stems, ranks) }
 }
 
-fn best_rank(words: [WordId], ranks: [Int?]) -> Int? { words.filter_map(word => ranks[word]).min() }
+fn best_rank(words: [WordId], ranks: [Int?]) -> Int? {
+  var best: Int? = none
+  for word in words {
+    if ranks[word] is some(rank) { best = min(rank, best else rank) }
+  }
+
+  best
+}

@@ -65,17 +65,18 @@ data ShownMatch { word: Text, text: Text, rank: Int, stem: Bool }
 // A cursor is a tag and the last document's standing, so it still works if that document has gone.
 fn documents(state: State, words: [Text], wanted: Wanted) -> Page<FoundDocument> {
   tag = "{crc.crc32(0, words.join(" ")).hex(8)}w-"
-  var rest = finding.findings(leads(state, words), words.size)
-  if standing_in(wanted.from, tag) is some(after) { rest.retain(it => it.standing() > after) }
+  leads = leads_for(state, words)
+  var rest = finding.findings(leads, words.size)
+  if standing_in(wanted.from, tag) is some(after) { rest.retain(it => it.standing > after) }
 
   page = rest.first_items(wanted.limit)
   Page {
-    items: page.map(it => shown(state, words, it)),
-    next: if page.size < rest.size { cursor_at(page[page.size - 1].standing(), tag) } else { none },
+    items: page.map(it => shown(state, words, leads, it)),
+    next: if page.size < rest.size { cursor_at(page[page.size - 1].standing, tag) } else { none },
   }
 }
 
-fn leads(state: State, words: [Text]) -> List<Lead> {
+fn leads_for(state: State, words: [Text]) -> List<Lead> {
   var found = List<Lead>()
   for (id, matches) in take Lexicon.in_force(state).find_words(words) {
     document = state.documents.get(id) else continue  // It has been removed.
@@ -85,14 +86,14 @@ fn leads(state: State, words: [Text]) -> List<Lead> {
   found
 }
 
-fn shown(state: State, words: [Text], found: Finding) -> FoundDocument {
+fn shown(state: State, words: [Text], leads: [Lead], found: Finding) -> FoundDocument {
   matches = List.filled_by(words.size, at => {
-    finding.Evidence { id, how } = found.evidence[at]
-    text = state.linked_submission(id).text
+    finding.Evidence { lead, how } = found.evidence[at]
+    text = state.linked_submission(leads[lead].id).text
     ShownMatch { word: words[at], text, rank: how.rank, stem: how.stem }
   })
 
-  FoundDocument { document: found.document, matches }
+  FoundDocument { document: found.standing.document, matches }
 }
 
 fn cursor_at(standing: Standing, tag: Str) -> Text {
