@@ -132,7 +132,7 @@ pub fn Lexicon.add(edit self, id: Str, terms: Terms, ranks_for: fn(Str) -> Ranks
 fn Lexicon.learn(edit self, text: Str, ranks_for: fn(Str) -> Ranks) -> WordId {
   key = normalized(text)
   if @word_ids.get(key) is some(known) { return known }
-  word = @word_ids.size()
+  word = @word_count()
   @word_ids.insert(key, word)
   for (spelling, rank) in ranks_for(text) {
     @open.get_or_insert(spelling, []).push(Place { word, rank, is_piece: false })
@@ -142,9 +142,12 @@ fn Lexicon.learn(edit self, text: Str, ranks_for: fn(Str) -> Ranks) -> WordId {
     }
   }
 
-  if @word_ids.size() % block_size == 0 { @full.push(Frozen.of(replace(edit @open, Map()))) }
+  if @word_count() % block_size == 0 { @full.push(Frozen.of(replace(edit @open, Map()))) }
   word
 }
+
+// How many different words it has spelled.
+pub fn Lexicon.word_count(self) -> Size { @word_ids.size() }
 
 // How many submissions with a document have come since its last.
 pub fn Lexicon.missing_count(self, state: State) -> Int {
@@ -153,13 +156,15 @@ pub fn Lexicon.missing_count(self, state: State) -> Int {
 
 // Adds those submissions, as the state's rules and exceptions spell them.
 pub fn Lexicon.catch_up(edit self, state: State) {
-  count = @missing_count(state)
-  if count > 0 { @add_missing(state, Speller(state), count) }
+  if @missing_count(state) > 0 { @add_missing(state, Speller(state), Int.max_value()) }
 }
 
-// Adds the first `limit` of them.
-pub fn Lexicon.add_missing(edit self, state: State, rules: Speller, limit: Int) {
-  for id in state.documents.all().after(@last_id).limit(limit).keys() {
+// Adds the first of them, until it has done this much work. Each submission counts as one, and so
+// does each word that's new.
+pub fn Lexicon.add_missing(edit self, state: State, rules: Speller, work: Int) {
+  known = @word_count()
+  for added, id in state.documents.all().after(@last_id).limit(work).keys() {
+    if added + @word_count() - known >= work { break }
     Submission { text, is_title, .. } = state.linked_submission(id)
     @add(id, Terms(rules, text, is_title), word => ranks_of(rules.spell(word)))
   }
@@ -167,7 +172,7 @@ pub fn Lexicon.add_missing(edit self, state: State, rules: Speller, limit: Int) 
 
 // The best rank that the spelling has for each word, by the word's id.
 fn Lexicon.ranks_by_word(self, spelling: Str, with_pieces: Bool) -> List<Int?> {
-  var ranks = List<Int?>.filled(@word_ids.size(), none)
+  var ranks = List<Int?>.filled(@word_count(), none)
   for block in @full { note_ranks(edit ranks, block.value, spelling, with_pieces) }
   note_ranks(edit ranks, @open, spelling, with_pieces)
   ranks

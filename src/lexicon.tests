@@ -1,3 +1,5 @@
+import ./state { Stamp }
+
 test "every submission is found in order, however the blocks fall" {
   count = each(0, 1, block_size - 1, block_size, block_size + 1, 3 * block_size + 2)
   ids = List.filled_by(count, n => n.zero_pad(4))
@@ -47,4 +49,18 @@ test "a submission's best match is by a whole word if it can be, and then by the
   expect shown == ["2", "2", "4", "6 by stem", "1", "none"]
   expect lexicon.find_words(["7", "гэр"]).is_empty()
   expect lexicon.find("хот") == [("1", 3)] and lexicon.find("айл").is_empty()
+}
+
+test "a round of work ends with the title that uses it up" {
+  var state = State {}, lexicon = Lexicon(0)
+  submitted = Stamp { by: "ann", at: Moment.epoch() }
+  for id, text in ["a b-c", "a a", "b", "d e f g h", "i"] {
+    state.submissions.insert("{id}", Submission { text, submitted, is_title: true })
+    state.documents.put("{id}", "MS 1")
+  }
+
+  for (missing, words) in [(4, 3), (1, 8), (0, 9)] {
+    lexicon.add_missing(state, Speller(state), 4)
+    expect lexicon.missing_count(state) == missing and lexicon.word_count() == words
+  }
 }

@@ -64,7 +64,8 @@ fn main() {
     )
 
     with settings.Given = settings.give(Lexicon.of(database.state().value)),
-        rebuild.Intake = semaphore.Semaphore.new(1) {
+        rebuild.Intake = semaphore.Semaphore.new(1),
+        rebuild.Lanes = semaphore.Semaphore.new(rebuild.lane_count) {
       cores.each(config.core_count(port), _ => {
         http.serve(
           host,

@@ -1,7 +1,8 @@
-// Builds an edit's lexicon while catalogers go on submitting words.
+// Builds an edit's lexicon while catalogers go on submitting words and titles.
 //
-// A write only has time to spell a few words, so the edit has to catch up with the catalog first.
-// An import may be faster than the new rules can spell, and is then made to wait between rounds.
+// A write only has time to spell a few words, which may be less than one title. So the edit has to
+// catch up with the catalog first, and no submission may be on its way when it's saved. An import
+// may be faster than the new rules can spell, and is then made to wait between rounds.
 import error
 import semaphore
 import tasks
@@ -13,17 +14,34 @@ import ./state { database, State }
 // This has one permit. An edit holds it to keep new documents out.
 pub locked port Intake = semaphore.Semaphore
 
-fn with_intake_closed<R: Owned>(work: fn() -> R fails error.Error) -> R {
-  semaphore.with_permit(Intake, work) catch tasks.CancelReason(_) {
-    fail error.unavailable("the wait for an edit's rebuilding of the search was cut off")
+// A submission that has got in holds one of these until it's saved, and an edit takes them all.
+pub locked port Lanes = semaphore.Semaphore
+pub const lane_count = 64
+
+fn cut_off() -> error.Error {
+  error.unavailable("the wait for an edit's rebuilding of the search was cut off")
+}
+
+fn with_lanes<R: Owned>(count: Int, work: fn() -> R fails error.Error) -> R fails error.Error {
+  if count == 0 { return work() }
+  semaphore.with_permit(Lanes, () => with_lanes(count - 1, work)) catch tasks.CancelReason(_) {
+    fail cut_off()
   }
 }
 
-pub fn wait_for_intake() {
-  with_intake_closed(() => {})
+fn with_intake_closed<R: Owned>(work: fn() -> R fails error.Error) -> R {
+  semaphore.with_permit(Intake, () => with_lanes(lane_count, work)) catch tasks.CancelReason(_) {
+    fail cut_off()
+  }
 }
 
-// This is more than the requests that run at once, so a round outdoes those that waited for it.
+// No edit is saved while `submit` runs.
+pub fn with_intake_open<R: Owned>(submit: fn() -> R fails error.Error) -> R {
+  semaphore.with_permit(Intake, () => {}) catch _ { fail cut_off() }
+  with_lanes(1, submit)
+}
+
+// Work is counted as in `Lexicon.add_missing`, so a round is no longer for titles than for words.
 const round_size = 1_000
 
 pub type Draft { lexicon: Lexicon, rules: Frozen<Speller> }
@@ -33,35 +51,44 @@ pub fn Draft.new(edited: State) -> Draft {
   Draft { lexicon: Lexicon(edited.revision() + 1), rules: Frozen.of(Speller(edited)) }
 }
 
-// An edit that has been overtaken won't be saved, so it has nothing left to do.
-fn Draft.words_left(self) -> Int {
+// This is 0 only if it has every submission, or has been overtaken and so won't be saved. The new
+// words are an estimate, since the lexicon in force has removed documents and other exceptions.
+fn Draft.work_left(self) -> Int {
   state = database.state()
-  if state.revision() >= @lexicon.revision { 0 } else { @lexicon.missing_count(state.value) }
+  missing = @lexicon.missing_count(state.value)
+  if missing == 0 or state.revision() >= @lexicon.revision { return 0 }
+  missing + max(Lexicon.in_force(state.value).word_count() - @lexicon.word_count(), 0)
 }
 
-fn Draft.after_round(self, request: Request) -> Draft {
+fn Draft.after_round(self, request: Request, work: Int = round_size) -> Draft {
   database.read(request, state => {
     var next = copy self
-    next.lexicon.add_missing(state, @rules.value, round_size)
+    next.lexicon.add_missing(state, @rules.value, work)
     next
   })
 }
 
-// Leaves at most one round's words. Submissions may undo half of the work, and past that they wait.
+// Leaves about one round's work. Submissions may undo half of the work, and past that they wait.
 pub fn Draft.nearly_finish(edit self, request: Request) {
-  var on_schedule = @words_left()
-  while @words_left() > round_size {
-    self = if @words_left() > on_schedule {
-      with_intake_closed(() => @after_round(request))
+  var on_schedule = @work_left(), left_when_closed: Int? = none
+  while @work_left() > round_size and left_when_closed != some(0) {
+    if @work_left() > on_schedule {
+      left_when_closed = with_intake_closed(() => {
+        // It has to outdo the submissions that waited for the round before, however many they are.
+        let_in = left_when_closed.map(left => @work_left() - left) else 0
+        self = @after_round(request, max(round_size, 2 * let_in))
+        @work_left()
+      })
     } else {
-      @after_round(request)
+      self = @after_round(request)
+      left_when_closed = none
     }
 
     on_schedule -= round_size / 2
   }
 }
 
-// When `save` is called, the lexicon only lacks the words that were already on their way.
+// When `save` is called, the lexicon has every submission.
 pub fn Draft.finish<R: Owned>(
   take self,
   request: Request,
@@ -69,7 +96,7 @@ pub fn Draft.finish<R: Owned>(
 ) -> R {
   @nearly_finish(request)
   with_intake_closed(() => {
-    while @words_left() > 0 { self = @after_round(request) }
+    while @work_left() > 0 { self = @after_round(request) }
     save(@lexicon)
   })
 }

@@ -182,8 +182,6 @@ fn view(state: State, id: Str) -> SubmissionView {
 type Document = Text where 1 <= it.char_count() <= 500
 data NewSubmission is Json { text: Word? = none, title: Title? = none, document: Document? = none }
 
-// It's spelled first, so that other writers don't wait for that. If the rules are edited meanwhile,
-// the answer is still true of the revision that it names.
 fn submit(
   cataloger: Cataloger,
   request: Request,
@@ -192,20 +190,32 @@ fn submit(
   new: NewSubmission,
 ) -> Response {
   sent = Sent(new.text, new.title)
-  is_searched = new.document is not none
-  if is_searched { rebuild.wait_for_intake() }
-  answered = database.read(request, state => answer_to(state, sent, wanted, is_searched))
+  if new.document is none { return save(cataloger, request, sent, none, wanted) }
+  rebuild.with_intake_open(() => save(cataloger, request, sent, new.document, wanted))
+}
+
+// It's spelled first, so that other writers don't wait for that. If the rules are edited meanwhile,
+// the answer is still true of the revision that it names.
+fn save(
+  cataloger: Cataloger,
+  request: Request,
+  sent: Sent,
+  document: Document?,
+  wanted: HowMany,
+) -> Response {
+  answered = database.read(request, state => answer_to(state, sent, wanted, document is not none))
   database.write(request, cataloger.caller, (state, tx) => {
     id = tx.new_id()
     submission = Submission { text: sent.text, submitted: stamp(tx), is_title: sent.is_title }
     state.submissions.insert(id, submission)
     keep_answer(edit state, id, answered.answer)
-    if new.document is some(document) { link(edit state, id, document, answered) }
+    if document is some(name) { link(edit state, id, name, answered) }
     Created(view(state, id)).respond()
   })
 }
 
-// Puts it in the public search. If an edit has come since it was spelled, it's spelled again.
+// Puts it in the public search. It's spelled again if an edit has come since, as one may that was
+// cut off during its write.
 fn link(edit state: State, id: Str, document: Str, answered: Answered) {
   state.documents.put(id, document)
   var lexicon = copy Lexicon.in_force(state).value

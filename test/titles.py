@@ -94,7 +94,7 @@ def edit(label, path, body, sought, importers=0):
 
     def import_title():
         document = f"new {next(numbers)}"
-        TITLES[document] = ["ooo" + "".join(draws.choices(LATIN, k=6)) for _ in range(50)]
+        TITLES[document] = ["mmm" + "".join(draws.choices(LATIN, k=6)) for _ in range(50)]
         submit(document)
         imported.append(document)
 
@@ -150,7 +150,7 @@ try:
     assert documents("я") == sorted(TITLES)
 
     # These rules let titles come in faster than the new ones can spell them.
-    imported = edit("an edit during an import", "/rulebook?base=2", rulebook(), " ".join(CYRILLIC), importers=4)
+    imported = edit("an edit during an import", "/rulebook?base=2", rulebook(), " ".join(CYRILLIC), importers=24)
     check(sample + imported[::49] + imported[-8:])
 
     server.terminate()
