@@ -15,13 +15,18 @@ import ./spelling { max_readings }
 import ./state { database, stamp, Stamp, State, Submission, SubmittedText }
 import ./title { single_spaced, Title }
 
+// A title's answer has every step of up to 50 words, which can come to tens of megabytes.
+const answering = http.Options { memory: 1 << 30, cpu: 2s }
+
 pub fn add_routes(edit router: http.Router<Text>) {
-  router.read("GET /spellings", try_spelling)
-  router.write("POST /submissions", submit)
   router.read("GET /submissions", list)
-  router.read("GET /submissions/:id", show)
-  router.write("POST /submissions/:id/respell", respell)
   router.write("DELETE /submissions/:id/document", unlink)
+  router.with(answering, group => {
+    group.read("GET /spellings", try_spelling)
+    group.write("POST /submissions", submit)
+    group.read("GET /submissions/:id", show)
+    group.write("POST /submissions/:id/respell", respell)
+  })
 }
 
 type CandidateCount = Int where 1 <= it <= max_readings

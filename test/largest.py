@@ -10,6 +10,7 @@ import os
 import subprocess
 import time
 from concurrent.futures import ThreadPoolExecutor
+from urllib.parse import quote
 
 LATIN, CYRILLIC = "abdeglmnos", "абдэглмнос"
 token = None
@@ -89,6 +90,29 @@ def largest_answer():
     return submission
 
 
+def largest_titles():
+    """By the same rules, 500 characters of the longest words, and then of words with the most stems."""
+    title = " ".join(["a" * 64] * 7 + ["a" * 45])
+    path = "/submissions?limit=64"
+    submission = timed("the largest title", "POST", path, {"title": title, "document": "MS 1"}, 201)
+    assert [len(it["candidates"]) for it in submission["answer"]["parts"][::2]] == [64] * 8
+    assert timed("its respelling", "POST", f"/submissions/{submission['id']}/respell?limit=64") == submission
+
+    title = " ".join("a" * size + "-" * (64 - size) for size in range(1, 8))
+    timed("the most stems", "POST", "/submissions?limit=1", {"title": title, "document": "MS 2"}, 201)
+    assert call("GET", "/search?words=" + quote("аааа"))["items"][0]["matches"][0]["stem"]
+    return submission
+
+
+def longest_cursor():
+    """The longest search goes on after the longest name."""
+    names = ["\U00020000" * 499 + last for last in "\U00020000\U00020001"]
+    for name in names:
+        call("POST", "/submissions", {"title": "1", "document": name}, 201)
+    path = "/search?limit=1&words=" + quote("1" + "«" * 499)
+    assert call("GET", f"{path}&from={call('GET', path)['next']}")["items"][0]["document"] == names[1]
+
+
 def largest_replay():
     """An edit that breaks each of 10,000 examples."""
     rules = [{"name": a, "from": a, "to": b} for a, b in zip(LATIN, CYRILLIC)]
@@ -116,12 +140,15 @@ try:
     token = call("POST", "/login", {"name": "root", "password": "a long password"})["token"]
     largest_rulebook()
     submission = largest_answer()
+    title = largest_titles()
+    longest_cursor()
     largest_replay()
 
     server.kill()
     server.wait()
     server = start()
     assert call("GET", f"/submissions/{submission['id']}") == submission
+    assert call("GET", f"/submissions/{title['id']}") == title
     assert len(changed_words(4)) == 10000
 
     server.terminate()
