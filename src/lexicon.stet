@@ -4,8 +4,8 @@
 // which is too many for one change to the store. So it's a single value, which an edit builds
 // beforehand and then puts in the old one's place.
 import settings
-import server/store
 import ./letters { normalized }
+import ./numbering { Numbering }
 import ./speller { Speller }
 import ./spelling { Spellings }
 import ./state { State, Submission }
@@ -92,7 +92,7 @@ type Listing {
 pub type Lexicon {
   pub readonly revision: Int,
   last_id: Text = "",
-  word_ids: store.Table<Text, WordId, store.Unsaved> = store.Table(),  // which is cheap to copy
+  word_ids: Numbering = Numbering(),
   full: List<Frozen<Block>> = [],
   open: Block = Map(),
   listings: List<Frozen<List<Listing>>> = [],
@@ -132,8 +132,7 @@ pub fn Lexicon.add(edit self, id: Str, terms: Terms, ranks_for: fn(Str) -> Ranks
 fn Lexicon.learn(edit self, text: Str, ranks_for: fn(Str) -> Ranks) -> WordId {
   key = normalized(text)
   if @word_ids.get(key) is some(known) { return known }
-  word = @word_count()
-  @word_ids.insert(key, word)
+  word = @word_ids.add(key)
   for (spelling, rank) in ranks_for(text) {
     @open.get_or_insert(spelling, []).push(Place { word, rank, is_piece: false })
     if not spelling.has(' ') { continue }
@@ -147,7 +146,7 @@ fn Lexicon.learn(edit self, text: Str, ranks_for: fn(Str) -> Ranks) -> WordId {
 }
 
 // How many different words it has spelled.
-pub fn Lexicon.word_count(self) -> Size { @word_ids.size() }
+pub fn Lexicon.word_count(self) -> Size { @word_ids.size }
 
 // How many submissions with a document have come since its last.
 pub fn Lexicon.missing_count(self, state: State) -> Int {

@@ -90,7 +90,7 @@ pub fn Draft.nearly_finish(edit self, request: Request) {
 
 // When `save` is called, the lexicon has every submission.
 pub fn Draft.finish<R: Owned>(
-  take self,
+  edit self,
   request: Request,
   save: fn(Lexicon) -> R fails error.Error,
 ) -> R {

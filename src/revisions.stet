@@ -84,14 +84,14 @@ fn revise(scholar: Scholar, request: Request, change: Edit, is_preview: Bool) ->
     return http.json_of(200, history.preview(report))
   }
 
-  (report, draft) = prepare(request, change) catch refusal {
+  var (report, draft) = prepare(request, change) catch refusal {
     // The edit may be refused only because this request has already made it. A write knows that by
     // its idempotency key, and then sends the first response again.
     return database.write(request, scholar.caller, (_, _) => fail refusal)
   }
 
   draft.finish(request, lexicon => database.write(request, scholar.caller, (state, tx) => {
-    commit(edit state, change, report, copy lexicon, scholars_stamp(tx))
+    commit(edit state, change, report, lexicon, scholars_stamp(tx))
     http.json_of(200, history.view(state, state.revision(), paging.Wanted {}))
   }))
 }
