@@ -22,7 +22,8 @@ fn cut_off() -> error.Error {
   error.unavailable("the wait for an edit's rebuilding of the search was cut off")
 }
 
-fn with_lanes<R: Owned>(count: Int, work: fn() -> R fails error.Error) -> R fails error.Error {
+// allow(may-not-terminate): the count goes down from at most `lane_count`.
+fn with_lanes<R: Owned>(count: Size, work: fn() -> R fails error.Error) -> R fails error.Error {
   if count == 0 { return work() }
   semaphore.with_permit(Lanes, () => with_lanes(count - 1, work)) catch tasks.CancelReason(_) {
     fail cut_off()

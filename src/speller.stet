@@ -1,7 +1,7 @@
 // Spells words by the rules and exceptions that are in force in a State.
 import ./entry { Entries }
 import ./grammar { Grammar }
-import ./letters { letters_of, normalized }
+import ./letters { chars_of, letters_of, normalized }
 import ./reader { Exception }
 import ./spelling { Spellings }
 import ./state { State }
@@ -63,6 +63,13 @@ pub fn Speller.spell(self, text: Str) -> Spellings {
 }
 
 pub fn Speller.parts_of(self, text: Str) -> List<Part> {
+  claim title.joined(result) == chars_of(text) and title.alternates(result)
+
+  // Only an approved exception joins words.
+  claim every part in result {
+    part.is_sound(word => entry.approved_for(@exceptions, word) is not none)
+  }
+
   title.parts_of(text, word => entry.approved_for(@exceptions, word) is not none)
 }
 

@@ -5,7 +5,7 @@ import server/http { Created, Reply, Request, Response }
 import server/verbs { Verbs }
 import ./access { Cataloger }
 import ./answer { Answer, ShownPart, TitleAnswer }
-import ./letters { letters_of, Word }
+import ./letters { chars_of, letters_of, Word }
 import ./lexicon { Lexicon, Ranks, ranks_of, Terms }
 import ./paging { Page, Wanted }
 import ./preview { NoPreview }
@@ -13,7 +13,7 @@ import ./rebuild
 import ./speller { Speller }
 import ./spelling { max_readings }
 import ./state { database, stamp, Stamp, State, Submission, SubmittedText }
-import ./title { single_spaced, Title }
+import ./title { Part, single_spaced, Title }
 
 // A title's answer has every step of up to 50 words, which can come to tens of megabytes.
 const answering = http.Options { memory: 1 << 30, cpu: 2s }
@@ -55,10 +55,38 @@ fn spell(rules: Speller, revision: Int, text: Str, wanted: HowMany) -> Spelled {
   }
 }
 
+// A word has just what it would be given alone, and a number or a gap has nothing.
+spec fn is_spelled_alone(
+  shown: ShownPart,
+  part: Part,
+  rules: Speller,
+  revision: Int,
+  wanted: HowMany,
+) -> Bool {
+  shown.kind == part.kind
+    and shown.text == part.text
+    and if part.kind is :word {
+      alone = spell(rules, revision, single_spaced(part.text), wanted).answer
+      shown.candidates == some(alone.candidates) and shown.cut_short == some(alone.cut_short)
+    } else {
+      shown.candidates is none and shown.cut_short is none
+    }
+}
+
 // The ranks of each word that has been spelled, so that the search needn't spell it again.
 type Known = Map<Text, Ranks>
 
 fn spell_title(rules: Speller, revision: Int, text: Str, wanted: HowMany) -> (TitleAnswer, Known) {
+  spec written = rules.parts_of(text)
+
+  // The parts that are shown are the title's own, and together they're just what was sent.
+  claim result.0.parts.flat_map(part => chars_of(part.text)) == chars_of(text)
+  claim result.0.parts.size == written.size and every at, part in written {
+    is_spelled_alone(result.0.parts[at], part, rules, revision, wanted)
+  }
+
+  claim result.0.cut_short == any part in result.0.parts { part.cut_short == some(true) }
+
   var parts = List<ShownPart>(), known = Known()
   for part in rules.parts_of(text) {
     var shown = ShownPart { kind: part.kind, text: part.text }

@@ -1,6 +1,6 @@
 // Divides a title into its words, numbers and gaps.
 import json { Json }
-import ./letters { normalized, text_of }
+import ./letters { chars_of, normalized, text_of }
 
 // A romanized title, as someone wrote it.
 pub type Title = Text
@@ -29,12 +29,41 @@ pub fn between_gaps(text: Str) -> List<Text> {
   chars.split_where(it => is_gap(it)).filter(run => not run.is_empty()).map(run => text_of(run))
 }
 
+pub spec fn joined(parts: [Part]) -> [Char] { parts.flat_map(part => chars_of(part.text)) }
+
+// It's a gap, a number or one word, or else words that an exception covers.
+pub spec fn Part.is_sound(self, has_exception: fn(Str) -> Bool) -> Bool {
+  chars = chars_of(@text)
+  chars.size > 0 and match @kind {
+    :gap => every it in chars { is_gap(it) }
+    :number => every it in chars { it is '0'..='9' }
+    :word => (any it in chars { not is_gap(it) and it is not '0'..='9' })
+      and ((every it in chars { not is_gap(it) }) or is_covered(@text, has_exception))
+  }
+}
+
+// Every other part is a gap, so no word or number is cut in two.
+pub spec fn alternates(parts: [Part]) -> Bool {
+  every at in 1..parts.size { (parts[at - 1].kind is :gap) != (parts[at].kind is :gap) }
+}
+
 // `has_exception` says whether a normalized word has an approved exception. Any text can be
 // divided, since the search also reads those that were sent as one word.
 pub fn parts_of(text: Str, has_exception: fn(Str) -> Bool) -> List<Part> {
+  claim joined(result) == chars_of(text)
+  claim every part in result { part.is_sound(has_exception) }
+  claim alternates(result)
+
   chars = text.char_list()
   var parts = List<Part>(), start = 0
   while start < chars.size {
+    invariant 0 <= start <= chars.size and joined(parts) == chars[..start]
+    invariant every part in parts { part.is_sound(has_exception) }
+    invariant alternates(parts)
+    invariant if start < chars.size and parts.last() is some(last) {
+      (last.kind is :gap) != is_gap(chars[start])
+    }
+
     var end = run_end(chars, start)
     kind = kind_of(chars[start..end])
     if kind is :word { end = joined_end(chars, start, end, has_exception) }
@@ -47,6 +76,11 @@ pub fn parts_of(text: Str, has_exception: fn(Str) -> Bool) -> List<Part> {
 
 // Where the gap, the word or the number that begins at `start` ends.
 fn run_end(chars: [Char], start: Int) -> Int {
+  require 0 <= start < chars.size
+  claim start < result <= chars.size
+  claim every at in start..result { is_gap(chars[at]) == is_gap(chars[start]) }
+  claim result == chars.size or is_gap(chars[result]) != is_gap(chars[start])
+
   var end = start + 1
   while end < chars.size and is_gap(chars[end]) == is_gap(chars[start]) { end += 1 }
   end
@@ -58,6 +92,12 @@ fn kind_of(run: [Char]) -> PartKind {
 
 // The end of the most words that an exception joins to the one at `start..end`.
 fn joined_end(chars: [Char], start: Int, end: Int, has_exception: fn(Str) -> Bool) -> Int {
+  require 0 <= start < end <= chars.size
+  claim end <= result <= chars.size
+  claim result == end
+    or (is_covered(text_of(chars[start..result]), has_exception)
+      and (result == chars.size or is_gap(chars[result])))
+
   var longest = end, reached = end
   while neighbor_end(chars, reached) is some(next) {
     if is_covered(text_of(chars[start..next]), has_exception) { longest = next }
@@ -69,6 +109,10 @@ fn joined_end(chars: [Char], start: Int, end: Int, has_exception: fn(Str) -> Boo
 
 // The end of the word that follows the one ending at `end`, if only spaces are between them.
 fn neighbor_end(chars: [Char], end: Int) -> Int? {
+  claim if result is some(next) {
+    end < next <= chars.size and (next == chars.size or is_gap(chars[next]))
+  }
+
   start = end + try chars[end..].find_where(it => it != ' ')
   next = run_end(chars, start)
   if kind_of(chars[start..next]) is :word { next } else { none }
@@ -78,11 +122,18 @@ fn neighbor_end(chars: [Char], end: Int) -> Int? {
 fn is_covered(words: Str, has_exception: fn(Str) -> Bool) -> Bool {
   whole = normalized(single_spaced(words))
   last_start = whole.size - (whole.cut_last(' ').1 else whole).size
-  has_exception(whole) or stems_of(whole).any(it => it.size > last_start and has_exception(it))
+  for stem in stems_of(whole) {
+    if stem.size > last_start and has_exception(stem) { return true }
+  }
+
+  has_exception(whole)
 }
 
 // A word part in the form in which it's spelled.
 pub fn single_spaced(words: Str) -> Text {
+  claim if not words.has(' ') { result == words }
+
+  if not words.has(' ') { return words }
   words.split(' ').filter(it => not it.is_empty()).join(" ")
 }
 
