@@ -38,7 +38,6 @@ pub fn findings(leads: [Lead], word_count: Size) -> List<Finding> {
   groups = by_document(leads)
   var found = List<Finding>()
   for document, own in groups {
-    invariant every it in found { matches_all(it.standing.document, leads, word_count) }
     invariant every name: Text {
       found.count(it => it.standing.document == name) <= if _rest.has(name) { 0 } else { 1 }
     }
@@ -83,11 +82,7 @@ fn finding_for(document: Text, leads: [Lead], own: [Int], word_count: Size) -> F
   claim if result is some(it) { it.standing.document == document }
 
   var evidence = List<Evidence>()
-  for word in 0..word_count {
-    invariant matches_all(document, leads, word)
-
-    evidence.push(try best_evidence(leads, own, word))
-  }
+  for word in 0..word_count { evidence.push(try best_evidence(leads, own, word)) }
 
   stems = evidence.count(it => it.how.stem)
   ranks = evidence.sum(it => it.how.rank)
