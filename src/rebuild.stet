@@ -43,7 +43,8 @@ pub fn with_intake_open<R: Owned>(submit: fn() -> R fails error.Error) -> R {
 }
 
 // Work is counted as in `Lexicon.add_missing`, so a round is no longer for titles than for words.
-const round_size = 1_000
+// It's short, since a fast import can bring hundreds of times its work before it ends.
+const round_size = 100
 
 pub type Draft { lexicon: Lexicon, rules: Frozen<Speller> }
 
@@ -73,11 +74,12 @@ fn Draft.after_round(self, request: Request, work: Int = round_size) -> Draft {
 pub fn Draft.nearly_finish(edit self, request: Request) {
   var on_schedule = @work_left(), left_when_closed: Int? = none
   while @work_left() > round_size and left_when_closed != some(0) {
+    var work = round_size
     if @work_left() > on_schedule {
       left_when_closed = with_intake_closed(() => {
         // It has to outdo the submissions that waited for the round before, however many they are.
-        let_in = left_when_closed.map(left => @work_left() - left) else 0
-        self = @after_round(request, max(round_size, 2 * let_in))
+        if left_when_closed is some(left) { work = max(work, 2 * (@work_left() - left)) }
+        self = @after_round(request, work)
         @work_left()
       })
     } else {
@@ -85,7 +87,7 @@ pub fn Draft.nearly_finish(edit self, request: Request) {
       left_when_closed = none
     }
 
-    on_schedule -= round_size / 2
+    on_schedule -= work / 2
   }
 }
 
