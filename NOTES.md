@@ -35,6 +35,8 @@
   have over 64 characters.
 - An exception joins words only if it has single spaces between them, and covers some of the last.
   It never joins a number.
+- A request with both `text` and `title`, or neither, gets the field `text` in its 400. A search with
+  both `spelling` and `words`, or neither, gets `spelling`.
 - A search's words are put in lower case and NFC before they're divided. They may be of any length
   within its 500 characters.
 - A page of documents goes on from the last one's place in the order. If an edit or a submission
@@ -56,6 +58,9 @@
   does once its replay has begun. If the code is `overtaken`, it can be sent again as it is.
 - A submission with a document waits while an edit finishes, and during the edit if words come in
   over half as fast as it can spell them. If that takes 30 s, it gets 503 and isn't saved.
+- At most 64 submissions with a document are worked on at once, and an edit waits for those.
+- A title's answer is refused, and nothing is saved, if it needs over 1 GiB of memory or 64 MiB in
+  the store. That takes words of hundreds of steps, and a lower `?limit=` gets through.
 - An edit that takes over ten minutes saves nothing. Withdrawing examples needs no replay.
 - A kept answer stays as it is when the rules change, until someone respells it.
 - A rulebook has at most 1,000 rules, 1,000 suffixes, 32 harmony rules and 200 classes, and a rule
