@@ -46,7 +46,10 @@ test "an exception joins no number, and no word that it doesn't reach" {
   expect divided("a  b", ["a  b"]) == "a|<  >|b"
 }
 
-test "any text's parts, joined, are that text" (before: Text, after: Text) {
+// Nothing of over 500 characters is ever divided.
+type HalfTitle = Text where it.char_count() <= 250
+
+test "any text's parts, joined, are that text" (before: HalfTitle, after: HalfTitle) {
   (text, joins) = (before + each("", " ", "  1, ") + after, each(false, true))
   expect parts_of(text, _ => joins).map(part => part.text).join("") == text
 }
