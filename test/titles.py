@@ -3,7 +3,7 @@
 
 It starts in an empty folder, with the program's path in PROGRAM and a free port in PORT. Each title
 has eight of 20,000 words, which have 1 to 32 readings. With the argument `readings` each has 64, and
-with `rules` nearly every rule has to be tried on each. With both it takes several minutes.
+with `rules` nearly every rule has to be tried on each. With both it takes a quarter of an hour.
 """
 import http.client
 import itertools
