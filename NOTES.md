@@ -1,8 +1,9 @@
 # Notes
 
 ## Open questions
-- Should `1921` find the title `1921-dür`? Today it doesn't. That part is a word, so its stem is
-  spelled by the rules like any other, and digits that no rule covers are marked.
+- Exceptions that were approved for `sin-e` and for `sin⟨180E⟩e`, when those were different words,
+  are now for one word. Should one give way? Today they all stay in force, ahead of the general rules,
+  until a scholar withdraws them. One that was typed with `-` comes first, and then the oldest proposal.
 
 ## What must always hold
 1. The text that I submitted is kept exactly as I sent it.
@@ -21,6 +22,8 @@
     neighbors.
 12. Searching by words lists, once each, just the documents that match every word by today's rules
     and exceptions.
+13. A word gets the same candidates, and its document is found by the same searches, whether it was
+    typed with `-`, U+202F, U+180E, U+2010 or U+2011.
 
 ## Other rules
 - The service starts with an empty rulebook, and scholars supply everything.
@@ -28,6 +31,11 @@
 - An edit that breaks an approved example is saved, and its report says what broke.
 - Only a hyphen marks a suffix. So an ending that's written without one needs a rewrite rule, and a
   hyphenated compound needs an exception.
+- Those four separators are hyphens in every romanized word, however old. In a rulebook they're still
+  letters, so a rule that looks for one no longer finds it in a word.
+- A word without candidates is shown in a title's `line` as it was typed, separators and all.
+- A sought number matches, by the stem and at rank 1, a word that has it as a piece between hyphens.
+  That's the word as typed between gaps, even if an exception joins it to others.
 - The search is public. Anyone, without signing in, can find the submissions that name a document.
 - A `text` has 1 to 64 characters. It isn't trimmed, so a stray space is an uncovered letter in its
   answer. Only the search by words reads it as a title.
@@ -52,7 +60,7 @@
   general rules' readings still follow them.
 - An example's or an exception's spelling has to be Cyrillic, with any spaces or hyphens inside it.
 - A proposal isn't edited. To correct one, propose another.
-- To approve a second exception for a word, withdraw the first.
+- To approve another exception for a word, with whichever separators, withdraw those that it has.
 - An example needn't pass to be approved. It passes if its spelling is first, with nothing uncovered.
 - An edit gets 409 if another edit lands while it's under way, or a change to the approved examples
   does once its replay has begun. If the code is `overtaken`, it can be sent again as it is.
