@@ -17,6 +17,13 @@ pub fn with_single_spaces(text: Str) -> Text {
   if text.contains("  ") { with_single_spaces(text.replace("  ", " ")) } else { text }
 }
 
+pub const separators: List<Text> = ["-", "\u{202f}", "\u{180e}", "\u{2010}", "\u{2011}"]
+
+fn with_hyphens(take text: Text) -> Text {
+  for separator in separators { text = text.replace(separator, "-") }
+  text
+}
+
 fn runs_of(text: Str) -> List<Text> {
   text.char_list().chunks_by(it => is_gap("{it}")).map(run => Text.from_chars(run))
 }
@@ -24,12 +31,12 @@ fn runs_of(text: Str) -> List<Text> {
 // An exception's word has to have as many pieces as there are words, and a letter of the last.
 fn are_joined(runs: [Text], exceptions: [Text]) -> Bool {
   words = runs.filter(it => not it.is_blank())
-  phrase = normalized(words.join(" "))
+  phrase = normalized(with_hyphens(words.join(" ")))
   words.all(it => kind_of(it) == "word")
     and not runs[0].is_blank()
     and not runs[runs.size - 1].is_blank()
     and runs.all(it => not it.is_blank() or it == " ".repeat(it.size))
-    and exceptions.map(it => normalized(it)).any(it => {
+    and exceptions.map(it => normalized(with_hyphens(it))).any(it => {
       it.words().count() == words.size and (phrase == it or phrase.starts_with("{it}-"))
     })
 }
@@ -52,7 +59,7 @@ pub data Catalog { filed: List<Filed>, exceptions: List<Text>, alone: Map<Text, 
 
 // A word part, and then that part cut off before each hyphen.
 fn forms_of(part: Str) -> List<Text> {
-  pieces = with_single_spaces(part).split('-').list()
+  pieces = with_hyphens(with_single_spaces(part)).split('-').list()
   List
     .filled_by(pieces.size, cut => pieces[..pieces.size - cut].join("-"))
     .filter(it => not it.is_empty())

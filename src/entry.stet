@@ -3,7 +3,7 @@
 import error
 import json { Json }
 import server/store
-import ./letters { normalized, Spelling, Word }
+import ./letters { normalized_word, Spelling, Word }
 import ./rulebook { Note }
 import ./state { Stamp }
 
@@ -34,7 +34,7 @@ pub data EntryIndexes { status: store.Index<Text>, approved_word: store.Index<Te
 pub EntryIndexes is store.Indexes<Text, Entry> {
   fn add_keys(edit self, _id: Text, entry: Entry) {
     @status.add(entry.status().name)
-    if entry.status() is :approved { @approved_word.add(normalized(entry.word)) }
+    if entry.status() is :approved { @approved_word.add(normalized_word(entry.word)) }
   }
 }
 
@@ -66,13 +66,13 @@ pub fn approved_for(entries: Entries, word: Str) -> (Text, Text)? {
   (id, (entries.get(id) else panic("an index only has stored rows")).spelling)
 }
 
-pub spec fn Entry.is_approved_for(self, normalized_word: Str) -> Bool {
-  @approved is not none and @withdrawn is none and normalized(@word) == normalized_word
+pub spec fn Entry.is_approved_for(self, word: Str) -> Bool {
+  @approved is not none and @withdrawn is none and normalized_word(@word) == word
 }
 
 // How many entries are approved for a word, however it was typed.
 pub fn approved_count_for(entries: Entries, word: Str) -> Int {
-  entries.count_by(it => it.approved_word, normalized(word))
+  entries.count_by(it => it.approved_word, normalized_word(word))
 }
 
 pub type Decision = approve | withdraw

@@ -15,9 +15,21 @@ fn is_spelling(text: Str) -> Bool {
     and letters_of(text).all(letter => is_spelling_letter(letter))
 }
 
-// The form in which words, rules and spellings are compared, so that it doesn't matter how a letter
+// The form in which rules and spellings are compared, so that it doesn't matter how a letter
 // such as ö was typed. It's never stored in place of what someone wrote.
 pub fn normalized(text: Str) -> Text { unicode.nfc(unicode.lower(text)) }
+
+// Writes a romanized word's separators as `-`. The script puts U+202F before a suffix and U+180E
+// before a final vowel, and word processors write the other two.
+pub fn hyphenated(word: Str) -> Text {
+  text_of(word.char_list().map(it => {
+    if it is '\u{202f}' | '\u{180e}' | '\u{2010}' | '\u{2011}' { '-' } else { it }
+  }))
+}
+
+// The form in which romanized words are compared. The hyphens go in first, since a Σ before U+180E
+// wouldn't get the lower case that it has before `-`.
+pub fn normalized_word(word: Str) -> Text { normalized(hyphenated(word)) }
 
 pub fn letters_of(text: Str) -> List<Char> { normalized(text).char_list() }
 
@@ -60,12 +72,19 @@ test normalized {
   "Өдөр"        => "өдөр"
 }
 
+test normalized_word {
+  "A\u{202f}b\u{180e}c\u{2010}d\u{2011}e-f" => "a-b-c-d-e-f"
+  "aΣ\u{180e}a"                             => "aς-a"
+  "\u{a0}\u{ad}\u{180f}\u{2009}\u{2012}–—−" => "\u{a0}\u{ad}\u{180f}\u{2009}\u{2012}–—−"
+}
+
 // An exception is found by the start of a normalized word, which isn't normalized again.
 test "a stem is normalized alike, with or without its suffixes" (stem: Text, suffix: Text) {
   (last, first) = (each("", "Σ", "O\u{308}", "İ"), each("", "Σ", "\u{308}"))
   (a, b) = (stem + last, first + suffix)
   expect normalized("{a}-{b}") == "{normalized(a)}-{normalized(b)}"
   expect normalized(normalized(a)) == normalized(a)
+  expect normalized_word("{a}\u{180e}{b}") == "{normalized_word(a)}-{normalized_word(b)}"
 }
 
 expect "абвгдеёжзийклмноөпрстуүфхцчшщъыьэюя -".char_list().all(letter => is_spelling_letter(letter))

@@ -4,7 +4,7 @@
 // which is too many for one change to the store. So it's a single value, which an edit builds
 // beforehand and then puts in the old one's place.
 import settings
-import ./letters { normalized }
+import ./letters { hyphenated, normalized_word }
 import ./numbering { Numbering }
 import ./speller { Speller }
 import ./spelling { Spellings }
@@ -48,7 +48,7 @@ pub fn Terms.new(rules: Speller, text: Str, is_title: Bool) -> Terms {
     match part.kind {
       :word => {
         word = single_spaced(part.text)
-        for stem in stems_of(word) { terms.stems.push(stem) }
+        for stem in stems_of(hyphenated(word)) { terms.stems.push(stem) }
         terms.words.push(word)
       }
       :number => terms.numbers.push(part.text)
@@ -130,7 +130,7 @@ pub fn Lexicon.add(edit self, id: Str, terms: Terms, ranks_for: fn(Str) -> Ranks
 
 // Returns the word's id, and adds its spellings if it's new.
 fn Lexicon.learn(edit self, text: Str, ranks_for: fn(Str) -> Ranks) -> WordId {
-  key = normalized(text)
+  key = normalized_word(text)
   if @word_ids.get(key) is some(known) { return known }
   word = @word_ids.add(key)
   for (spelling, rank) in ranks_for(text) {

@@ -208,6 +208,18 @@ table typings(letter: Char) -> Str {
   else => ""
 }
 
+// Only a word's hyphens may be typed in other ways, and not a rulebook's.
+fn typed_word(edit rng: random.Rng, word: Str) -> Text {
+  typed(edit rng, word)
+    .char_list()
+    .map(it => if it == '-' {
+      draw(edit rng, "-,\u{202f},\u{180e},\u{2010},\u{2011}")
+    } else {
+      "{it}"
+    })
+    .join("")
+}
+
 fn typed(edit rng: random.Rng, text: Str) -> Text {
   text.char_list()
     .map(it => if typings(it).is_empty() { "{it}" } else { draw(edit rng, typings(it)) })
@@ -257,7 +269,7 @@ fn typed_state(
   for stem, spelled in exceptions {
     state.exceptions.insert(stem, Entry {
       ..proposal,
-      word: typed(edit rng, stem),
+      word: typed_word(edit rng, stem),
       spelling: typed(edit rng, spelled),
       approved: stamp,
     })
@@ -268,7 +280,7 @@ fn typed_state(
 
 fn compare(edit rng: random.Rng, book: Rulebook, word: Str, exceptions: Map<Text, Text>) {
   model = every_reading(book, word, exceptions)
-  answer = Speller(typed_state(edit rng, book, word, exceptions)).spell(typed(edit rng, word))
+  answer = Speller(typed_state(edit rng, book, word, exceptions)).spell(typed_word(edit rng, word))
   expect answer.is_cut_short == (model.size > 64)
 
   ranks = answer.candidates.map(it => (-it.excepted, it.cost, it.uncovered.size))

@@ -2,7 +2,7 @@
 import random
 import settings
 import ./answer { Answer }
-import ./catalog_model { Catalog, Filed }
+import ./catalog_model { Catalog, Filed, separators }
 import ./entry { Entry }
 import ./rulebook { Rulebook }
 import ./speller { Speller }
@@ -25,6 +25,12 @@ fn draw(edit rng: random.Rng, texts: Str) -> Text {
   choices[rng.below(choices.size)]
 }
 
+fn with_any_separators(edit rng: random.Rng, text: Str) -> Text {
+  text.char_list()
+    .map(it => if it == '-' { separators[rng.below(separators.size)] } else { "{it}" })
+    .join("")
+}
+
 fn random_title(edit rng: random.Rng) -> Text {
   var text = draw(edit rng, "||| |«")
   for _ in 0..=rng.below(4) {
@@ -33,7 +39,7 @@ fn random_title(edit rng: random.Rng) -> Text {
     text.add(draw(edit rng, " | | | |  |, |\t|/"))
   }
 
-  text
+  with_any_separators(edit rng, text)
 }
 
 // Gives the state the rules and some exceptions, and returns the words of the approved ones.
@@ -55,10 +61,16 @@ fn add_rules(edit rng: random.Rng, edit state: State) -> List<Text> {
   ] {
     if rng.below(2) == 0 { continue }
     spelling = draw(edit rng, "а|б|ө а|аб|а-б")
-    var row = Entry { word, spelling, note: "", proposed: long_ago }
+    var row = Entry {
+      word: with_any_separators(edit rng, word),
+      spelling,
+      note: "",
+      proposed: long_ago,
+    }
+
     if rng.below(6) > 0 { row.approved = long_ago }
     if rng.below(6) == 0 { row.withdrawn = long_ago }
-    if row.status() is :approved { approved.push(word) }
+    if row.status() is :approved { approved.push(row.word) }
     state.exceptions.insert(word, row)
   }
 

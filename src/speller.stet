@@ -1,7 +1,7 @@
 // Spells words by the rules and exceptions that are in force in a State.
 import ./entry { Entries }
 import ./grammar { Grammar }
-import ./letters { chars_of, letters_of, normalized }
+import ./letters { chars_of, hyphenated, letters_of, normalized_word }
 import ./reader { Exception }
 import ./spelling { Spellings }
 import ./state { State }
@@ -18,9 +18,11 @@ pub fn Speller.new(state: State) -> Speller {
 }
 
 pub fn Speller.spell(self, text: Str) -> Spellings {
+  spec letters = letters_of(hyphenated(text))
+
   // If the word has an approved exception, however either was typed, the answer begins with it.
-  claim if letters_of(text).size > 0
-      and entry.approved_for(@exceptions, normalized(text)) is some((_, spelled))
+  claim if letters.size > 0
+      and entry.approved_for(@exceptions, normalized_word(text)) is some((_, spelled))
       and letters_of(spelled).size <= reader.max_letters {
     result.begins_with_exception(letters_of(spelled))
   }
@@ -28,15 +30,15 @@ pub fn Speller.spell(self, text: Str) -> Spellings {
   // Whatever is given up, nothing takes the place of the longest exception for the word or its
   // stem.
   claim every exception: Exception? {
-    if @is_longest(letters_of(text), exception) and result.candidates.first() is some(best) {
+    if @is_longest(letters, exception) and result.candidates.first() is some(best) {
       best.excepted == (exception?.covers else 0)
     }
   }
 
   // There is such a first reading, unless its usual one is given up.
   claim every exception: Exception? {
-    if @is_longest(letters_of(text), exception)
-        and reader.attempt(@grammar, letters_of(text), exception, []).derivation is not none {
+    if @is_longest(letters, exception)
+        and reader.attempt(@grammar, letters, exception, []).derivation is not none {
       result.candidates.first()?.excepted == some(exception?.covers else 0)
     }
   }
@@ -46,20 +48,17 @@ pub fn Speller.spell(self, text: Str) -> Spellings {
 
   // Every reading is listed, by the general rules and by each exception, or the list is cut short.
   claim result.is_cut_short or every exception: Exception? {
-    if @may_start(letters_of(text), exception) {
-      result.has_every_reading(@grammar, letters_of(text), exception)
-    }
+    if @may_start(letters, exception) { result.has_every_reading(@grammar, letters, exception) }
   }
 
   // Nothing else is listed, so no exception is used before its approval or after its withdrawal.
   claim every it in result.candidates {
     any exception: Exception? {
-      @may_start(letters_of(text), exception)
-        and it.is_reading(@grammar, letters_of(text), exception)
+      @may_start(letters, exception) and it.is_reading(@grammar, letters, exception)
     }
   }
 
-  spelling.spell(@grammar, text, word => entry.approved_for(@exceptions, word))
+  spelling.spell(@grammar, hyphenated(text), word => entry.approved_for(@exceptions, word))
 }
 
 pub fn Speller.parts_of(self, text: Str) -> List<Part> {

@@ -5,7 +5,7 @@ import server/http { Created, Reply, Request, Response }
 import server/verbs { Verbs }
 import ./access { Cataloger }
 import ./answer { Answer, ShownPart, TitleAnswer }
-import ./letters { chars_of, letters_of, Word }
+import ./letters { chars_of, hyphenated, letters_of, Word }
 import ./lexicon { Lexicon, Ranks, ranks_of, Terms }
 import ./paging { Page, Wanted }
 import ./preview { NoPreview }
@@ -39,7 +39,9 @@ fn spell(rules: Speller, revision: Int, text: Str, wanted: HowMany) -> Spelled {
   spec all = rules.spell(text)
 
   // Whatever is sent can be followed from the word that was asked about.
-  claim every choice in result.answer.candidates { choice.follows_from(letters_of(text)) }
+  claim every choice in result.answer.candidates {
+    choice.follows_from(letters_of(hyphenated(text)))
+  }
 
   // It's the best of the speller's candidates, in order, and it's all of them unless it says so.
   claim result.answer.candidates.size == min(wanted.limit, all.candidates.size)

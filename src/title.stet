@@ -1,6 +1,6 @@
 // Divides a title into its words, numbers and gaps.
 import json { Json }
-import ./letters { chars_of, normalized, text_of }
+import ./letters { chars_of, normalized_word, text_of }
 
 // A romanized title, as someone wrote it.
 pub type Title = Text
@@ -119,7 +119,7 @@ fn neighbor_end(chars: [Char], end: Int) -> Int? {
 
 // Whether an exception covers these words, with or without more suffixes on the last.
 fn is_covered(words: Str, has_exception: fn(Str) -> Bool) -> Bool {
-  whole = normalized(single_spaced(words))
+  whole = normalized_word(single_spaced(words))
   last_start = whole.size - (whole.cut_last(' ').1 else whole).size
   for stem in stems_of(whole) {
     if stem.size > last_start and has_exception(stem) { return true }
