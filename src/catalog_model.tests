@@ -91,6 +91,11 @@ fn Catalog.matches(self, document: Str, word: Str) -> List<(Bool, Int, Int)> {
   var found = List<(Bool, Int, Int)>()
   for age, it in @filed {
     if it.document != document { continue }
+    for run in runs_of(it.text) {
+      is_piece = with_hyphens(run).split('-').any(piece => piece == word)
+      if is_number(word) and kind_of(run) == "word" and is_piece { found.push((true, 1, age)) }
+    }
+
     for part in parts(it.text, @exceptions) {
       if kind_of(part) == "number" and part == word { found.push((false, 1, age)) }
       if kind_of(part) != "word" { continue }

@@ -9,7 +9,7 @@ import ./numbering { Numbering }
 import ./speller { Speller }
 import ./spelling { Spellings }
 import ./state { State, Submission }
-import ./title { single_spaced, stems_of }
+import ./title { numbers_in, single_spaced, stems_of }
 
 // A word's finished spellings, each with its place among all of the candidates, counting from 1.
 pub type Ranks = List<(Text, Int)>
@@ -34,12 +34,13 @@ pub fn ranks_of(spellings: Spellings) -> Ranks {
 }
 
 // What a submission is found by. The search by a spelling takes its `text`, which a title doesn't
-// have, and the search by words takes the rest.
+// have, and the search by words takes the rest. `inner_numbers` are pieces of its words.
 pub data Terms {
   text: Text? = none,
   words: List<Text> = [],
   stems: List<Text> = [],
   numbers: List<Text> = [],
+  inner_numbers: List<Text> = [],
 }
 
 pub fn Terms.new(rules: Speller, text: Str, is_title: Bool) -> Terms {
@@ -49,6 +50,7 @@ pub fn Terms.new(rules: Speller, text: Str, is_title: Bool) -> Terms {
       :word => {
         word = single_spaced(part.text)
         for stem in stems_of(hyphenated(word)) { terms.stems.push(stem) }
+        terms.inner_numbers.append(numbers_in(word))
         terms.words.push(word)
       }
       :number => terms.numbers.push(part.text)
@@ -85,6 +87,7 @@ type Listing {
   words: List<WordId>,
   stems: List<WordId>,
   numbers: List<Text>,
+  inner_numbers: List<Text>,
 }
 
 // It has each submission that named a document, up to `last_id`. The document may be gone by now.
@@ -116,7 +119,15 @@ pub fn Lexicon.in_force(state: State) -> Frozen<Lexicon> {
 // `ranks_for` is only asked about the words that are new.
 pub fn Lexicon.add(edit self, id: Str, terms: Terms, ranks_for: fn(Str) -> Ranks) {
   if id <= @last_id { panic("later submissions have later ids") }
-  var listing = Listing { id, text: none, words: [], stems: [], numbers: terms.numbers }
+  var listing = Listing {
+    id,
+    text: none,
+    words: [],
+    stems: [],
+    numbers: terms.numbers,
+    inner_numbers: terms.inner_numbers,
+  }
+
   if terms.text is some(text) { listing.text = @learn(text, ranks_for) }
   for word in terms.words { listing.words.push(@learn(word, ranks_for)) }
   for stem in terms.stems { listing.stems.push(@learn(stem, ranks_for)) }
@@ -203,7 +214,8 @@ pub fn Lexicon.find(self, spelling: Str) -> List<(Text, Int)> {
   })
 }
 
-// How a submission matches a sought word. `stem` is true if only a word's stem does.
+// How a submission matches a sought word. `stem` is true if only a word's stem does, or a number in
+// it.
 pub data Match { stem: Bool, rank: Int }
 
 // Each submission that matches any of these words, in order, with its best match for each of them.
@@ -218,6 +230,7 @@ pub fn Lexicon.find_words(self, sought: [Text]) -> List<(Text, List<Match?>)> {
 fn Listing.best_match(self, sought: Str, ranks: [Int?]) -> Match? {
   if @numbers.any(it => it == sought) { return Match { stem: false, rank: 1 } }
   if best_rank(@words, ranks) is some(rank) { return Match { stem: false, rank } }
+  if @inner_numbers.any(it => it == sought) { return Match { stem: true, rank: 1 } }
   Match { stem: true, rank: try best_rank(@stems, ranks) }
 }
 

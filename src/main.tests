@@ -1228,6 +1228,36 @@ test "the script's separators aren't hyphens in a spelling, a rulebook or a sear
   })
 }
 
+test "a number finds a word that has it between hyphens, by the stem" with scenarios {
+  with_server(() => {
+    bat = first_scholar()
+    expect submit_title(bat, "1921\u{202f}dür", "MS 3").text_at("answer.line") == "[1][9][2][1]д"
+    for at, title in ["1911-1921 on", "1921", "19210-dür 1921a"] {
+      _ = submit_title(bat, title, "MS {4 + at}")
+    }
+
+    expect found_by("1921") == ["MS 5: 1", "MS 3: 1s", "MS 4: 1s"]
+    expect found_by("1911") == ["MS 4: 1s"] and found("1921") == "[]"
+    for other in ["dür", "1921a", "1911-1921", "01921"] { expect found_by(other).is_empty() }
+  })
+}
+
+test "a number in a word is found in a text, and when an exception joins the word to another"
+    with scenarios {
+  with_server(() => {
+    bat = first_scholar()
+    _ = approved(bat, "/exceptions", "on 1921-dür", "онд")
+    expect submit_title(bat, "on 1921\u{2011}dür", "MS 1").text_at("answer.line") == "онд"
+    _ = submit_in(bat, "on\u{180e}1921", "MS 2")
+    _ = submit_title(bat, "1921-dür 1921", "MS 3")
+    for _ in 0..2 {
+      expect found_by("1921") == ["MS 3: 1", "MS 1: 1s", "MS 2: 1s"]
+      power_loss()
+      start([])
+    }
+  })
+}
+
 fn set_up_customer(name: Str) -> Customer {
   (scholar, cataloger) = (sign_up(name, :scholar), sign_up("{name}-cataloger", :cataloger))
   visitor = sign_up("{name}-visitor", :visitor)

@@ -35,7 +35,7 @@ fn random_title(edit rng: random.Rng) -> Text {
   var text = draw(edit rng, "||| |«")
   for _ in 0..=rng.below(4) {
     text.add(draw(edit rng, "a|a|A|b|b|ö|O\u{308}|ab|x|1|01|"))
-    text.add(draw(edit rng, "||||-a|-b|-ö|-a-b|-x|-"))
+    text.add(draw(edit rng, "||||-a|-b|-ö|-a-b|-x|-|-1|-01-a"))
     text.add(draw(edit rng, " | | | |  |, |\t|/"))
   }
 
@@ -58,6 +58,8 @@ fn add_rules(edit rng: random.Rng, edit state: State) -> List<Text> {
     "a ",
     "x",
     "b b",
+    "a 1-a",
+    "b-1 a",
   ] {
     if rng.below(2) == 0 { continue }
     spelling = draw(edit rng, "а|б|ө а|аб|а-б")

@@ -1,6 +1,6 @@
 // Divides a title into its words, numbers and gaps.
 import json { Json }
-import ./letters { chars_of, normalized_word, text_of }
+import ./letters { chars_of, hyphenated, normalized_word, text_of }
 
 // A romanized title, as someone wrote it.
 pub type Title = Text
@@ -144,4 +144,13 @@ pub fn stems_of(word: Str) -> List<Str> {
   }
 
   stems
+}
+
+// The numbers among the pieces into which hyphens divide a word part's words.
+pub fn numbers_in(words: Str) -> List<Text> {
+  hyphenated(words)
+    .char_list()
+    .split_where(it => it is '-' | ' ')
+    .filter(piece => not piece.is_empty() and kind_of(piece) is :number)
+    .map(piece => text_of(piece))
 }

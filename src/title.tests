@@ -68,3 +68,5 @@ test "a title has at most 500 characters, and 1 to 50 words and numbers of at mo
 
 expect stems_of("-ö-b--c-") == ["-ö", "-ö-b", "-ö-b-", "-ö-b--c"]
 expect stems_of("").is_empty()
+
+expect numbers_in("-07--a1-1a-٣-2\u{202f}3 b-4\u{2013}5-6") == ["07", "2", "3", "6"]
