@@ -3,7 +3,7 @@
 import error
 import json { Json }
 import server/store
-import ./letters { normalized_word, Spelling, Word }
+import ./letters { hyphenated, normalized_word, Spelling, Word }
 import ./rulebook { Note }
 import ./state { Stamp }
 
@@ -52,18 +52,28 @@ pub fn approved_ids(entries: Entries) -> List<Text> {
   entries.all_with_key(it => it.status, Status.approved.name).keys()
 }
 
-// The id and the spelling of an approved entry for a word that has been normalized.
-pub fn approved_for(entries: Entries, word: Str) -> (Text, Text)? {
-  claim match result {
-    some((id, spelling)) =>
-      entries.row(id) is some(row) and row.is_approved_for(word) and row.spelling == spelling
-    none => every id: Text {
-      not (entries.row(id) is some(row) and row.is_approved_for(word))
+// The id and the spelling of each approved entry for a word that has been normalized. A word has
+// several exceptions only if they were approved while its separators made them different words. One
+// that was typed with `-` comes first, so that the word typed that way keeps its first spelling.
+pub fn approved_for(entries: Entries, word: Str) -> List<(Text, Text)> {
+  claim every id: Text {
+    every spelling: Text {
+      result.has((id, spelling))
+        == (entries.row(id) is some(row) and row.is_approved_for(word) and row.spelling == spelling)
     }
   }
 
-  id = try entries.all_with_key(it => it.approved_word, word).keys().first()
-  (id, (entries.get(id) else panic("an index only has stored rows")).spelling)
+  var usual = List<(Text, Text)>(), others = List<(Text, Text)>()
+  for id in entries.all_with_key(it => it.approved_word, word).keys() {
+    row = entries.get(id) else panic("an index only has stored rows")
+    if hyphenated(row.word) == row.word {
+      usual.push((id, row.spelling))
+    } else {
+      others.push((id, row.spelling))
+    }
+  }
+
+  usual + others
 }
 
 pub spec fn Entry.is_approved_for(self, word: Str) -> Bool {

@@ -3,13 +3,18 @@ import json
 import tasks
 import server/access_test { Customer }
 import server/request_search
+import server/rules
 import server/scenarios { Reply, TestClient, anonymous, as_user, power_loss, set_disk_fault, start }
+import server/store
 import ./samples { sample_rulebook }
 import ./answer
 import ./catalog_model { Catalog, Filed, separators }
 import ./letters
 import ./reader
 import ./rulebook
+import ./entry
+import ./replay
+import ./spelling
 
 fn with_server(scenario: fn()) {
   scenarios.run(main, settings: ["ADMIN_NAME=root", "ADMIN_PASSWORD=root password"], scenario)
@@ -1255,6 +1260,107 @@ test "a number in a word is found in a text, and when an exception joins the wor
       power_loss()
       start([])
     }
+  })
+}
+
+// The tables that the release before the separators wrote, without today's rules on them.
+type OldState {
+  revisions: store.Table<Int, state.Revision> = store.Table(),
+  rulebooks: store.Table<Int, rulebook.Rulebook> = store.Table(),
+  exceptions: store.Table<Text, entry.Entry> = store.Table(),
+  submissions: store.Table<Text, state.Submission> = store.Table(),
+  answers: store.Table<Text, answer.Answer> = store.Table(),
+  documents: store.Table<Text, Text> = store.Table(),
+}
+
+OldState is store.Tables
+
+OldState is saved_state.Stored {
+  keeps_members = true
+  fn rules(_before: OldState, _after: OldState, edit _tx: saved_state.Tx) {}
+}
+
+// That release took each separator for a letter, so it approved all three of these exceptions.
+fn OldState.fill(edit self) {
+  made = state.Stamp { by: "bat", at: Moment.epoch() }
+  tally = replay.Tally { replayed: 0, passing: 0, changed: 0, broken: 0, fixed: 0 }
+  @revisions.insert(1, state.Revision { subject: :rulebook, made, tally })
+  @rulebooks.insert(1, json.decode<rulebook.Rulebook>(sample_rulebook()))
+
+  for at, (word, spelled) in [
+    ("sin\u{180e}e", "шинээ"),
+    ("sin-e", "шинэ"),
+    ("Sin\u{2011}e", "шине"),
+  ] {
+    @exceptions.insert("{at}", entry.Entry {
+      word,
+      spelling: spelled,
+      note: "",
+      proposed: made,
+      approved: made,
+    })
+  }
+
+  for at, text in ["ulus\u{202f}un", "sin\u{180e}e"] {
+    spellings = spelling.spell(samples.grammar_of(sample_rulebook()), text, _ => [])
+    @submissions.insert("0{at}", state.Submission { text, submitted: made })
+    @answers.insert("0{at}", answer.Answer(1, spellings))
+    @documents.insert("0{at}", "MS {at + 1}")
+  }
+}
+
+fn main_on_old_data() -> u8 {
+  old_database = saved_state.Database<OldState>.new()
+  {
+    with saved_state.Store = old_database.open() {
+      old_database.change(rules.no_caller(), (tables, _) => tables.fill())
+    }
+  } catch e {
+    panic("the old data wasn't saved: {e}")
+  }
+
+  main()
+}
+
+fn with_old_data(scenario: fn()) {
+  scenarios.run(
+    main_on_old_data,
+    settings: ["ADMIN_NAME=root", "ADMIN_PASSWORD=root password"],
+    scenario,
+  )
+}
+
+test "an old submission is found as if it had a hyphen, and keeps its answer until it's respelled"
+    with scenarios {
+  with_old_data(() => {
+    (ann, best_marked) = (sign_up("ann", :cataloger), "answer.candidates.0.marked")
+    expect found("улсын").contains("MS 1") and found_by("улс") == ["MS 1: 1s"]
+    expect ann.get("/submissions/00").text_at(best_marked) == "улас[\u{202f}]ун"
+    expect ann.post("/submissions/00/respell", "").text_at(best_marked) == "улсын"
+    expect ann.get("/submissions/00").text_at("text") == "ulus\u{202f}un"
+  })
+}
+
+test "old exceptions that are now for one word all stay in force, until each is withdrawn"
+    with scenarios {
+  with_old_data(() => {
+    bat = sign_up("bat", :scholar)
+    another = propose(bat, "/exceptions", "sin\u{202f}e", "шин").text_at("id")
+    var in_force: List<Text> = ["шинэ", "шинээ", "шине"]
+    for id in ["1", "0", "2"] {
+      for separator in separators {
+        sent = json.decode<answer.Answer>(spell(bat, "sin{separator}e").json_at("answer"))
+        expect sent.candidates.map(it => it.spelling) == in_force + ["шин"]
+        expect sent.candidates.count(it => it.basis is :exception) == in_force.size
+      }
+
+      for at, it in in_force { expect found_by(it) == ["MS 2: {at + 1}"] }
+      expect bat.post("/exceptions/{another}/approve", "").text_at("error") == "has_exception"
+      expect bat.post("/exceptions/{id}/withdraw", "").status() == 200
+      expect found_by(in_force.remove(0)).is_empty()
+    }
+
+    expect bat.post("/exceptions/{another}/approve", "").status() == 200
   })
 }
 

@@ -324,7 +324,7 @@ test "the spellings, marks and steps are those of a model that tries every readi
 }
 
 fn spelled(book: Rulebook, word: Str) -> spelling.Spellings {
-  spelling.spell(grammar.compile(book), word, _ => none)
+  spelling.spell(grammar.compile(book), word, _ => [])
 }
 
 // The shared steps of each reading that's as this side of the parting says.
@@ -415,9 +415,9 @@ test "after an edit of one rule or exception, derivations are said to part at th
     readings = spelled(book, stem).candidates
     agreed = readings[rng.below(readings.size)].spelling
     excepted = spelling.spell(grammar.compile(book), word, it => if it == stem {
-      some(("edited", copy agreed))
+      [("edited", copy agreed)]
     } else {
-      none
+      []
     })
 
     expect_blame_on_edit(spelled(book, word), excepted)

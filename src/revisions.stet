@@ -170,7 +170,7 @@ fn apply(edit state: State, change: Edit, made: Stamp) {
     }
     :exception(id, decision) => {
       word = entry.decide(edit state.exceptions, id, decision, made).word
-      if entry.approved_count_for(state.exceptions, word) > 1 {
+      if decision is :approve and entry.approved_count_for(state.exceptions, word) > 1 {
         fail error.conflict("withdraw this word's approved exception first", code: "has_exception")
       }
     }

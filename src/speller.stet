@@ -20,11 +20,9 @@ pub fn Speller.new(state: State) -> Speller {
 pub fn Speller.spell(self, text: Str) -> Spellings {
   spec letters = letters_of(hyphenated(text))
 
-  // If the word has an approved exception, however either was typed, the answer begins with it.
-  claim if letters.size > 0
-      and entry.approved_for(@exceptions, normalized_word(text)) is some((_, spelled))
-      and letters_of(spelled).size <= reader.max_letters {
-    result.begins_with_exception(letters_of(spelled))
+  // If the word has an approved exception, however either was typed, the answer begins with one.
+  claim if letters.size > 0 {
+    result.begins_with_one_of(entry.approved_for(@exceptions, normalized_word(text)))
   }
 
   // Whatever is given up, nothing takes the place of the longest exception for the word or its
@@ -35,12 +33,10 @@ pub fn Speller.spell(self, text: Str) -> Spellings {
     }
   }
 
-  // There is such a first reading, unless its usual one is given up.
-  claim every exception: Exception? {
-    if @is_longest(letters, exception)
-        and reader.attempt(@grammar, letters, exception, []).derivation is not none {
-      result.candidates.first()?.excepted == some(exception?.covers else 0)
-    }
+  // There is such a first reading, unless a usual one is given up.
+  claim not result.candidates.is_empty() or any exception: Exception? {
+    @is_longest(letters, exception)
+      and reader.attempt(@grammar, letters, exception, []).derivation is none
   }
 
   // All the way down the list, the general rules never come before an exception.
@@ -66,10 +62,10 @@ pub fn Speller.parts_of(self, text: Str) -> List<Part> {
 
   // Only an approved exception joins words.
   claim every part in result {
-    part.is_sound(word => entry.approved_for(@exceptions, word) is not none)
+    part.is_sound(word => not entry.approved_for(@exceptions, word).is_empty())
   }
 
-  title.parts_of(text, word => entry.approved_for(@exceptions, word) is not none)
+  title.parts_of(text, word => not entry.approved_for(@exceptions, word).is_empty())
 }
 
 spec fn Speller.may_start(self, word: [Char], exception: Exception?) -> Bool {

@@ -71,23 +71,23 @@ pub spec fn Candidate.is_reading(
 pub spec fn may_start(
   word: [Char],
   exception: Exception?,
-  exception_for: fn(Str) -> (Text, Text)?,
+  exceptions_for: fn(Str) -> List<(Text, Text)>,
 ) -> Bool {
   it = exception else return true
   0 < it.covers <= word.size
     and (it.covers == word.size or word[it.covers] == '-')
-    and exception_for(text_of(word[..it.covers])) is some((id, spelling))
-    and it.id == id
-    and it.letters == letters_of(spelling)
+    and any found in exceptions_for(text_of(word[..it.covers])) {
+      it.id == found.0 and it.letters == letters_of(found.1)
+    }
 }
 
 pub spec fn is_longest(
   word: [Char],
   exception: Exception?,
-  exception_for: fn(Str) -> (Text, Text)?,
+  exceptions_for: fn(Str) -> List<(Text, Text)>,
 ) -> Bool {
-  may_start(word, exception, exception_for) and every other: Exception? {
-    if may_start(word, other, exception_for) {
+  may_start(word, exception, exceptions_for) and every other: Exception? {
+    if may_start(word, other, exceptions_for) {
       (other?.covers else 0) <= (exception?.covers else 0)
     }
   }
@@ -101,6 +101,13 @@ pub spec fn Spellings.begins_with_exception(self, letters: [Char]) -> Bool {
     and every writer in best.derivation.writers { writer is some(:exception) }
 }
 
+// It begins with one of these exceptions, if there are any and they fit in a reading.
+pub spec fn Spellings.begins_with_one_of(self, exceptions: [(Text, Text)]) -> Bool {
+  exceptions.is_empty() or any it in exceptions {
+    letters_of(it.1).size > reader.max_letters or @begins_with_exception(letters_of(it.1))
+  }
+}
+
 // No candidate comes before one with a longer exception, and the general rules have none.
 pub spec fn has_exceptions_first(candidates: [Candidate]) -> Bool {
   every later in 0..candidates.size {
@@ -108,38 +115,37 @@ pub spec fn has_exceptions_first(candidates: [Candidate]) -> Bool {
   }
 }
 
-// `exception_for` gives the id and the spelling of a normalized word's approved exception.
-pub fn spell(grammar: Grammar, text: Str, exception_for: fn(Str) -> (Text, Text)?) -> Spellings {
+// `exceptions_for` gives the id and the spelling of each of a normalized word's approved
+// exceptions.
+pub fn spell(
+  grammar: Grammar,
+  text: Str,
+  exceptions_for: fn(Str) -> List<(Text, Text)>,
+) -> Spellings {
   spec letters = letters_of(text)
 
   // An exception for the whole word comes first, whatever the rules are.
-  claim if letters.size > 0
-      and exception_for(normalized(text)) is some((_, spelling))
-      and letters_of(spelling).size <= reader.max_letters {
-    result.begins_with_exception(letters_of(spelling))
-  }
+  claim if letters.size > 0 { result.begins_with_one_of(exceptions_for(normalized(text))) }
 
   // Whatever is given up, nothing takes the place of the longest exception for the word or its
   // stem.
   claim every exception: Exception? {
-    if is_longest(letters, exception, exception_for) and result.candidates.first() is some(best) {
+    if is_longest(letters, exception, exceptions_for) and result.candidates.first() is some(best) {
       best.excepted == (exception?.covers else 0)
     }
   }
 
-  // There is such a first reading, unless its usual one is given up.
-  claim every exception: Exception? {
-    if is_longest(letters, exception, exception_for)
-        and reader.attempt(grammar, letters, exception, []).derivation is not none {
-      result.candidates.first()?.excepted == some(exception?.covers else 0)
-    }
+  // There is such a first reading, unless a usual one is given up.
+  claim not result.candidates.is_empty() or any exception: Exception? {
+    is_longest(letters, exception, exceptions_for)
+      and reader.attempt(grammar, letters, exception, []).derivation is none
   }
 
   claim has_exceptions_first(result.candidates)
 
   // Every reading is listed, by the general rules and by each exception, or the list is cut short.
   claim result.is_cut_short or every exception: Exception? {
-    if may_start(letters, exception, exception_for) {
+    if may_start(letters, exception, exceptions_for) {
       result.has_every_reading(grammar, letters, exception)
     }
   }
@@ -147,40 +153,44 @@ pub fn spell(grammar: Grammar, text: Str, exception_for: fn(Str) -> (Text, Text)
   // Nothing else is listed.
   claim every it in result.candidates {
     any exception: Exception? {
-      may_start(letters, exception, exception_for) and it.is_reading(grammar, letters, exception)
+      may_start(letters, exception, exceptions_for) and it.is_reading(grammar, letters, exception)
     }
   }
 
   // A report may show a merged reading, so those are the word's own too.
   claim every it in result.merged {
     any exception: Exception? {
-      may_start(letters, exception, exception_for) and it.is_reading(grammar, letters, exception)
+      may_start(letters, exception, exceptions_for) and it.is_reading(grammar, letters, exception)
     }
   }
 
   word = letters_of(text)
-  starts = first_leads(word, exception_for)
+  starts = first_leads(word, exceptions_for)
   prove if word.size > 0 { text_of(word) == normalized(text) } by {
     same_chars(text_of(word), normalized(text))
   }
 
-  prove is_longest(word, starts[0].exception, exception_for)
-  proof whole_word_exception(grammar, word, starts[0].exception, exception_for)
+  prove is_longest(word, starts[0].exception, exceptions_for)
+  proof whole_word_exception(word, starts[0].exception, exceptions_for)
   spellings = search(grammar, word, starts)
 
-  // Only the first start covers the whole word, and it isn't given up, so it gave the best reading.
+  // The first start covers the whole word and isn't given up, so the best reading covers it too.
   prove if starts[0].exception is some(whole)
       and whole.covers == word.size
       and whole.letters.size <= reader.max_letters {
-    spellings.begins_with_exception(whole.letters)
+    spellings.begins_with_one_of(exceptions_for(text_of(word)))
   } by {
     prove reader.attempt(grammar, word, starts[0].exception, []).derivation is not none
     prove spellings.candidates.size > 0 and spellings.candidates[0].excepted == word.size
     prove every it in starts {
-      if it.excepted() == word.size { it.exception == starts[0].exception }
+      if it.exception is some(other) and other.covers == word.size {
+        every picks: List<Int> {
+          allowed.reading(grammar, word, other, picks).is_only(other.letters)
+        }
+      }
+    } by {
+      whole_word_stands(grammar, word, it.exception)
     }
-
-    prove spellings.candidates[0].is_reading(grammar, word, starts[0].exception)
   }
 
   spellings
@@ -284,15 +294,15 @@ fn search(grammar: Grammar, word: [Char], starts: [Lead]) -> Spellings {
 
 // An exception may cover the stem and any number of its suffixes. The longest comes first, and the
 // general rules come last.
-fn first_leads(word: [Char], exception_for: fn(Str) -> (Text, Text)?) -> List<Lead> {
+fn first_leads(word: [Char], exceptions_for: fn(Str) -> List<(Text, Text)>) -> List<Lead> {
   claim result.size > 0 and every it in result {
     it.picks.is_empty() and it.excepted() <= result[0].excepted()
   }
 
   claim if word.size > 0 { text_of(word) returns _ }
-  claim every it in result { may_start(word, it.exception, exception_for) }
+  claim every it in result { may_start(word, it.exception, exceptions_for) }
   claim every exception: Exception? {
-    if may_start(word, exception, exception_for) {
+    if may_start(word, exception, exceptions_for) {
       any it in result { it.exception == exception }
     }
   }
@@ -302,12 +312,13 @@ fn first_leads(word: [Char], exception_for: fn(Str) -> (Text, Text)?) -> List<Le
     invariant if 0 < covers <= word.size { text_of(word[..covers]) returns _ }
     invariant every it in leads { it.excepted() <= leads[0].excepted() <= covers }
     invariant every it in leads {
-      it.picks.is_empty() and may_start(word, it.exception, exception_for)
+      it.picks.is_empty() and may_start(word, it.exception, exceptions_for)
     }
 
     covers = next_joint(word, covers + 1)
-    (id, spelling) = exception_for(text_of(word[..covers])) else continue
-    leads.insert(0, Lead { exception: Exception { id, covers, letters: letters_of(spelling) } })
+    leads = exceptions_for(text_of(word[..covers])).map(((id, spelling)) => Lead {
+      exception: Exception { id, covers, letters: letters_of(spelling) },
+    }) + leads
   }
 
   leads

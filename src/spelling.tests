@@ -7,8 +7,7 @@ fn Spellings.summary(self) -> Text {
 
 fn spelled(book: Str, word: Str, exceptions: [(Str, Str)] = []) -> Spellings {
   spell(grammar_of(book), word, stem => {
-    (_, spelling) = try exceptions.first_where(((excepted, _)) => excepted == stem)
-    ("id", spelling)
+    exceptions.filter(it => it.0 == stem).map(it => ("id", "{it.1}"))
   })
 }
 
@@ -69,6 +68,12 @@ test "an exception comes first, however the word is typed, and the rules' readin
 
   long = "o".repeat(64)
   expect listed(ambiguous, long, [(long, "өө")]).starts_with("өө:0 ")
+}
+
+test "each of a word's exceptions comes before the rules' readings, in the order given" {
+  exceptions = [("to", "ду"), ("to", "өө"), ("to", "ду")]
+  expect listed(ambiguous, "to", exceptions) == "ду:0 өө:0 то:0 ту:1 до:3"
+  expect listed(`{}`, "to-a", exceptions) == "ду-a:0 өө-a:0 to-a:0"
 }
 
 test "an exception takes suffixes, and governs their vowels without losing its own" {

@@ -109,35 +109,39 @@ proof fn turn_loses_nothing(
   }
 }
 
-// An exception for the whole word is the longest, and no rule changes what it writes.
+// An exception for the whole word is the longest.
 proof fn whole_word_exception(
-  grammar: Grammar,
   word: [Char],
   longest: Exception?,
-  exception_for: fn(Str) -> (Text, Text)?,
+  exceptions_for: fn(Str) -> List<(Text, Text)>,
 ) {
-  require word.size <= 1 << 48, is_longest(word, longest, exception_for)
-  claim if word.size > 0 and exception_for(text_of(word)) is some((_, spelling)) {
-    longest is some(it)
-      and it.covers == word.size
-      and it.letters == letters_of(spelling)
-      and every picks: List<Int> {
-        allowed.reading(grammar, word, longest, picks).is_only(it.letters)
-      }
+  require word.size <= 1 << 48, is_longest(word, longest, exceptions_for)
+  claim if word.size > 0 and not exceptions_for(text_of(word)).is_empty() {
+    longest is some(it) and it.covers == word.size
   }
 
-  if word.size > 0 and exception_for(text_of(word)) is some((id, spelling)) {
+  if word.size > 0 and exceptions_for(text_of(word)).first() is some((id, spelling)) {
     prove may_start(
       word,
       Exception { id, covers: word.size, letters: letters_of(spelling) },
-      exception_for,
+      exceptions_for,
     )
-    if longest is some(it) {
-      prove every picks: List<Int> {
-        allowed.reading(grammar, word, longest, picks).is_only(it.letters)
-      } by {
-        allowed.exception_stands(grammar, word, it, picks)
-      }
+  }
+}
+
+// No rule changes what an exception for the whole word writes.
+proof fn whole_word_stands(grammar: Grammar, word: [Char], exception: Exception?) {
+  claim if exception is some(it) and it.covers == word.size {
+    every picks: List<Int> {
+      allowed.reading(grammar, word, exception, picks).is_only(it.letters)
+    }
+  }
+
+  if exception is some(it) and it.covers == word.size {
+    prove every picks: List<Int> {
+      allowed.reading(grammar, word, exception, picks).is_only(it.letters)
+    } by {
+      allowed.exception_stands(grammar, word, it, picks)
     }
   }
 }
