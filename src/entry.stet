@@ -56,24 +56,23 @@ pub fn approved_ids(entries: Entries) -> List<Text> {
 // several exceptions only if they were approved while its separators made them different words. One
 // that was typed with `-` comes first, so that the word typed that way keeps its first spelling.
 pub fn approved_for(entries: Entries, word: Str) -> List<(Text, Text)> {
+  claim every it in result {
+    entries.row(it.0) is some(row) and row.is_approved_for(word) and row.spelling == it.1
+  }
+
   claim every id: Text {
-    every spelling: Text {
-      result.has((id, spelling))
-        == (entries.row(id) is some(row) and row.is_approved_for(word) and row.spelling == spelling)
+    if entries.row(id) is some(row) and row.is_approved_for(word) {
+      any it in result { it.0 == id }
     }
   }
 
-  var usual = List<(Text, Text)>(), others = List<(Text, Text)>()
+  var found = List<(Text, Text)>()
   for id in entries.all_with_key(it => it.approved_word, word).keys() {
     row = entries.get(id) else panic("an index only has stored rows")
-    if hyphenated(row.word) == row.word {
-      usual.push((id, row.spelling))
-    } else {
-      others.push((id, row.spelling))
-    }
+    found.insert(if hyphenated(row.word) == row.word { 0 } else { found.size }, (id, row.spelling))
   }
 
-  usual + others
+  found
 }
 
 pub spec fn Entry.is_approved_for(self, word: Str) -> Bool {

@@ -22,9 +22,23 @@ pub fn normalized(text: Str) -> Text { unicode.nfc(unicode.lower(text)) }
 // Writes a romanized word's separators as `-`. The script puts U+202F before a suffix and U+180E
 // before a final vowel, and word processors write the other two.
 pub fn hyphenated(word: Str) -> Text {
+  claim chars_of(result) == chars_of(word).map(it => if is_separator(it) { '-' } else { it })
+
   text_of(word.char_list().map(it => {
     if it is '\u{202f}' | '\u{180e}' | '\u{2010}' | '\u{2011}' { '-' } else { it }
   }))
+}
+
+spec fn is_separator(char: Char) -> Bool {
+  char is '-' | '\u{202f}' | '\u{180e}' | '\u{2010}' | '\u{2011}'
+}
+
+// They're the same, except perhaps for which separator stands in each place.
+pub spec fn differ_only_in_separators(a: Str, b: Str) -> Bool {
+  (x, y) = (chars_of(a), chars_of(b))
+  x.size == y.size and every at in 0..x.size {
+    x[at] == y[at] or (is_separator(x[at]) and is_separator(y[at]))
+  }
 }
 
 // The form in which romanized words are compared. The hyphens go in first, since a Σ before U+180E

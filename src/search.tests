@@ -125,3 +125,29 @@ test "a search by words finds just what the model does, in its order" (seed: u32
     expect all_pages(state, words, 1 + rng.below(3)) == model.search(words)
   }
 }
+
+fn lexicon_with(rules: State, texts: [Text]) -> Lexicon {
+  var state = copy rules
+  for id, text in texts {
+    state.submissions.insert("{id}", Submission { text, submitted: long_ago, is_title: id == 0 })
+    state.documents.put("{id}", "MS {id}")
+  }
+
+  Lexicon.of(state)
+}
+
+test "both searches find the same submissions, whichever separators they were typed with" (
+  seed: u32,
+) {
+  var rng = random.new(seed), state = State {}
+  _ = add_rules(edit rng, edit state)
+  plain = [letters.hyphenated(random_title(edit rng)), "a-a", "ab-ö-b", "b a-1"]
+  typed = plain.map(it => with_any_separators(edit rng, it))
+  (one, other) = (lexicon_with(state, plain), lexicon_with(state, typed))
+  rules = Speller(state)
+  spellings = plain.flat_map(it => rules.spell(it).candidates.map(candidate => candidate.spelling))
+  for spelling in spellings { expect one.find(spelling) == other.find(spelling) }
+
+  words = spellings + ["1", "01", "а", "б", "ө", "аб"]
+  expect one.find_words(words) == other.find_words(words)
+}

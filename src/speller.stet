@@ -18,25 +18,25 @@ pub fn Speller.new(state: State) -> Speller {
 }
 
 pub fn Speller.spell(self, text: Str) -> Spellings {
-  spec letters = letters_of(hyphenated(text))
+  spec word = letters_of(hyphenated(text))
 
   // If the word has an approved exception, however either was typed, the answer begins with one.
-  claim if letters.size > 0 {
+  claim if word.size > 0 {
     result.begins_with_one_of(entry.approved_for(@exceptions, normalized_word(text)))
   }
 
   // Whatever is given up, nothing takes the place of the longest exception for the word or its
   // stem.
   claim every exception: Exception? {
-    if @is_longest(letters, exception) and result.candidates.first() is some(best) {
+    if @is_longest(word, exception) and result.candidates.first() is some(best) {
       best.excepted == (exception?.covers else 0)
     }
   }
 
   // There is such a first reading, unless a usual one is given up.
   claim not result.candidates.is_empty() or any exception: Exception? {
-    @is_longest(letters, exception)
-      and reader.attempt(@grammar, letters, exception, []).derivation is none
+    @is_longest(word, exception)
+      and reader.attempt(@grammar, word, exception, []).derivation is none
   }
 
   // All the way down the list, the general rules never come before an exception.
@@ -44,17 +44,25 @@ pub fn Speller.spell(self, text: Str) -> Spellings {
 
   // Every reading is listed, by the general rules and by each exception, or the list is cut short.
   claim result.is_cut_short or every exception: Exception? {
-    if @may_start(letters, exception) { result.has_every_reading(@grammar, letters, exception) }
+    if @may_start(word, exception) { result.has_every_reading(@grammar, word, exception) }
   }
 
   // Nothing else is listed, so no exception is used before its approval or after its withdrawal.
   claim every it in result.candidates {
     any exception: Exception? {
-      @may_start(letters, exception) and it.is_reading(@grammar, letters, exception)
+      @may_start(word, exception) and it.is_reading(@grammar, word, exception)
     }
   }
 
-  spelling.spell(@grammar, hyphenated(text), word => entry.approved_for(@exceptions, word))
+  spelling.spell(@grammar, hyphenated(text), stem => entry.approved_for(@exceptions, stem))
+}
+
+// A word gets the same candidates, with the same steps, whichever separators it was typed with.
+pub proof fn separators_are_alike(rules: Speller, a: Str, b: Str) {
+  require letters.differ_only_in_separators(a, b)
+  claim if rules.spell(a) returns one and rules.spell(b) returns other { one == other }
+
+  if hyphenated(a) returns x and hyphenated(b) returns y { letters.same_chars(x, y) }
 }
 
 pub fn Speller.parts_of(self, text: Str) -> List<Part> {
