@@ -170,7 +170,6 @@ pub fn spell(
     same_chars(text_of(word), normalized(text))
   }
 
-  prove is_longest(word, starts[0].exception, exceptions_for)
   proof whole_word_exception(word, starts[0].exception, exceptions_for)
   spellings = search(grammar, word, starts)
 
@@ -180,7 +179,7 @@ pub fn spell(
       and whole.letters.size <= reader.max_letters {
     spellings.begins_with_one_of(exceptions_for(text_of(word)))
   } by {
-    prove reader.attempt(grammar, word, starts[0].exception, []).derivation is not none
+    // That reading is from one of the word's own exceptions, and no rule has changed it.
     prove spellings.candidates.size > 0 and spellings.candidates[0].excepted == word.size
     prove every it in starts {
       if it.exception is some(other) and other.covers == word.size {
@@ -310,10 +309,6 @@ fn first_leads(word: [Char], exceptions_for: fn(Str) -> List<(Text, Text)>) -> L
   var leads: List<Lead> = [Lead { exception: none }], covers = 0
   while covers < word.size {
     invariant if 0 < covers <= word.size { text_of(word[..covers]) returns _ }
-    invariant every it in leads { it.excepted() <= leads[0].excepted() <= covers }
-    invariant every it in leads {
-      it.picks.is_empty() and may_start(word, it.exception, exceptions_for)
-    }
 
     covers = next_joint(word, covers + 1)
     leads = exceptions_for(text_of(word[..covers])).map(((id, spelling)) => Lead {

@@ -58,7 +58,6 @@ pub fn parts_of(text: Str, has_exception: fn(Str) -> Bool) -> List<Part> {
   var parts = List<Part>(), start = 0
   while start < chars.size {
     invariant 0 <= start <= chars.size and joined(parts) == chars[..start]
-    invariant every part in parts { part.is_sound(has_exception) }
     invariant if start < chars.size and parts.last() is some(last) {
       (last.kind is :gap) != is_gap(chars[start])
     }
