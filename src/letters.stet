@@ -24,9 +24,12 @@ pub fn normalized(text: Str) -> Text { unicode.nfc(unicode.lower(text)) }
 pub fn hyphenated(word: Str) -> Text {
   claim chars_of(result) == chars_of(word).map(it => if is_separator(it) { '-' } else { it })
 
-  text_of(word.char_list().map(it => {
-    if it is '\u{202f}' | '\u{180e}' | '\u{2010}' | '\u{2011}' { '-' } else { it }
-  }))
+  if not word.chars.any(it => stands_for_hyphen(it)) { return word }
+  text_of(word.char_list().map(it => if stands_for_hyphen(it) { '-' } else { it }))
+}
+
+fn stands_for_hyphen(char: Char) -> Bool {
+  char is '\u{202f}' | '\u{180e}' | '\u{2010}' | '\u{2011}'
 }
 
 spec fn is_separator(char: Char) -> Bool {

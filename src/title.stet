@@ -147,6 +147,8 @@ pub fn stems_of(word: Str) -> List<Str> {
 
 // The numbers among the pieces into which hyphens divide a word part's words.
 pub fn numbers_in(words: Str) -> List<Text> {
+  // Few have one, and an edit asks of all.
+  if not words.bytes.any(it => it.is_digit()) { return [] }
   hyphenated(words)
     .char_list()
     .split_where(it => it is '-' | ' ')
