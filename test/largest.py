@@ -104,6 +104,16 @@ def largest_titles():
     return submission
 
 
+def most_separators():
+    """A title of 500 characters, of which nearly half are separators between numbers."""
+    word = "\u202f".join("9\u180e8\u20107\u20116" for _ in range(8))
+    title = " ".join([word] * 8)[:499] + "5"
+    body = {"title": title, "document": "MS 3"}
+    assert timed("the most separators", "POST", "/submissions?limit=64", body, 201)["title"] == title
+    [found] = call("GET", "/search?words=" + quote("9 8 7 6"))["items"]
+    assert [(it["rank"], it["stem"]) for it in found["matches"]] == [(1, True)] * 4
+
+
 def longest_cursor():
     """The longest search goes on after the longest name."""
     names = ["\U00020000" * 499 + last for last in "\U00020000\U00020001"]
@@ -141,6 +151,7 @@ try:
     largest_rulebook()
     submission = largest_answer()
     title = largest_titles()
+    most_separators()
     longest_cursor()
     largest_replay()
 
