@@ -61,6 +61,9 @@ pub fn Speller.spell(self, text: Str) -> Spellings {
 pub proof fn separators_are_alike(rules: Speller, a: Str, b: Str) {
   require letters.differ_only_in_separators(a, b)
   claim if rules.spell(a) returns one and rules.spell(b) returns other { one == other }
+
+  // `spell` only reads the hyphenated word, which has the same characters for both.
+  if hyphenated(a) returns x and hyphenated(b) returns y { letters.same_chars(x, y) }
 }
 
 pub fn Speller.parts_of(self, text: Str) -> List<Part> {
