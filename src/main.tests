@@ -119,6 +119,71 @@ test "any role that can be given can be changed to any other, and its rights go 
   })
 }
 
+// An empty name leaves ADMIN_NAME unset.
+fn restart_naming(name: Str) {
+  start(["ADMIN_NAME={name}", "ADMIN_PASSWORD={name} password"])
+}
+
+test "a new ADMIN_NAME replaces the admin in charge, who can then be shut out for good"
+    with scenarios {
+  with_server(() => {
+    (root, _) = (admin(), sign_up("bat", :admin))
+    restart_naming("root2")
+    root2 = enter("/login", "root2")
+    expect set_role(root, "bat", :visitor) == 403 and set_role(root, "root2", :visitor) == 403
+    expect set_role(root2, "root", :visitor) == 204
+    expect root.put("/rulebook?base=0", `{}`).status() == 403
+
+    restart_naming("root")
+    expect spell(admin(), "nom").status() == 403 and set_role(root2, "bat", :visitor) == 204
+  })
+}
+
+test "a start without ADMIN_NAME, or with the name of one who joined, changes no role"
+    with scenarios {
+  with_server(() => {
+    (_, dorj) = (sign_up("bat", :admin), enter("/join", "dorj"))
+    for name in ["", "dorj"] { restart_naming(name) }
+    expect spell(dorj, "nom").status() == 403 and set_role(admin(), "bat", :visitor) == 204
+  })
+}
+
+// An earlier release added root and then root2, and left both in charge.
+fn main_after_two_admins() -> u8 {
+  {
+    with saved_state.Store = database.open() {
+      members.add_admin_from_env("FIRST", "FIRST_PASSWORD", database, role: access.operator_level)
+      members.add_admin_from_env("SECOND", "SECOND_PASSWORD", database, role: access.operator_level)
+    }
+  } catch e {
+    panic("the old admins weren't saved: {e}")
+  }
+
+  main()
+}
+
+fn with_two_in_charge(scenario: fn()) {
+  scenarios.run(
+    main_after_two_admins,
+    settings: [
+      "FIRST=root",
+      "FIRST_PASSWORD=root password",
+      "SECOND=root2",
+      "SECOND_PASSWORD=root2 password",
+    ],
+    scenario,
+  )
+}
+
+test "of two admins that an earlier release left in charge, the one who's named stays so"
+    with scenarios {
+  (named, other) = each(("root2", "root"), ("ROOT", "root2"))
+  with_two_in_charge(() => {
+    restart_naming(named)
+    expect set_role(enter("/login", named.lower_ascii()), other, :visitor) == 204
+  })
+}
+
 test "a word has 1 to 64 characters" with scenarios {
   with_server(() => {
     ann = sign_up("ann", :cataloger)
