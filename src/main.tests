@@ -148,6 +148,66 @@ test "a start without ADMIN_NAME, or with the name of one who joined, changes no
   })
 }
 
+// Whether this caller can demote bat, who's an admin before and after.
+fn can_demote_an_admin(client: TestClient) -> Bool {
+  set_role(client, "bat", :visitor) == 204 and set_role(client, "bat", :admin) == 204
+}
+
+type Person = root | ann | dorj
+type RoleAction = start_naming(Person?) | join(Person) | give(Person, access.Role)
+type RoleActions = List<RoleAction> where it.size <= 8
+
+test "whatever the starts name, only the last admin that one added can demote another" (
+  actions: RoleActions,
+) with scenarios {
+  set_time_limit(120s)
+  with_server(() => {
+    _ = sign_up("bat", :admin)
+    var in_charge = Person.root, clients = Map.of_pairs([(Person.root, admin())])
+    var roles = Map.of_pairs([(Person.root, access.Role.admin)])
+    for action in actions {
+      match action {
+        :start_naming(named) => {
+          restart_naming(named?.name else "")
+          if named is some(person) and not roles.has(person) {
+            clients[person] = enter("/login", person.name)
+            roles[person] = :admin
+            in_charge = person
+          }
+        }
+        :join(person) => if not roles.has(person) {
+          clients[person] = enter("/join", person.name)
+          roles[person] = :visitor
+        }
+        :give(person, role) => if roles.has(person) and person != in_charge {
+          expect set_role(clients[in_charge], person.name, role) == 204
+          roles[person] = role
+        }
+      }
+
+      for person, client in clients {
+        expect can_demote_an_admin(client) == (person == in_charge)
+        expect (set_role(client, "nobody", :visitor) == 404) == (roles[person] is :admin)
+        expect (spell(client, "nom").status() == 403) == (roles[person] is :visitor)
+      }
+    }
+  })
+}
+
+test "whatever fails as an admin is replaced, just one is left in charge" with scenarios {
+  with_server(() => {
+    (root, _) = (admin(), sign_up("bat", :admin))
+    simulate(() => restart_naming("root2"))
+    restart_naming("")
+    login = anonymous().post("/login", "name=root2&password=root2+password", :form)
+    is_replaced = login.status() == 200
+    expect can_demote_an_admin(root) == not is_replaced
+    if is_replaced {
+      expect can_demote_an_admin(as_user("root2").with_login(login))
+    }
+  })
+}
+
 // An earlier release added root and then root2, and left both in charge.
 fn main_after_two_admins() -> u8 {
   {
