@@ -24,9 +24,12 @@
     and exceptions.
 13. A word gets the same candidates, and its document is found by the same searches, whether it was
     typed with `-`, U+202F, U+180E, U+2010 or U+2011.
+14. Of the admins that `ADMIN_NAME` has added, only the one in charge now can demote another admin.
 
 ## Other rules
 - The service starts with an empty rulebook, and scholars supply everything.
+- If an earlier release left several admins in charge, they stay so until a start names one of them or
+  adds another. If a start names one and can't save that, as on a full disk, it exits.
 - Scholars' costs rank the readings. The cheapest comes first, after any that rest on an exception.
 - An edit that breaks an approved example is saved, and its report says what broke.
 - Only a hyphen marks a suffix. So an ending that's written without one needs a rewrite rule, and a

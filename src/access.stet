@@ -13,8 +13,8 @@ pub const cataloger_level = 1
 pub const scholar_level = 2
 pub const admin_level = 3
 
-// The admin whom the operator names at startup. Only a higher role can change a member's, so this
-// is above every role that can be given.
+// The admin in charge, whom the operator names at startup. Only a higher role can change a
+// member's, so this is above every role that can be given.
 pub const operator_level = 4
 
 pub table level_of(role: Role) -> Int {

@@ -1,10 +1,13 @@
 // Signing up, logging in and out, and giving members their roles.
 import error
 import json { Json }
+import settings
 import server/http { Anyone, NoLimit, Request, Response, SignedIn }
 import server/members
+import server/rules
+import server/saved_state { Tx }
 import server/verbs { Verbs }
-import ./access { Admin, Role }
+import ./access { Admin, operator_level, Role }
 import ./preview { NoPreview }
 import ./state { database }
 
@@ -46,4 +49,39 @@ fn set_role(admin: Admin, request: Request, _: NoPreview, name: Str, new: NewRol
     )
     http.empty(204)
   })
+}
+
+// Adds the admin that ADMIN_NAME names, if the name is new, and leaves no other in charge.
+pub fn put_named_admin_in_charge() {
+  // It's one change, so that no crash leaves two in charge.
+  members.add_admin_from_env_with(
+    "ADMIN_NAME",
+    "ADMIN_PASSWORD",
+    database,
+    role: operator_level,
+    (draft, added) => replace_others(edit draft.tx, added.id),
+  )
+
+  // An earlier release may have left several. If this can't be saved, the server doesn't start.
+  name = settings.text("ADMIN_NAME") else return
+  known = database.members()
+  named = known.by_name(name) else return
+  if named.role == operator_level and ids_in_charge(known.value).size > 1 {
+    database.change(rules.no_caller(), (_, tx) => {
+      tx.allow_when_full()
+      replace_others(edit tx, named.id)
+    })
+  }
+}
+
+fn ids_in_charge(known: members.Members) -> List<Text> {
+  known.list().items.filter(it => it.role == operator_level).map(it => it.id)
+}
+
+// Everyone else who's in charge becomes an ordinary admin.
+fn replace_others(edit tx: Tx, successor: Str) {
+  for id in ids_in_charge(tx.members) {
+    if id == successor { continue }
+    members.set_role(edit tx, id, access.admin_level, members.allowed_by_app(), database)
+  }
 }

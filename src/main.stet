@@ -56,13 +56,7 @@ fn main() {
   // Check the settings first, since opening the data may upgrade it, and that can't be undone.
   http_config.validate(host)
   with saved_state.Store = database.open() {
-    members.add_admin_from_env(
-      "ADMIN_NAME",
-      "ADMIN_PASSWORD",
-      database,
-      role: access.operator_level,
-    )
-
+    accounts.put_named_admin_in_charge()
     with settings.Given = settings.give(Lexicon.of(database.state().value)),
         rebuild.Intake = semaphore.Semaphore.new(1),
         rebuild.Lanes = semaphore.Semaphore.new(rebuild.lane_count) {

@@ -244,6 +244,19 @@ test "of two admins that an earlier release left in charge, the one who's named 
   })
 }
 
+test "a start that can't save who's in charge doesn't serve, unless it names nobody"
+    with scenarios {
+  with_two_in_charge(() => {
+    set_disk_fault(:full)
+    since = scenarios.checkpoint()
+    restart_naming("root2")
+    expect since.exit_codes() == [0, 1]  // The first is that of the server that was running.
+
+    restart_naming("")
+    expect anonymous().get("/search?words=1").status() == 200
+  })
+}
+
 test "a word has 1 to 64 characters" with scenarios {
   with_server(() => {
     ann = sign_up("ann", :cataloger)
