@@ -700,6 +700,22 @@ test "a submission, and the removal of its document, refuse to be previewed" wit
   })
 }
 
+test "a mistyped preview is refused, and isn't carried out" with scenarios {
+  with_server(() => {
+    bat = first_scholar()
+    withdraw = "/exceptions/{approved(bat, "/exceptions", "kümün", "хүн")}/withdraw"
+    expect_refused(bat.post("{withdraw}?Preview=true", ""), "Preview")
+    expect bat.post(withdraw, `{"preview":true}`).status() == 400
+    expect_refused(bat.put("/rulebook?base=2&preveiw=true", `{}`), "preveiw")
+    expect bat.get("/exceptions").text_at("items.0.status") == "approved" and revision(bat) == 2
+
+    id = submit_in(bat, "nom", "MS 1").text_at("id")
+    expect_refused(bat.delete("/submissions/{id}/document?dry_run=1"), "dry_run")
+    expect anonymous().get("/search?spelling={"ном".percent_encode()}&x=1").contains("MS 1")
+    expect bat.post(withdraw, `{}`).int_at("revision") == 3
+  })
+}
+
 // The method, path and body of each write that isn't an edit, in an order in which they all work.
 fn other_writes(cataloger: TestClient, member: Str) -> List<(Text, Text, Text)> {
   (word, entry) = (`{"text":"nom","document":"MS 1"}`, `{"word":"nom","spelling":"ном"}`)
