@@ -35,7 +35,7 @@ fn log_out(caller: SignedIn<Text>, request: Request) -> Response {
   members.log_out(request, caller, database)
 }
 
-data NewRole is Json { role: Role }
+pub data NewRole is Json { role: Role }
 
 fn set_role(admin: Admin, request: Request, _: NoPreview, name: Str, new: NewRole) -> Response {
   database.write(request, admin, (_, tx) => {

@@ -1,6 +1,7 @@
 // These tests run the real server on a simulated network, disk and clock.
 import json
 import tasks
+import url
 import server/access_test { Customer }
 import server/request_search
 import server/rules
@@ -752,6 +753,85 @@ test "every other write goes ahead just when an edit with the same ?preview= is 
       if is_meant { expect reply.status() < 300 } else { expect_preview_refused(reply) }
       expect (after != before) == is_meant
     }
+  })
+}
+
+// Every write but joining, logging in and logging out, with the parameters that it takes.
+fn every_write(scholar: TestClient, member: Str) -> List<(Text, Text, Text)> {
+  exception = propose(scholar, "/exceptions", "nom", "нам").text_at("id")
+  edits: List<(Text, Text, Text)> = [
+    ("PUT", "/rulebook/rules/m?base=1&preview=false", `{"name":"m","from":"m","to":"н"}`),
+    ("PUT", "/rulebook?base=2&preview=false", `{"rules":[]}`),
+    ("POST", "/exceptions/{exception}/approve?preview=false", ""),
+    ("POST", "/exceptions/{exception}/withdraw?preview=false", ""),
+  ]
+
+  edits + other_writes(scholar, member).map(((method, path, body)) => {
+    is_spelled = path == "/submissions" or path.ends_with("/respell")
+    (method, "{path}?{if is_spelled { "limit=1&" } else { "" }}%70review=false", body)
+  })
+}
+
+type ParameterName = Text where 1 <= it.char_count() <= 20
+
+test "a write changes nothing if it has a parameter or a body that it doesn't take" (
+  drawn: ParameterName,
+) with scenarios {
+  set_time_limit(120s)
+  with_server(() => {
+    (bat, ann, root) = (first_scholar(), enter("/join", "ann"), admin())
+    writes = every_write(bat, "ann")
+    submission = "/submissions/{bat.get("/submissions").text_at("items.0.id")}"
+    pages = [submission, "/submissions", "/examples", "/exceptions", "/revisions"]
+    names: List<Text> = [drawn, "Preview", "preview[]", "base", "limit", "from", "text"]
+    for (method, target, body) in writes {
+      before = pages.flat_map(page => [bat.get(page).body, ann.get(page).body])
+      (path, query) = (target.cut('?').0, target.cut('?').1 else "")
+      for name in names {
+        if name == "preview" or url.find_param(query, name) is not none { continue }
+        sent = name.percent_encode()
+        for wrong in ["{sent}=1&{query}", "{query}&{sent}=", copy sent] {
+          expect_refused(root.call(method, "{path}?{wrong}", body), name)
+        }
+      }
+
+      wrong_bodies: List<Text> = if body.is_empty() {
+        [`{"preview":true}`, "preview=true", "null", "[]", " ", `{`, `{}{}`]
+      } else {
+        [`{"preview":true,` + body[1..]]
+      }
+
+      for wrong in wrong_bodies { expect root.call(method, target, wrong).status() == 400 }
+      expect pages.flat_map(page => [bat.get(page).body, ann.get(page).body]) == before
+
+      expect root.call(method, target, body).status() < 300
+      expect pages.flat_map(page => [bat.get(page).body, ann.get(page).body]) != before
+    }
+  })
+}
+
+test "a write that takes no body goes ahead with an empty object, of any type" with scenarios {
+  (empty, body_type) = each((`{}`, scenarios.BodyType.json), (" \{ }\n", :json), (`{}`, :form))
+  with_server(() => {
+    (bat, _, root) = (first_scholar(), enter("/join", "ann"), admin())
+    for (method, target, body) in every_write(bat, "ann") {
+      reply = if body.is_empty() {
+        root.call(method, target, empty, body_type)
+      } else {
+        root.call(method, target, body)
+      }
+
+      expect reply.status() < 300
+    }
+  })
+}
+
+test "joining, logging in and logging out ignore what they don't take" with scenarios {
+  with_server(() => {
+    _ = enter("/join?x=1&preview=true", "ann")
+    ann = enter("/login?x=1&preview=true", "ann")
+    expect ann.post("/logout?x=1&preview=true", `{"preview":true}`).status() < 300
+    expect spell(ann, "nom").status() == 401
   })
 }
 

@@ -37,7 +37,7 @@ fn view(id: Str, row: Entry) -> EntryView {
   EntryView { id, word, spelling, note, status: row.status(), proposed, approved, withdrawn }
 }
 
-data Proposal is Json { word: Word, spelling: Spelling, note: Note = "" }
+pub data Proposal is Json { word: Word, spelling: Spelling, note: Note = "" }
 
 fn propose(edit entries: Entries, edit tx: Tx, proposal: Proposal) -> Response {
   Proposal { word, spelling, note } = proposal

@@ -215,7 +215,12 @@ fn view(state: State, id: Str) -> SubmissionView {
 
 // The archive's own reference to the document that has the text, such as a shelf mark.
 type Document = Text where 1 <= it.char_count() <= 500
-data NewSubmission is Json { text: Word? = none, title: Title? = none, document: Document? = none }
+
+pub data NewSubmission is Json {
+  text: Word? = none,
+  title: Title? = none,
+  document: Document? = none,
+}
 
 fn submit(
   cataloger: Cataloger,
