@@ -25,6 +25,7 @@
 13. A word gets the same candidates, and its document is found by the same searches, whether it was
     typed with `-`, U+202F, U+180E, U+2010 or U+2011.
 14. Of the admins that `ADMIN_NAME` has added, only the one in charge now can demote another admin.
+15. A write that has a parameter or a body that it doesn't take changes nothing.
 
 ## Other rules
 - The service starts with an empty rulebook, and scholars supply everything.
@@ -48,6 +49,8 @@
   It never joins a number.
 - A request with both `text` and `title`, or neither, gets the field `text` in its 400. A search with
   both `spelling` and `words`, or neither, gets `spelling`.
+- If a write has parameters that it doesn't take, its 400 names the first, whatever else is wrong with
+  its input. Where `{}` may stand for no body, it may have white space, and any `content-type`.
 - A search's words are put in lower case and NFC before they're divided. They may be of any length
   within its 500 characters.
 - A page of documents goes on from the last one's place in the order. If an edit or a submission

@@ -10,6 +10,7 @@ import server/verbs { Verbs }
 import ./access { Admin, operator_level, Role }
 import ./preview { NoPreview }
 import ./state { database }
+import ./strict { NoOptions, Only }
 
 pub fn add_routes(edit router: http.Router<Text>) {
   router.write("POST /logout", log_out)
@@ -37,7 +38,14 @@ fn log_out(caller: SignedIn<Text>, request: Request) -> Response {
 
 pub data NewRole is Json { role: Role }
 
-fn set_role(admin: Admin, request: Request, _: NoPreview, name: Str, new: NewRole) -> Response {
+fn set_role(
+  admin: Admin,
+  request: Request,
+  _: Only<NoOptions>,
+  _: NoPreview,
+  name: Str,
+  new: NewRole,
+) -> Response {
   database.write(request, admin, (_, tx) => {
     member = error.found(tx.members.by_name(name))
     members.set_role(

@@ -5,7 +5,8 @@ import server/http
 pub data Previewing { preview: Bool = false }
 pub Previewing is http.Query
 
-// Any other write gets 400. Make this its first input, so that it's the field that's named.
+// Any other write gets 400. Put this before its options and its body, so that it's the field that's
+// named.
 pub data NoPreview { preview: NotAsked = false }
 pub NoPreview is http.Query
 

@@ -11,6 +11,7 @@ import ./paging { Page, Wanted }
 import ./preview { NoPreview }
 import ./rulebook { Note }
 import ./state { database, scholars_stamp, stamp, Stamp }
+import ./strict { NoBody, NoOptions, Only }
 
 pub fn add_routes(edit router: http.Router<Text>) {
   router.write("POST /exceptions", propose_exception)
@@ -60,6 +61,7 @@ fn list(entries: Entries, filter: Filter, wanted: Wanted) -> Page<EntryView> {
 fn propose_exception(
   cataloger: Cataloger,
   request: Request,
+  _: Only<NoOptions>,
   _: NoPreview,
   proposal: Proposal,
 ) -> Response {
@@ -82,6 +84,7 @@ fn list_exceptions(
 fn propose_example(
   cataloger: Cataloger,
   request: Request,
+  _: Only<NoOptions>,
   _: NoPreview,
   proposal: Proposal,
 ) -> Response {
@@ -101,11 +104,25 @@ fn list_examples(
   database.read(request, state => list(state.examples, filter, wanted))
 }
 
-fn approve_example(scholar: Scholar, request: Request, _: NoPreview, id: Str) -> Response {
+fn approve_example(
+  scholar: Scholar,
+  request: Request,
+  _: Only<NoOptions>,
+  _: NoPreview,
+  id: Str,
+  _: NoBody,
+) -> Response {
   decide_example(scholar, request, id, :approve)
 }
 
-fn withdraw_example(scholar: Scholar, request: Request, _: NoPreview, id: Str) -> Response {
+fn withdraw_example(
+  scholar: Scholar,
+  request: Request,
+  _: Only<NoOptions>,
+  _: NoPreview,
+  id: Str,
+  _: NoBody,
+) -> Response {
   decide_example(scholar, request, id, :withdraw)
 }
 

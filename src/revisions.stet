@@ -15,6 +15,7 @@ import ./rebuild { Draft }
 import ./replay { Report }
 import ./rulebook { Rule, Rulebook }
 import ./state { database, scholars_stamp, Revision, Stamp, State }
+import ./strict { NoBody, NoOptions, Only }
 
 // With the most rules and examples, a replay takes seconds, or minutes if every word has dozens of
 // readings. The body has room for any rulebook, so one that grew rule by rule can be sent back.
@@ -51,6 +52,7 @@ type Edit = rulebook(Size, Rulebook) | rule(Size, Rule) | exception(Text, Decisi
 fn put_rulebook(
   scholar: Scholar,
   request: Request,
+  _: Only<EditOptions>,
   options: EditOptions,
   dry: Previewing,
   book: Rulebook,
@@ -61,6 +63,7 @@ fn put_rulebook(
 fn put_rule(
   scholar: Scholar,
   request: Request,
+  _: Only<EditOptions>,
   name: Str,
   options: EditOptions,
   dry: Previewing,
@@ -70,11 +73,25 @@ fn put_rule(
   revise(scholar, request, :rule(options.base, rule), dry.preview)
 }
 
-fn approve_exception(scholar: Scholar, request: Request, id: Str, dry: Previewing) -> Response {
+fn approve_exception(
+  scholar: Scholar,
+  request: Request,
+  _: Only<NoOptions>,
+  id: Str,
+  dry: Previewing,
+  _: NoBody,
+) -> Response {
   revise(scholar, request, :exception(id, :approve), dry.preview)
 }
 
-fn withdraw_exception(scholar: Scholar, request: Request, id: Str, dry: Previewing) -> Response {
+fn withdraw_exception(
+  scholar: Scholar,
+  request: Request,
+  _: Only<NoOptions>,
+  id: Str,
+  dry: Previewing,
+  _: NoBody,
+) -> Response {
   revise(scholar, request, :exception(id, :withdraw), dry.preview)
 }
 

@@ -13,6 +13,7 @@ import ./rebuild
 import ./speller { Speller }
 import ./spelling { max_readings }
 import ./state { database, stamp, Stamp, State, Submission, SubmittedText }
+import ./strict { NoBody, NoOptions, Only }
 import ./title { Part, single_spaced, Title }
 
 // A title's answer has every step of up to 50 words, which can come to tens of megabytes.
@@ -225,6 +226,7 @@ pub data NewSubmission is Json {
 fn submit(
   cataloger: Cataloger,
   request: Request,
+  _: Only<HowMany>,
   _: NoPreview,
   wanted: HowMany,
   new: NewSubmission,
@@ -272,9 +274,11 @@ fn link(edit state: State, id: Str, document: Str, answered: Answered) {
 fn respell(
   cataloger: Cataloger,
   request: Request,
+  _: Only<HowMany>,
   _: NoPreview,
   id: Str,
   wanted: HowMany,
+  _: NoBody,
 ) -> Response {
   answer = database.read(request, state => {
     Submission { text, is_title, .. } = error.found(state.submissions.get(id))
@@ -292,7 +296,14 @@ fn respell(
 }
 
 // Takes the submission out of the public search.
-fn unlink(cataloger: Cataloger, request: Request, _: NoPreview, id: Str) -> Response {
+fn unlink(
+  cataloger: Cataloger,
+  request: Request,
+  _: Only<NoOptions>,
+  _: NoPreview,
+  id: Str,
+  _: NoBody,
+) -> Response {
   database.write(request, cataloger.caller, (state, _) => {
     if not state.documents.has(id) { fail error.not_found() }
     state.documents.remove(id)
