@@ -427,6 +427,36 @@ test "an edit reports which approved examples changed, and where they parted" wi
   })
 }
 
+fn sample_without(rule: Str) -> Text {
+  var book = json.decode<rulebook.Rulebook>(sample_rulebook())
+  book.rules.retain(it => it.name != rule)
+  json.encode(book)
+}
+
+// These fields of a report's first change, as JSON.
+fn first_change(report: Reply, fields: [Str]) -> Text {
+  fields.map(field => report.json_at("changes.items.0.{field}")).join(" ")
+}
+
+const marked_fields: [Str] = [
+  "before.marked", "after.marked", "parted.before.marked", "parted.after.marked",
+]
+
+test "a report marks a letter that an edit leaves uncovered" with scenarios {
+  with_server(() => {
+    bat = first_scholar()
+    _ = approved(bat, "/examples", "nom", "ном")
+    preview = bat.put("/rulebook?base=1&preview=true", sample_without("o"))
+    saved = put_rulebook(bat, sample_without("o"))
+    start([])
+    for report in [preview, saved, bat.get("/revisions/2")] {
+      expect first_change(report, marked_fields) == `"ном" "н[o]м" "ном" "н[o]м"`
+      expect first_change(report, ["verdict", "after.best", "parted.after.spelling"])
+        == `"broken" "нoм" "нoм"`  // Each o is Latin.
+    }
+  })
+}
+
 test "an example that's approved during an edit isn't left out of its report" with scenarios {
   with_server(() => {
     bat = first_scholar()
