@@ -75,7 +75,12 @@ pub spec fn Choice.shows(self, derivation: Derivation) -> Bool {
     and (every mark in @uncovered {
       letters.get(mark.at) is some(letter) and chars_of(mark.letter) == [letter]
     })
-    and chars_of(@marked) == bracketed(derivation, letters.size)
+    and is_marking_of(@marked, derivation)
+}
+
+// It's the derivation's spelling, with brackets around just its uncovered letters.
+pub spec fn is_marking_of(text: Str, derivation: Derivation) -> Bool {
+  chars_of(text) == bracketed(derivation, derivation.letters.size)
 }
 
 spec fn are_steps_of(shown: [ShownStep], derivation: Derivation) -> Bool {

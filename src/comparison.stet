@@ -1,6 +1,6 @@
 // Compares an example's spellings before and after an edit.
 import json { Json }
-import ./answer { ShownStep }
+import ./answer { is_marking_of, ShownStep }
 import ./derivation { letters_after, Step }
 import ./letters { chars_of, normalized }
 import ./spelling { Candidate, Spellings }
@@ -15,8 +15,17 @@ pub Verdict is Json
 pub data Difference { verdict: Verdict, before: Outcome, after: Outcome, parted: Parting? }
 pub Difference is Json { writes_null = true }
 
-// `expected_rank` is where the example's own spelling came, counting from 1.
-pub data Outcome { best: Text?, expected_rank: Int?, candidates: Int, cut_short: Bool }
+// `expected_rank` is where the example's own spelling came, counting from 1. `marked` is `best`
+// with its marks. Here and in a Branch, it's none in a report that was saved before reports had
+// marks.
+pub data Outcome {
+  best: Text?,
+  marked: Text? = none,
+  expected_rank: Int?,
+  candidates: Int,
+  cut_short: Bool,
+}
+
 pub Outcome is Json { writes_null = true }
 
 // Two derivations took the same `shared_steps` to `form`, and then went their own ways. A side is
@@ -26,7 +35,7 @@ pub Parting is Json { writes_null = true }
 
 // `step` is none if this derivation ended where the other went on. `rank` is its spelling's, which
 // may be listed with a better reading's steps.
-pub data Branch { rank: Int, spelling: Text, step: ShownStep? }
+pub data Branch { rank: Int, spelling: Text, marked: Text? = none, step: ShownStep? }
 pub Branch is Json { writes_null = true }
 
 // A spelling with an uncovered letter doesn't count, even if it looks right.
@@ -43,6 +52,14 @@ spec fn leads_with(spellings: Spellings, expected: Str) -> Bool {
 
 spec fn has_reading(spellings: Spellings, reading: Candidate) -> Bool {
   spellings.candidates.has(reading) or spellings.merged.has(reading)
+}
+
+// It has the first candidate's spelling and marks, or neither if there's no candidate.
+spec fn Outcome.shows_best_of(self, spellings: Spellings) -> Bool {
+  best = spellings.candidates.first() else return @best is none and @marked is none
+  @best == some(best.spelling)
+    and @marked is some(marked)
+    and is_marking_of(marked, best.derivation)
 }
 
 // It sets an old reading beside a new one that differs from it. A side is none only if it has none.
@@ -81,6 +98,7 @@ spec fn Parting.describes(self, shown: Branch?, reading: Candidate?, listed: [Ca
   (some(side), some(it)) = (shown, reading) else return shown is none and reading is none
   (word, steps) = (it.derivation.word, it.derivation.steps)
   side.spelling == it.spelling
+    and (side.marked is some(marked) and is_marking_of(marked, it.derivation))
     and listed.get(side.rank - 1)?.spelling == some(it.spelling)
     and 0 <= @shared_steps <= steps.size
     and letters_after(word, steps[..@shared_steps]) == some(chars_of(@form))
@@ -116,6 +134,11 @@ pub fn compare(before: Spellings, after: Spellings, expected: Str) -> Difference
     (it.verdict is :broken) == (leads_with(before, expected) and not leads_with(after, expected))
       and (it.verdict is :fixed)
         == (leads_with(after, expected) and not leads_with(before, expected))
+  }
+
+  // The best spellings are marked as they are in an answer.
+  claim if result is some(it) {
+    it.before.shows_best_of(before) and it.after.shows_best_of(after)
   }
 
   // If any candidate changed, it says where two derivations parted.

@@ -79,10 +79,16 @@ test "a spelling whose marks changed counts as another spelling" {
 test "an example is fixed when its spelling comes first with every letter covered" {
   difference = compare(spelled(`{}`, "tom"), spelled(book, "tom"), "том") else panic("no change")
   expect difference.verdict == :fixed
-  expect difference.before
-    == Outcome { best: "tom", expected_rank: none, candidates: 1, cut_short: false }
+  expect difference.before == Outcome {
+    best: "tom",
+    marked: "[t][o][m]",
+    expected_rank: none,
+    candidates: 1,
+    cut_short: false,
+  }
+
   expect difference.after
-    == Outcome { best: "том", expected_rank: 1, candidates: 4, cut_short: false }
+    == Outcome { best: "том", marked: "том", expected_rank: 1, candidates: 4, cut_short: false }
   expect not passes(spelled(book, "том"), "том")
 }
 
@@ -93,4 +99,5 @@ test "a list that's only cut short, or that's emptied, has changed too" {
 
   emptied = compare(whole, whole.limited_to(0), "том") else panic("no change")
   expect emptied.verdict == :broken and describe(emptied.parted?.after) == "nothing"
+  expect emptied.after.best is none and emptied.after.marked is none
 }

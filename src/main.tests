@@ -412,11 +412,12 @@ test "an edit reports which approved examples changed, and where they parted" wi
       == `[{"example":"`
         + id
         + `","word":"Qota","expected":"хот","verdict":"broken",`
-        + `"before":{"best":"хот","expected_rank":1,"candidates":1,"cut_short":false},`
-        + `"after":{"best":"кот","expected_rank":null,"candidates":1,"cut_short":false},`
-        + `"parted":{"shared_steps":2,"form":"qоt","before":{"rank":1,"spelling":"хот","step":`
+        + `"before":{"best":"хот","marked":"хот","expected_rank":1,"candidates":1,"cut_short":false},`
+        + `"after":{"best":"кот","marked":"кот","expected_rank":null,"candidates":1,"cut_short":false},`
+        + `"parted":{"shared_steps":2,"form":"qоt","before":{"rank":1,"spelling":"хот",`
+        + `"marked":"хот","step":`
         + `{"kind":"rewrite","rule":"q","at":0,"from":"q","to":"х","cost":0,"result":"хоt"}},`
-        + `"after":{"rank":1,"spelling":"кот","step":`
+        + `"after":{"rank":1,"spelling":"кот","marked":"кот","step":`
         + `{"kind":"rewrite","rule":"q","at":0,"from":"q","to":"к","cost":0,"result":"коt"}}}}]`
     expect preview.json_at("changes") == report.json_at("changes")
 
@@ -930,6 +931,12 @@ test "a report names just the approved examples whose answers a cataloger sees c
         at => report.text_at("changes.items.{at}.word"),
       )
       expect reported.sorted() == changed.sorted()
+      for at, word in reported {
+        was = json.parse(before[word]).root().item(0).at("marked").text()
+        expect report.text_at("changes.items.{at}.before.marked") == was
+        expect report.text_at("changes.items.{at}.after.marked") == marked(bat, word)
+      }
+
       expect report.int_at("tally.replayed") == examples.size
       expect report.int_at("tally.changed") == changed.size
       expect report.int_at("tally.passing") == examples.keys()
