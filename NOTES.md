@@ -26,6 +26,7 @@
     typed with `-`, U+202F, U+180E, U+2010 or U+2011.
 14. Of the admins that `ADMIN_NAME` has added, only the one in charge now can demote another admin.
 15. A write that has a parameter or a body that it doesn't take changes nothing.
+16. A report marks uncovered letters just as an answer does.
 
 ## Other rules
 - The service starts with an empty rulebook, and scholars supply everything.

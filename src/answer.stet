@@ -134,8 +134,21 @@ fn choice(candidate: Candidate) -> Choice {
   claim result.follows_from(candidate.derivation.word)
 
   letters = candidate.derivation.letters
+  Choice {
+    spelling: candidate.spelling,
+    marked: marked_spelling(candidate),
+    uncovered: candidate.uncovered.map(at => Mark { at, letter: text_of([letters[at]]) }),
+    basis: basis(candidate),
+    cost: candidate.cost,
+    steps: shown_steps(candidate.derivation),
+  }
+}
+
+pub fn marked_spelling(candidate: Candidate) -> Text {
+  claim is_marking_of(result, candidate.derivation)
+
   var marked = List<Char>()
-  for at, letter in letters {
+  for at, letter in candidate.derivation.letters {
     invariant marked == bracketed(candidate.derivation, at)
 
     if candidate.uncovered.has(at) {
@@ -145,14 +158,7 @@ fn choice(candidate: Candidate) -> Choice {
     }
   }
 
-  Choice {
-    spelling: candidate.spelling,
-    marked: text_of(marked),
-    uncovered: candidate.uncovered.map(at => Mark { at, letter: text_of([letters[at]]) }),
-    basis: basis(candidate),
-    cost: candidate.cost,
-    steps: shown_steps(candidate.derivation),
-  }
+  text_of(marked)
 }
 
 fn basis(candidate: Candidate) -> Basis {

@@ -1,6 +1,6 @@
 // Compares an example's spellings before and after an edit.
 import json { Json }
-import ./answer { is_marking_of, ShownStep }
+import ./answer { is_marking_of, marked_spelling, ShownStep }
 import ./derivation { letters_after, Step }
 import ./letters { chars_of, normalized }
 import ./spelling { Candidate, Spellings }
@@ -176,6 +176,7 @@ table verdict(did_pass: Bool, does_pass: Bool, is_respelled: Bool) -> Verdict {
 fn outcome(spellings: Spellings, expected: Str) -> Outcome {
   Outcome {
     best: spellings.candidates.first()?.spelling,
+    marked: spellings.candidates.first().map(it => marked_spelling(it)),
     expected_rank: expected_rank(spellings, expected),
     candidates: spellings.candidates.size,
     cut_short: spellings.is_cut_short,
@@ -268,6 +269,7 @@ fn branch(reading: Candidate, listed: [Candidate], step: Int) -> Branch {
   Branch {
     rank: at + 1,
     spelling: reading.spelling,
+    marked: marked_spelling(reading),
     step: answer.shown_steps(reading.derivation).get(step),
   }
 }

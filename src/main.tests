@@ -10,6 +10,7 @@ import server/store
 import ./samples { sample_rulebook }
 import ./answer
 import ./catalog_model { Catalog, Filed, separators }
+import ./comparison
 import ./letters
 import ./reader
 import ./rulebook
@@ -1534,10 +1535,41 @@ test "a number in a word is found in a text, and when an exception joins the wor
   })
 }
 
+// A reported change, as it was saved before reports had marks.
+data OldChange { word: Text, expected: Text, difference: OldDifference }
+
+data OldDifference {
+  verdict: comparison.Verdict,
+  before: OldOutcome,
+  after: OldOutcome,
+  parted: OldParting?,
+}
+
+data OldOutcome { best: Text?, expected_rank: Int?, candidates: Int, cut_short: Bool }
+data OldParting { shared_steps: Int, form: Text, before: OldBranch?, after: OldBranch? }
+data OldBranch { rank: Int, spelling: Text, step: answer.ShownStep? }
+
+const old_change = OldChange {
+  word: "nom",
+  expected: "ном",
+  difference: OldDifference {
+    verdict: :broken,
+    before: OldOutcome { best: "ном", expected_rank: 1, candidates: 1, cut_short: false },
+    after: OldOutcome { best: "нoм", expected_rank: none, candidates: 1, cut_short: false },
+    parted: OldParting {
+      shared_steps: 2,
+      form: "нoм",
+      before: OldBranch { rank: 1, spelling: "ном", step: none },
+      after: OldBranch { rank: 1, spelling: "нoм", step: none },
+    },
+  },
+}
+
 // The tables that the release before the separators wrote, without today's rules on them.
 type OldState {
   revisions: store.Table<Int, state.Revision> = store.Table(),
   rulebooks: store.Table<Int, rulebook.Rulebook> = store.Table(),
+  changes: store.Table<(Int, Text), OldChange> = store.Table(),
   exceptions: store.Table<Text, entry.Entry> = store.Table(),
   submissions: store.Table<Text, state.Submission> = store.Table(),
   answers: store.Table<Text, answer.Answer> = store.Table(),
@@ -1557,6 +1589,7 @@ fn OldState.fill(edit self) {
   tally = replay.Tally { replayed: 0, passing: 0, changed: 0, broken: 0, fixed: 0 }
   @revisions.insert(1, state.Revision { subject: :rulebook, made, tally })
   @rulebooks.insert(1, json.decode<rulebook.Rulebook>(sample_rulebook()))
+  @changes.insert((1, "0"), old_change)
 
   for at, (word, spelled) in [
     ("sin\u{180e}e", "шинээ"),
@@ -1609,6 +1642,16 @@ test "an old submission is found as if it had a hyphen, and keeps its answer unt
     expect ann.get("/submissions/00").text_at(best_marked) == "улас[\u{202f}]ун"
     expect ann.post("/submissions/00/respell", "").text_at(best_marked) == "улсын"
     expect ann.get("/submissions/00").text_at("text") == "ulus\u{202f}un"
+  })
+}
+
+test "an old report is as it was, with null for its marks" with scenarios {
+  with_old_data(() => {
+    report = sign_up("ann", :cataloger).get("/revisions/1")
+    expect first_change(report, marked_fields) == "null null null null"
+    expect first_change(report, [
+      "verdict", "before.best", "after.candidates", "parted.after.spelling",
+    ]) == `"broken" "ном" 1 "нoм"`
   })
 }
 
