@@ -436,11 +436,11 @@ fn sample_without(rule: Str) -> Text {
 }
 
 // These fields of a report's first change, as JSON.
-fn first_change(report: Reply, fields: [Str]) -> Text {
+fn first_change(report: Reply, fields: [Text]) -> Text {
   fields.map(field => report.json_at("changes.items.0.{field}")).join(" ")
 }
 
-const marked_fields: [Str] = [
+const marked_fields: List<Text> = [
   "before.marked", "after.marked", "parted.before.marked", "parted.after.marked",
 ]
 
@@ -456,6 +456,47 @@ test "a report marks a letter that an edit leaves uncovered" with scenarios {
       expect first_change(report, ["verdict", "after.best", "parted.after.spelling"])
         == `"broken" "нoм" "нoм"`  // Each o is Latin.
     }
+  })
+}
+
+// The verdict, the form at which the derivations parted, and each side's reading and step.
+fn parting_in(report: Reply) -> Text {
+  sides = ["before", "after"].map(
+    side => first_change(
+      report,
+      ["rank", "spelling", "step.rule", "step.to"].map(field => "parted.{side}.{field}"),
+    )
+  )
+
+  "{first_change(report, ["verdict", "parted.form"])}: {sides.join(", ")}".replace(`"`, "'")
+}
+
+test "an edit of the rules isn't reported as an exception taking over" with scenarios {
+  with_server(() => {
+    bat = first_scholar()
+    for list in ["/exceptions", "/examples"] { _ = approved(bat, list, "kümün", "хүн") }
+    (preview, book) = ("/rulebook?base=1&preview=true", sample_rulebook())
+    added = `"rules": [{"name":"final-ün","from":"ün","to":"","right":"#"},`
+    expect parting_in(bat.put(preview, book.replace(`"rules": [`, added)))
+      == "'respelled' 'kümün': 3 'хүмэн' 'hidden-n' 'н', 2 'хүм' 'final-ün' ''"
+    expect parting_in(bat.put(preview, book.replace(`{"to": "н", "cost": 1}`, "")))
+      == "'respelled' 'kümün': 3 'хүмэн' 'hidden-n' 'н', 2 'хүм' 'hidden-n' ''"
+  })
+}
+
+test "an edit that cuts a list short isn't blamed on the rule whose reading was cut"
+    with scenarios {
+  with_server(() => {
+    bat = sign_up("bat", :scholar)
+    book = `{"rules":[{"name":"q","from":"q","to":"х","alternatives":[{"to":"к","cost":9}]},`
+      + `{"name":"a","from":"a","to":"а"},{"name":"l","from":"l","to":"л"}]}`
+    expect put_rulebook(bat, book).status() == 200
+    _ = approved(bat, "/examples", "qalalalalala", "халалалалала")
+    rule = `{"name":"a","from":"a","to":"а","alternatives":[{"to":""}]}`
+    report = bat.put("/rulebook/rules/a?base=1", rule)
+    expect parting_in(report)
+      == "'respelled' 'хalalalalala': 1 'халалалалала' 'a' 'а', 2 'хлалалалала' 'a' ''"
+    expect report.int_at("changes.items.0.parted.shared_steps") == 1
   })
 }
 
