@@ -423,3 +423,65 @@ test "after an edit of one rule or exception, derivations are said to part at th
     expect_blame_on_edit(spelled(book, word), excepted)
   }
 }
+
+// The list has every reading that its rules allow, so only the edit can be why it lacks this one.
+fn surely_lacks(spellings: spelling.Spellings, reading: spelling.Candidate?) -> Bool {
+  it = reading else return false
+  not spellings.is_cut_short and not (spellings.candidates + spellings.merged).has(it)
+}
+
+// The first position whose spelling or marks changed, or else the first that changed at all.
+fn reported_position(before: spelling.Spellings, after: spelling.Spellings) -> Int? {
+  (a, b) = (before.candidates, after.candidates)
+  positions = List.filled_by(max(a.size, b.size), at => at)
+  positions.find_where(at => {
+    a.get(at)?.spelling != b.get(at)?.spelling or a.get(at)?.uncovered != b.get(at)?.uncovered
+  }) else positions.find_where(at => a.get(at) != b.get(at))
+}
+
+// Adds a rule named "edited" to both, with the same usual output, so that most readings stay.
+fn books_with_other_alternatives(edit rng: random.Rng, book: Rulebook) -> (Rulebook, Rulebook) {
+  var before = copy book, after = copy book
+  rule = Rule { name: "edited", from: draw(edit rng, "a,b"), to: draw(edit rng, outputs) }
+  at = rng.below(book.rules.size + 1)
+  before.rules.insert(at, Rule { ..rule, alternatives: random_alternatives(edit rng) })
+  after.rules.insert(at, Rule { ..rule, alternatives: random_alternatives(edit rng) })
+  (before, after)
+}
+
+test "a reading that an edit surely added or removed parts at that edit, whatever else is listed" (
+  seed: u32,
+) {
+  var rng = random.new(seed)
+  for _ in 0..20 {
+    // A long word's list may be cut, and then the dear reading of x is the first to go.
+    var book = random_rulebook(edit rng)
+    dear = Alternative { to: "э", cost: rng.below(10) }
+    book.rules.insert(0, Rule { name: "x", from: "x", to: "б", alternatives: [dear] })
+    (one, edited) = if rng.below(2) == 0 {
+      edited_books(edit rng, book, random_rulebook(edit rng))
+    } else {
+      books_with_other_alternatives(edit rng, book)
+    }
+
+    word = draw(edit rng, "a,b,b-a,ab,ba-a-b,xab,xaaaaaa,xbbbbbb-a,xabababab")
+    exceptions = List.filled_by(rng.below(3), at => {
+      (draw(edit rng, "{word},{word.cut('-').0},ba-a"), "exception {at}", draw(edit rng, "а,аб,эб"))
+    })
+
+    lists = [one, edited].map(rules => spelling.spell(grammar.compile(rules), word, stem => {
+      exceptions.filter(it => it.0 == stem).map(it => (it.1, it.2))
+    }))
+
+    for from in 0..2 {
+      (before, after) = (lists[from], lists[1 - from])
+      at = reported_position(before, after) else continue
+      if surely_lacks(after, before.candidates.get(at))
+          or surely_lacks(before, after.candidates.get(at)) {
+        parted = comparison.compare(before, after, "аб")?.parted else panic("no parting")
+        steps = [parted.before, parted.after].filter_map(side => side?.step)
+        expect steps.any(it => it.rule == "edited") and not steps.any(it => it.kind is :exception)
+      }
+    }
+  }
+}
