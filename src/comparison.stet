@@ -211,28 +211,46 @@ fn parting(before: Spellings, after: Spellings, at: Int) -> Parting {
   }
 
   (earlier, later) = (before.candidates + before.merged, after.candidates + after.merged)
-  if before.candidates.get(at) is some(gone) and not later.has(gone) {
+  is_new = after.candidates.get(at) is some(it) and not earlier.has(it)
+
+  // If only the new list is cut short, a reading may seem gone just because it was cut.
+  prefers_new = is_new and after.is_cut_short and not before.is_cut_short
+  if not prefers_new and before.candidates.get(at) is some(gone) and not later.has(gone) {
     return parting_of(before, gone, after, nearest(later, gone, at))
   }
 
-  if after.candidates.get(at) is some(new) and not earlier.has(new) {
+  if is_new {
+    new = after.candidates[at]
     return parting_of(before, nearest(earlier, new, at), after, new)
   }
 
   parting_of(before, before.candidates[at], after, after.candidates[at])
 }
 
-// The reading that shares the most steps with one that has position `at` in the other list.
+// The reading that shares the most steps with one that has position `at` in the other list. It
+// rests on the same exception, or likewise on none, if any does.
 fn nearest(readings: [Candidate], other: Candidate, at: Int) -> Candidate? {
   claim (result is none) == readings.is_empty()
   claim if result is some(it) { readings.has(it) }
 
   found = try List.filled_by(readings.size, index => index).find_min_by(index => {
-    shared_count = shared_steps(readings[index].derivation.steps, other.derivation.steps)
-    (-shared_count, index != at, readings[index].spelling != other.spelling)
+    it = readings[index]
+    shared_count = shared_steps(it.derivation.steps, other.derivation.steps)
+    (
+      exception_of(it) != exception_of(other),
+      -shared_count,
+      index != at,
+      it.spelling != other.spelling,
+    )
   })
 
   readings[found]
+}
+
+// The id of the exception that the reading rests on, which is always its first step.
+fn exception_of(reading: Candidate) -> Str? {
+  first = try reading.derivation.steps.first()
+  if first.kind is :exception { first.rule } else { none }
 }
 
 fn parting_of(

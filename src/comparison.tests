@@ -101,3 +101,27 @@ test "a list that's only cut short, or that's emptied, has changed too" {
   expect emptied.verdict == :broken and describe(emptied.parted?.after) == "nothing"
   expect emptied.after.best is none and emptied.after.marked is none
 }
+
+test "of a gone and a new reading at one rank, the new is taken if only its list is cut short" {
+  (was_cut, is_cut) = (each(false, true), each(false, true))
+  edited = book
+    .replace(`"to":"м"`, `"to":"м","alternatives":[{"to":"н","cost":1}]`)
+    .replace(`{"to":"у","cost":1}`, "")
+  before = Spellings { ..spelled(book, "tom"), is_cut_short: was_cut }
+  after = Spellings { ..spelled(edited, "tom"), is_cut_short: is_cut }
+  expect parting_between(before, after)
+    == if is_cut and not was_cut {
+      "тоm: 1.том by m, 2.тон by m"
+    } else {
+      "тom: 2.тум by o, 2.тон by o"
+    }
+}
+
+test "tied readings that only change places are set beside each other" {
+  tied = `
+    {"rules":[{"name":"t","from":"t","to":"т","alternatives":[{"to":"д","cost":0}]},
+      {"name":"o","from":"o","to":"ö","alternatives":[{"to":"о","cost":0},{"to":"у","cost":0}]}]}
+    `
+  edited = tied.replace(`"ö","alternatives":[{"to":"о"`, `"о","alternatives":[{"to":"ö"`)
+  expect parting_between(spelled(tied, "to"), spelled(edited, "to")) == "to: 2.ту by t, 2.до by t"
+}
