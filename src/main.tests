@@ -1576,6 +1576,28 @@ test "a number in a word is found in a text, and when an exception joins the wor
   })
 }
 
+test "ordinary punctuation doesn't hide a title from readers" with scenarios {
+  with_server(() => {
+    bat = first_scholar()
+    _ = submit_title(bat, "1911-1921 on", "MS 1")
+    lines = List.filled_by(4, at => {
+      title = ["1911\u{2013}1921", "[1921]", "“nom”", "nom\u{1802} ulus\u{1803}"][at]
+      submit_title(bat, title, "MS {at + 2}").text_at("answer.line")
+    })
+
+    expect lines == ["1911\u{2013}1921", "[1921]", "“ном”", "ном\u{1802} улс\u{1803}"]
+    expect found_by("1911 1921") == ["MS 2: 1 1", "MS 1: 1s 1s"]
+    for years in ["1911-1921", "1911\u{2013}1921"] {
+      expect search_words(years).body == search_words("1911 1921").body
+    }
+
+    expect found_by("1921") == ["MS 2: 1", "MS 3: 1", "MS 1: 1s"]
+    expect found_by("“ном”") == ["MS 4: 1", "MS 5: 1"]
+    expect_refused(submit_title(bat, "[…]", "MS 6"), "title")
+    expect marked(bat, "“nom”") == "[“]ном[”]"
+  })
+}
+
 // A reported change, as it was saved before reports had marks.
 data OldChange { word: Text, expected: Text, difference: OldDifference }
 
