@@ -4,7 +4,7 @@ import json
 import ./answer { Choice }
 import ./letters { normalized }
 
-const gap_characters = " \t\r\n.,;:!?()\"«»/"
+pub const gap_characters = " \t\r\n.,;:!?()\"«»/[]“”„…\u{2013}\u{2014}\u{1802}\u{1803}"
 
 fn is_gap(text: Str) -> Bool { text.char_list().all(it => gap_characters.contains("{it}")) }
 fn is_number(text: Str) -> Bool { text.trim_chars(ascii_set("0123456789")).is_empty() }
@@ -110,6 +110,20 @@ fn Catalog.matches(self, document: Str, word: Str) -> List<(Bool, Int, Int)> {
   }
 
   found
+}
+
+// The different words and numbers that a reader's text asks for.
+pub fn sought_in(text: Str) -> List<Text> {
+  var sought = List<Text>()
+  for run in runs_of(normalized(text)) {
+    if is_gap(run) { continue }
+    is_range = is_number(run.replace("-", "")) and not "-{run}-".contains("--")
+    for word in runs_of(if is_range { run.replace("-", " ") } else { run }) {
+      if not is_gap(word) { sought.push_unique(word) }
+    }
+  }
+
+  sought
 }
 
 // The JSON of each document that's found by these different, normalized words.

@@ -2,7 +2,7 @@
 import random
 import settings
 import ./answer { Answer }
-import ./catalog_model { Catalog, Filed, separators }
+import ./catalog_model { Catalog, Filed, gap_characters, separators }
 import ./entry { Entry }
 import ./rulebook { Rulebook }
 import ./speller { Speller }
@@ -31,12 +31,19 @@ fn with_any_separators(edit rng: random.Rng, text: Str) -> Text {
     .join("")
 }
 
+fn random_gap(edit rng: random.Rng) -> Text {
+  gaps = gap_characters.char_list()
+  "{gaps[rng.below(gaps.size)]}"
+}
+
 fn random_title(edit rng: random.Rng) -> Text {
-  var text = draw(edit rng, "||| |«")
+  opening = random_gap(edit rng)
+  var text = draw(edit rng, "||| |{opening}")
   for _ in 0..=rng.below(4) {
     text.add(draw(edit rng, "a|a|A|b|b|ö|O\u{308}|ab|x|1|01|"))
     text.add(draw(edit rng, "||||-a|-b|-ö|-a-b|-x|-|-1|-01-a"))
-    text.add(draw(edit rng, " | | | |  |, |\t|/"))
+    gap = random_gap(edit rng)
+    text.add(draw(edit rng, " | | | |  |, |{gap}|{gap}"))
   }
 
   with_any_separators(edit rng, text)
@@ -88,6 +95,19 @@ test "a title has the parts that the model gives it" (seed: u32) {
     parts = rules.parts_of(text)
     expect parts.map(it => it.text) == catalog_model.parts(text, exceptions)
     expect parts.all(it => it.kind.name == catalog_model.kind_of(it.text))
+  }
+}
+
+test "a search asks for the words and numbers that the model reads in it" (seed: u32) {
+  var rng = random.new(seed)
+  for _ in 0..20 {
+    var text = ""
+    for _ in 0..rng.below(8) {
+      gap = random_gap(edit rng)
+      text.add(draw(edit rng, "1|2|01|1-2|2-01-1|-|-|А|а-б|٣|\u{2011}|{gap}|{gap}|{gap}"))
+    }
+
+    expect words_in(text) == catalog_model.sought_in(text)
   }
 }
 
