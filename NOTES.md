@@ -46,6 +46,8 @@
   answer. Only the search by words reads it as a title.
 - A title is divided and measured as it was typed, before any words are joined. So a joined part may
   have over 64 characters.
+- A title is divided at its gaps first, so an exception whose word has punctuation in it, such as a dash
+  or a bracket, is used only for a `text`.
 - An exception joins words only if it has single spaces between them, and covers some of the last.
   It never joins a number.
 - A request with both `text` and `title`, or neither, gets the field `text` in its 400. A search with

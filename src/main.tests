@@ -1421,11 +1421,14 @@ test "a search has 1 to 10 different words within 500 characters, or else a spel
     with scenarios {
   with_server(() => {
     ten = "а б в г д е ж з й 1"
-    for words in ["", "...", "{ten} 2", "ө" + " ".repeat(500)] {
+    for words in ["", "...", "{ten} 2", "{ten}-2", "[…]", "ө" + " ".repeat(500)] {
       expect_refused(search_words(words), "words")
     }
 
-    for words in ["{ten} А И\u{306}", "ө".repeat(500)] { expect found_by(words).is_empty() }
+    for words in ["{ten} А И\u{306}", "{ten}-1", "ө".repeat(500)] {
+      expect found_by(words).is_empty()
+    }
+
     for query in ["", "spelling=", "spelling=a&words=a"] {
       expect_refused(anonymous().get("/search?{query}"), "spelling")
     }
@@ -1556,7 +1559,9 @@ test "a number finds a word that has it between hyphens, by the stem" with scena
 
     expect found_by("1921") == ["MS 5: 1", "MS 3: 1s", "MS 4: 1s"]
     expect found_by("1911") == ["MS 4: 1s"] and found("1921") == "[]"
-    for other in ["dür", "1921a", "1911-1921", "01921"] { expect found_by(other).is_empty() }
+    for other in ["dür", "1921a", "1911--1921", "1921-", "1911\u{2011}1921", "01921"] {
+      expect found_by(other).is_empty()
+    }
   })
 }
 
@@ -1636,6 +1641,7 @@ type OldState {
   exceptions: store.Table<Text, entry.Entry> = store.Table(),
   submissions: store.Table<Text, state.Submission> = store.Table(),
   answers: store.Table<Text, answer.Answer> = store.Table(),
+  title_answers: store.Table<Text, answer.TitleAnswer> = store.Table(),
   documents: store.Table<Text, Text> = store.Table(),
 }
 
@@ -1644,6 +1650,12 @@ OldState is store.Tables
 OldState is saved_state.Stored {
   keeps_members = true
   fn rules(_before: OldState, _after: OldState, edit _tx: saved_state.Tx) {}
+}
+
+fn old_part(text: Str) -> answer.ShownPart {
+  if text == " " { return answer.ShownPart { kind: :gap, text } }
+  alone = answer.Answer(1, spelling.spell(samples.grammar_of(sample_rulebook()), text, _ => []))
+  answer.ShownPart { kind: :word, text, candidates: alone.candidates, cut_short: alone.cut_short }
 }
 
 // That release took each separator for a letter, so it approved all three of these exceptions.
@@ -1673,6 +1685,14 @@ fn OldState.fill(edit self) {
     @submissions.insert("0{at}", state.Submission { text, submitted: made })
     @answers.insert("0{at}", answer.Answer(1, spellings))
     @documents.insert("0{at}", "MS {at + 1}")
+  }
+
+  // It took this punctuation for letters too. The last title now has 240 numbers.
+  for at, text in ["“nom”", "…", "{"1…".repeat(30)} ".repeat(8)] {
+    parts = text.char_list().chunks_by(it => it == ' ').map(run => old_part(Text.from_chars(run)))
+    @submissions.insert("0{at + 2}", state.Submission { text, submitted: made, is_title: true })
+    @title_answers.insert("0{at + 2}", answer.TitleAnswer(1, parts))
+    @documents.insert("0{at + 2}", "MS {at + 3}")
   }
 }
 
@@ -1705,6 +1725,20 @@ test "an old submission is found as if it had a hyphen, and keeps its answer unt
     expect ann.get("/submissions/00").text_at(best_marked) == "улас[\u{202f}]ун"
     expect ann.post("/submissions/00/respell", "").text_at(best_marked) == "улсын"
     expect ann.get("/submissions/00").text_at("text") == "ulus\u{202f}un"
+  })
+}
+
+test "an old title is searched and respelled by the new gaps, however many words it has now"
+    with scenarios {
+  with_old_data(() => {
+    ann = sign_up("ann", :cataloger)
+    expect found_by("ном") == ["MS 3: 1"] and found_by("1") == ["MS 5: 1"]
+    expect ann.get("/submissions/02").text_at("answer.line") == "[“]ном[”]"
+    expect ann.post("/submissions/02/respell", "").text_at("answer.line") == "“ном”"
+    expect parts_in(ann.get("/submissions/03")) == ["word:…"]
+    expect parts_in(ann.post("/submissions/03/respell", "")) == ["gap:…"]
+    expect ann.post("/submissions/04/respell", "").int_at("answer.parts.size") == 480
+    expect ann.get("/submissions").int_at("items.size") == 5
   })
 }
 

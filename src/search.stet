@@ -23,7 +23,19 @@ type Words = Text
     "must have 1 to 10 different words or numbers, within 500 characters"
 
 // They're normalized, and repeats are left out.
-fn words_in(text: Str) -> List<Text> { Set.of(title.between_gaps(normalized(text))).keys() }
+fn words_in(text: Str) -> List<Text> {
+  Set.of(title.between_gaps(normalized(text)).flat_map(word => counted_as(word))).keys()
+}
+
+// A word that's only numbers, joined by single hyphens, counts as those numbers.
+fn counted_as(word: Str) -> List<Text> {
+  numbers = word.split('-').list()
+  if numbers.all(it => not it.is_empty() and it.bytes.all(byte => byte.is_digit())) {
+    numbers.map(it => copy it)
+  } else {
+    [word]
+  }
+}
 
 data Sought { spelling: AnySpelling? = none, words: Words? = none }
 Sought is http.Query { null_is_none = false }

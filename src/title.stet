@@ -20,7 +20,9 @@ pub data Part { kind: PartKind, text: Text }
 
 fn is_gap(char: Char) -> Bool {
   char is ' ' | '\t' | '\r' | '\n' | '.' | ',' | ';' | ':' | '!' | '?'
-    or char is '(' | ')' | '"' | '«' | '»' | '/'
+    or char is '(' | ')' | '"' | '«' | '»' | '/' | '[' | ']' | '“' | '”' | '„' | '…'
+    or char is '\u{2013}' | '\u{2014}'  // the en and em dashes
+    or char is '\u{1802}' | '\u{1803}'  // the script's comma and full stop
 }
 
 // The words and numbers, with none of them joined.

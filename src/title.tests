@@ -16,8 +16,11 @@ test "a title divides into words, numbers and gaps" {
 }
 
 test "only the listed characters make a gap" {
-  for gap in " \t\r\n.,;:!?()\"«»/".chars { expect divided("a{gap}b") == "a|<{gap}>|b" }
-  for other in "-'[]\\\u{a0}\u{202f}\u{180e}\u{b}\u{c}\u{37e}“…".chars {
+  for gap in " \t\r\n.,;:!?()\"«»/[]“”„…\u{2013}\u{2014}\u{1802}\u{1803}".chars {
+    expect divided("a{gap}b") == "a|<{gap}>|b"
+  }
+
+  for other in "-'\\\u{a0}\u{202f}\u{180e}\u{b}\u{c}\u{37e}‘’\u{201f}\u{2012}\u{2015}\u{1801}\u{1804}".chars {
     expect divided("a{other}b") == "a{other}b"
   }
 }
