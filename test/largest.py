@@ -112,6 +112,7 @@ def most_separators():
     assert timed("the most separators", "POST", "/submissions?limit=64", body, 201)["title"] == title
     [found] = call("GET", "/search?words=" + quote("9 8 7 6"))["items"]
     assert [(it["rank"], it["stem"]) for it in found["matches"]] == [(1, True)] * 4
+    assert timed("the longest range", "GET", "/search?words=" + "-".join("9876" * 62))["items"] == [found]
 
 
 def longest_cursor():
@@ -136,6 +137,15 @@ def largest_replay():
     assert report["tally"] == {"replayed": 10000, "passing": 0, "changed": 10000, "broken": 10000, "fixed": 0}
 
 
+def longest_marks():
+    """A report on those examples whose spellings have 192 letters, which all become uncovered."""
+    rules = [{"name": "all", "from": "<any>", "to": "ə" * 32}]
+    report = timed("the longest marks", "PUT", "/rulebook?base=4", {"classes": {"any": LATIN}, "rules": rules})
+    change = report["changes"]["items"][0]
+    assert report["tally"]["changed"] == 10000
+    assert change["after"]["marked"] == change["parted"]["after"]["marked"] == "[ə]" * 192
+
+
 def changed_words(revision):
     words, cursor = set(), ""
     while cursor is not None:
@@ -154,6 +164,7 @@ try:
     most_separators()
     longest_cursor()
     largest_replay()
+    longest_marks()
 
     server.kill()
     server.wait()
