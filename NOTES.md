@@ -1,9 +1,7 @@
 # Notes
 
 ## Open questions
-- Exceptions that were approved for `sin-e` and for `sin⟨180E⟩e`, when those were different words,
-  are now for one word. Should one give way? Today they all stay in force, ahead of the general rules,
-  until a scholar withdraws them. One that was typed with `-` comes first, and then the oldest proposal.
+None.
 
 ## What must always hold
 1. The text that I submitted is kept exactly as I sent it.
@@ -38,6 +36,9 @@
   hyphenated compound needs an exception.
 - Those four separators are hyphens in every romanized word, however old. In a rulebook they're still
   letters, so a rule that looks for one no longer finds it in a word.
+- Exceptions that were approved when their separators made them different words, such as `sin-e` and
+  `sin⟨180E⟩e`, all stay in force, ahead of the general rules, until a scholar withdraws them. One that
+  was typed with `-` comes first, and then the oldest proposal.
 - A word without candidates is shown in a title's `line` as it was typed, separators and all.
 - A sought number matches, by the stem and at rank 1, a word that has it as a piece between hyphens.
   That's the word as typed between gaps, even if an exception joins it to others.
@@ -79,6 +80,8 @@
 - A title's answer is refused, and nothing is saved, if it needs over 1 GiB of memory or 64 MiB in
   the store. That takes words of hundreds of steps, and a lower `?limit=` gets through.
 - An edit that takes over ten minutes saves nothing. Withdrawing examples needs no replay.
+- An edit gets 413 and saves nothing if its report needs over 64 MiB in the store. That takes about
+  10,000 changed examples whose spellings have some 200 letters or more.
 - A kept answer stays as it is when the rules change, until someone respells it.
 - A rulebook has at most 1,000 rules, 1,000 suffixes, 32 harmony rules and 200 classes, and a rule
   has at most 7 alternatives, each costing 0 to 1,000 (1 if it isn't given). At most 10,000 examples

@@ -1,4 +1,7 @@
 # Reviews
+The bugs below are mended, except that `parted` is as it was where tied readings only change places.
+README.md says so, and gives the memory that a real catalog needs. The owner has settled every
+question: mistyped previews are refused, ordinary punctuation makes a gap, and the rest stay as they are.
 
 ## 2027-01-07, of f213546
 Two bugs, of which neither loses data or gives a wrong spelling. ⟨202F⟩ stands for U+202F, and so on.
