@@ -1603,6 +1603,142 @@ test "ordinary punctuation doesn't hide a title from readers" with scenarios {
   })
 }
 
+test "withdrawing an exception that's only proposed makes a revision with no changes"
+    with scenarios {
+  with_server(() => {
+    (bat, proposal) =
+      (first_scholar(), `{"word":"ger","spelling":"гэр","note":"from a dictionary"}`)
+    id = bat.post("/exceptions", proposal).text_at("id")
+    report = bat.post("/exceptions/{id}/withdraw", "")
+    expect report.int_at("revision") == 2 and report.text_at("subject.withdrawn_exception") == id
+    expect report.json_at("changes.items") == "[]"
+
+    listed = bat.get("/exceptions?status=withdrawn")
+    expect listed.int_at("items.size") == 1 and listed.text_at("items.0.id") == id
+    expect listed.text_at("items.0.note") == "from a dictionary"
+    expect not listed.body.contains(`"approved"`)
+    expect bat.get("/exceptions?status=proposed").json_at("items") == "[]"
+    expect_refused(bat.get("/exceptions?status=x"), "status")
+  })
+}
+
+test "a report is read in pages, and revisions are listed from the newest" with scenarios {
+  with_server(() => {
+    bat = first_scholar()
+    for (word, spelling) in [("qota", "хот"), ("qar-a", "хар"), ("aqa", "ах")] {
+      _ = approved(bat, "/examples", word, spelling)
+    }
+
+    expect put_rule(bat, "q", "к", "base=1").status() == 200
+    first = bat.get("/revisions/2?limit=2")
+    rest = bat.get("/revisions/2?limit=2&from={first.text_at("changes.next")}")
+    expect changed_words(first) == ["qota", "qar-a"] and changed_words(rest) == ["aqa"]
+    expect rest.json_at("changes.next") == "null"
+    expect first.int_at("tally.broken") == 3 and rest.json_at("tally") == first.json_at("tally")
+
+    again = put_rule(bat, "q", "к", "base=2")
+    expect again.int_at("revision") == 3 and changed_words(again).is_empty()
+    listed = bat.get("/revisions")
+    expect json.parse(listed.body).at("items").items().map(it => it.at("revision").int())
+      == [3, 2, 1]
+    expect not listed.body.contains(`"changes"`) and bat.get("/revisions/0").status() == 404
+  })
+}
+
+fn changed_words(report: Reply) -> List<Text> {
+  json.parse(report.body).at("changes").at("items").items().map(it => it.at("word").text())
+}
+
+test "an answer has 1 to 64 candidates, and a page 1 to 200 items" with scenarios {
+  with_server(() => {
+    bat = first_scholar()
+    for limit in [0, 65] {
+      expect_refused(bat.get("/spellings?text=nom&limit={limit}"), "limit")
+    }
+
+    for limit in [0, 201] {
+      expect_refused(bat.get("/submissions?limit={limit}"), "limit")
+    }
+  })
+}
+
+test "a document has 1 to 500 characters, and one that isn't there can't be removed"
+    with scenarios {
+  with_server(() => {
+    bat = first_scholar()
+    expect submit_in(bat, "nom", "ө".repeat(500)).status() == 201
+    for size in [0, 501] {
+      expect_refused(submit_in(bat, "nom", "ө".repeat(size)), "document")
+    }
+
+    expect bat.delete("/submissions/{submit(bat, "nom").text_at("id")}/document").status() == 404
+  })
+}
+
+test "a write is refused for its caller, a stray parameter, its preview and its body, in that order"
+    with scenarios {
+  with_server(() => {
+    (bat, visitor) = (first_scholar(), enter("/join", "ann"))
+    approve = "/examples/{propose(bat, "/examples", "nom", "ном").text_at("id")}/approve"
+    stray = "{approve}?preview=true&b=1&a=1"
+    expect anonymous().post(stray, "").status() == 401 and visitor.post(stray, "").status() == 403
+    expect_refused(bat.post(stray, ""), "b")
+    expect_refused(bat.post("{approve}?preview=true", `{"x":1}`), "preview")
+
+    keyed = bat.with_header("idempotency-key", "k")
+    expect_refused(keyed.post("{approve}?x=1", ""), "x")
+    expect keyed.post(approve, "").text_at("status") == "approved"
+  })
+}
+
+test "an edit's base is checked before its preview, and a submission's limit after" with scenarios {
+  with_server(() => {
+    bat = first_scholar()
+    expect_refused(bat.put("/rulebook?preview=x&base=x", `{"x":1}`), "base")
+    expect_refused(bat.put("/rulebook?preview=x&base=1", `{"x":1}`), "preview")
+    expect_refused(bat.post("/submissions?limit=0&preview=true", `{"x":1}`), "preview")
+    expect_refused(bat.post("/submissions?limit=0", `{"x":1}`), "limit")
+
+    expect_refused(put_rule(bat, "q", "к", "base=1&base=1"), "base")
+    expect put_rule(bat, "q", "к", "base=1&").int_at("revision") == 2
+  })
+}
+
+test "an exception with a dash spells a text, but not a title or the search's words"
+    with scenarios {
+  with_server(() => {
+    (bat, word) = (first_scholar(), "köke\u{2013}qota")
+    _ = approved(bat, "/exceptions", word, "хөххот")
+    expect best(bat, word) == "хөххот by exception" and line_of(bat, word) == "хөх\u{2013}хот"
+
+    _ = submit_in(bat, word, "MS 1")
+    expect found("хөххот").contains("MS 1") and found_by("хөх хот") == ["MS 1: 1 1"]
+    expect found_by("хөххот").is_empty()
+  })
+}
+
+test "a title's brackets are gaps, and a text's stray space is marked" with scenarios {
+  with_server(() => {
+    bat = first_scholar()
+    reply = spell_title(bat, "[nom] qotax")
+    expect reply.text_at("answer.line") == "[ном] хото[x]"
+    expect parts_in(reply) == ["gap:[", "word:nom", "gap:] ", "word:qotax"]
+    expect marked(bat, "nom ") == "ном[ ]"
+  })
+}
+
+test "a cursor from one kind of search starts the other kind again" with scenarios {
+  with_server(() => {
+    bat = first_scholar()
+    for document in ["MS 1", "MS 2"] { _ = submit_in(bat, "nom", document) }
+    (one, other) = each(("spelling", "words"), ("words", "spelling"))
+    sought = "ном".percent_encode()
+    cursor = anonymous().get("/search?{one}={sought}&limit=1").text_at("next")
+    expect anonymous().get("/search?{one}={sought}&from={cursor}").int_at("items.size") == 1
+    expect anonymous().get("/search?{other}={sought}&from={cursor}").int_at("items.size") == 2
+  })
+}
+
 // A reported change, as it was saved before reports had marks.
 data OldChange { word: Text, expected: Text, difference: OldDifference }
 
