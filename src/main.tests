@@ -22,6 +22,11 @@ fn with_server(scenario: fn()) {
   scenarios.run(main, settings: ["ADMIN_NAME=root", "ADMIN_PASSWORD=root password"], scenario)
 }
 
+fn lose_power_and_start() {
+  power_loss()
+  start([])
+}
+
 fn enter(path: Str, name: Str) -> TestClient {
   as_user(name).with_login(anonymous().post(path, "name={name}&password={name}+password", :form))
 }
@@ -307,8 +312,7 @@ test "any text is kept exactly, with its answer, through an edit and a power los
     words: List<Text> = [text, " KO\u{308}ke\u{202f}\"\\\u{0}\n"]
     replies = words.map(word => submit(bat, word))
     expect put_rule(bat, "k", "к", "base=1").status() == 200
-    power_loss()
-    start([])
+    lose_power_and_start()
     for at, reply in replies {
       kept = bat.get("/submissions/{reply.text_at("id")}")
       expect kept.text_at("text") == words[at] and kept.body == reply.body
@@ -346,7 +350,7 @@ test "a bad edit is refused with its reason, and saves nothing" with scenarios {
   with_server(() => {
     bat = first_scholar()
     refusal = put_rulebook(bat, `{"rules":[{"name":"a","from":"<v>","to":"а"}]}`)
-    expect refusal.status() == 400 and refusal.text_at("field") == "rules[0].from"
+    expect_refused(refusal, "rules[0].from")
     expect put_rule(bat, "q", "#", "base=1").status() == 400
     expect put_rule(bat, "x", "х", "base=1").status() == 404
     expect bat.put("/rulebook/rules/q?base=1", `{"name":"k","from":"k","to":"к"}`).status() == 400
@@ -392,7 +396,7 @@ test "a proposed spelling has to be Cyrillic" with scenarios {
   with_server(() => {
     ann = sign_up("ann", :cataloger)
     for spelling in ["", " ", "ном ", "нoм", "н".repeat(65)] {  // The fourth has a Latin o.
-      expect propose(ann, "/examples", "nom", spelling).text_at("field") == "spelling"
+      expect_refused(propose(ann, "/examples", "nom", spelling), "spelling")
     }
   })
 }
@@ -672,8 +676,7 @@ test "the search follows an exception from its approval to its withdrawal" with 
     for _ in 0..2 {
       expect found("түүх") == "[]" and found("тэүх") == first
       expect bat.get(kept).text_at("answer.candidates.0.spelling") == "түүх"
-      power_loss()
-      start([])
+      lose_power_and_start()
     }
   })
 }
@@ -738,25 +741,20 @@ test "the search works after a start on a full disk" with scenarios {
   with_server(() => {
     _ = submit_in(first_scholar(), "usun", "MS 1")
     set_disk_fault(:full)
-    power_loss()
-    start([])
+    lose_power_and_start()
     expect found("ус") == `[{"document":"MS 1","text":"usun","rank":1}]`
   })
-}
-
-fn expect_preview_refused(reply: Reply) {
-  expect reply.status() == 400 and reply.text_at("field") == "preview"
 }
 
 test "a decision on an example refuses to be previewed" with scenarios {
   with_server(() => {
     bat = first_scholar()
     qota = approved(bat, "/examples", "qota", "хот")
-    expect_preview_refused(bat.post("/examples/{qota}/withdraw?preview=true", ""))
+    expect_refused(bat.post("/examples/{qota}/withdraw?preview=true", ""), "preview")
     expect bat.get("/examples").text_at("items.0.status") == "approved"
 
     usun = propose(bat, "/examples", "usun", "ус").text_at("id")
-    expect_preview_refused(bat.post("/examples/{usun}/approve?preview=true", ""))
+    expect_refused(bat.post("/examples/{usun}/approve?preview=true", ""), "preview")
     expect bat.get("/examples").text_at("items.1.status") == "proposed"
     expect bat.post("/examples/{usun}/approve?preview=false", "").text_at("status") == "approved"
   })
@@ -765,11 +763,11 @@ test "a decision on an example refuses to be previewed" with scenarios {
 test "a submission, and the removal of its document, refuse to be previewed" with scenarios {
   with_server(() => {
     (bat, usun) = (first_scholar(), `{"text":"usun","document":"MS 1"}`)
-    expect_preview_refused(bat.post("/submissions?preview=true", usun))
+    expect_refused(bat.post("/submissions?preview=true", usun), "preview")
     expect bat.get("/submissions").int_at("items.size") == 0
 
     id = bat.post("/submissions", usun).text_at("id")
-    expect_preview_refused(bat.delete("/submissions/{id}/document?preview=true"))
+    expect_refused(bat.delete("/submissions/{id}/document?preview=true"), "preview")
     expect found("усан") == `[{"document":"MS 1","text":"usun","rank":2}]`
   })
 }
@@ -823,7 +821,7 @@ test "every other write goes ahead just when an edit with the same ?preview= is 
       before = pages.flat_map(page => [bat.get(page).body, ann.get(page).body])
       reply = root.call(method, "{path}?preview={value}", body)
       after = pages.flat_map(page => [bat.get(page).body, ann.get(page).body])
-      if is_meant { expect reply.status() < 300 } else { expect_preview_refused(reply) }
+      if is_meant { expect reply.status() < 300 } else { expect_refused(reply, "preview") }
       expect (after != before) == is_meant
     }
   })
@@ -919,15 +917,6 @@ const small_rulebook = `
 
 type Sample = qo | qo_un | ta
 
-type Action =
-  | toggle_example(Sample)
-  | toggle_exception(Sample)
-  | edit_rule(Bool)
-  | restore_rulebook
-  | lose_power
-
-type Actions = List<Action> where it.size <= 10
-
 fn Sample.word(self) -> Text { @name.replace("_", "-") }
 
 // Approves an entry for the word, or withdraws the one that it has. `ids` has the approved ones.
@@ -938,34 +927,44 @@ fn toggle(scholar: TestClient, list: Str, edit ids: Map<Text, Text>, word: Str) 
   scholar.post("{list}/{id}/approve", "")
 }
 
+// The steps that the random tests of reports and of the search share.
+type RulesStep = toggle_exception(Sample) | edit_rule(Bool) | restore_rulebook | lose_power
+
+// Returns the report, if the step is an edit. `exceptions` is as for `toggle`.
+fn take_step(scholar: TestClient, edit exceptions: Map<Text, Text>, step: RulesStep) -> Reply? {
+  match step {
+    :toggle_exception(sample) => toggle(scholar, "/exceptions", edit exceptions, sample.word())
+    :edit_rule(is_back) =>
+      put_rule(scholar, "q", if is_back { "х" } else { "к" }, "base={revision(scholar)}")
+    :restore_rulebook => put_rulebook(scholar, small_rulebook)
+    :lose_power => {
+      lose_power_and_start()
+      none
+    }
+  }
+}
+
+// An example may be approved or withdrawn before each step.
+data Turn { toggled_example: Sample? = none, step: RulesStep }
+type Turns = List<Turn> where it.size <= 10
+
 // A replay runs on a trial copy of the rules, and this compares it with the ones that are in force.
 test "a report names just the approved examples whose answers a cataloger sees change" (
-  actions: Actions,
+  turns: Turns,
 ) with scenarios {
   set_time_limit(120s)
   with_server(() => {
     bat = sign_up("bat", :scholar)
     var examples = Map<Text, Text>(), exceptions = Map<Text, Text>()
     for sample in Sample.all { _ = toggle(bat, "/examples", edit examples, sample.word()) }
-    for action in [Action.restore_rulebook] + actions {
-      before =
-        Map.of(examples.keys(), word => (word, spell(bat, word).json_at("answer.candidates")))
-      report = match action {
-        :toggle_example(sample) => {
-          expect toggle(bat, "/examples", edit examples, sample.word()).status() == 200
-          continue
-        }
-        :toggle_exception(sample) => toggle(bat, "/exceptions", edit exceptions, sample.word())
-        :edit_rule(is_back) =>
-          put_rule(bat, "q", if is_back { "х" } else { "к" }, "base={revision(bat)}")
-        :restore_rulebook => put_rulebook(bat, small_rulebook)
-        :lose_power => {
-          power_loss()
-          start([])
-          continue
-        }
+    for turn in [Turn { step: :restore_rulebook }] + turns {
+      if turn.toggled_example is some(sample) {
+        expect toggle(bat, "/examples", edit examples, sample.word()).status() == 200
       }
 
+      before =
+        Map.of(examples.keys(), word => (word, spell(bat, word).json_at("answer.candidates")))
+      report = take_step(bat, edit exceptions, turn.step) else continue
       changed = examples.keys()
         .filter(word => spell(bat, word).json_at("answer.candidates") != before[word])
       reported = List.filled_by(
@@ -1047,12 +1046,8 @@ fn expect_words_are_current(cataloger: TestClient, edit seen: Set<Text>) {
   expect search_words("1 хо").json_at("items") == "[{model.search(["1", "хо"]).join(",")}]"
 }
 
-type CatalogAction =
-  | toggle_exception(Sample)
+type CatalogStep =
   | toggle_joining
-  | edit_rule(Bool)
-  | restore_rulebook
-  | lose_power
   | preview_edit
   | send_stale_edit
   | add_word(Sample, has_document: Bool, is_short: Bool)
@@ -1060,44 +1055,46 @@ type CatalogAction =
   | respell(u8)
   | remove_document(u8)
 
-type CatalogActions = List<CatalogAction> where it.size <= 10
+// `ids` has the submissions so far.
+fn take_catalog_step(
+  scholar: TestClient,
+  edit exceptions: Map<Text, Text>,
+  edit ids: List<Text>,
+  step: CatalogStep,
+) {
+  match step {
+    :toggle_joining => _ = toggle(scholar, "/exceptions", edit exceptions, "ta qo")
+    :preview_edit => _ = put_rule(scholar, "q", "г", "base={revision(scholar)}&preview=true")
+    :send_stale_edit => _ = put_rule(scholar, "q", "г", "base=0")
+    :add_word(sample, has_document, is_short) => {
+      document: Text? = if has_document { "MS {ids.size}" } else { none }
+      word = json.object().put("text", sample.word()).put("document", document).finish()
+      path = if is_short { "/submissions?limit=1" } else { "/submissions" }
+      ids.push(scholar.post(path, word).text_at("id"))
+    }
+    :add_title(sample, is_in_new_document) => {
+      document = if is_in_new_document { "MS {ids.size}" } else { "MS" }
+      ids.push(submit_title(scholar, "Ta  {sample.word()}, 1", document, "limit=1").text_at("id"))
+    }
+    :respell(n) => _ = scholar.post("/submissions/{ids[Int(n) % ids.size]}/respell?limit=1", "")
+    :remove_document(n) => _ = scholar.delete("/submissions/{ids[Int(n) % ids.size]}/document")
+  }
+}
 
-test "whatever is done, readers find just what GET /spellings lists now" (actions: CatalogActions)
+type Action = rules(RulesStep) | catalog(CatalogStep)
+type Actions = List<Action> where it.size <= 13
+
+test "whatever is done, readers find just what GET /spellings lists now" (actions: Actions)
     with scenarios {
   set_time_limit(120s)
   with_server(() => {
     bat = sign_up("bat", :scholar)
     var ids = Sample.all.map(it => submit_in(bat, it.word().upper_ascii(), "MS").text_at("id"))
     var exceptions = Map<Text, Text>(), seen = Set<Text>()
-    for action in [CatalogAction.restore_rulebook] + actions {
-      _ = match action {
-        :toggle_exception(it) => toggle(bat, "/exceptions", edit exceptions, it.word())
-        :toggle_joining => toggle(bat, "/exceptions", edit exceptions, "ta qo")
-        :edit_rule(is_back) =>
-          put_rule(bat, "q", if is_back { "х" } else { "к" }, "base={revision(bat)}")
-        :restore_rulebook => put_rulebook(bat, small_rulebook)
-        :lose_power => {
-          power_loss()
-          start([])
-          bat.get("/healthz")
-        }
-        :preview_edit => put_rule(bat, "q", "г", "base={revision(bat)}&preview=true")
-        :send_stale_edit => put_rule(bat, "q", "г", "base=0")
-        :add_word(sample, has_document, is_short) => {
-          document: Text? = if has_document { "MS {ids.size}" } else { none }
-          word = json.object().put("text", sample.word()).put("document", document).finish()
-          reply = bat.post(if is_short { "/submissions?limit=1" } else { "/submissions" }, word)
-          ids.push(reply.text_at("id"))
-          reply
-        }
-        :add_title(sample, is_in_new_document) => {
-          document = if is_in_new_document { "MS {ids.size}" } else { "MS" }
-          reply = submit_title(bat, "Ta  {sample.word()}, 1", document, "limit=1")
-          ids.push(reply.text_at("id"))
-          reply
-        }
-        :respell(n) => bat.post("/submissions/{ids[Int(n) % ids.size]}/respell?limit=1", "")
-        :remove_document(n) => bat.delete("/submissions/{ids[Int(n) % ids.size]}/document")
+    for action in [Action.rules(:restore_rulebook)] + actions {
+      match action {
+        :rules(step) => _ = take_step(bat, edit exceptions, step)
+        :catalog(step) => take_catalog_step(bat, edit exceptions, edit ids, step)
       }
 
       expect_search_is_current(bat, edit seen)
@@ -1264,8 +1261,7 @@ test "a title is kept exactly, with its answer, through an edit and a power loss
     ]
     replies = titles.map(title => submit_title(bat, title, "MS 1"))
     expect put_rule(bat, "k", "к", "base=1").status() == 200
-    power_loss()
-    start([])
+    lose_power_and_start()
     for at, reply in replies {
       kept = bat.get("/submissions/{reply.text_at("id")}")
       expect kept.text_at("title") == titles[at] and kept.body == reply.body
@@ -1308,7 +1304,7 @@ test "a title that's refused isn't saved" with scenarios {
       expect_refused(ann.post("/submissions", body), "text")
     }
 
-    expect_preview_refused(submit_title(ann, "nom", "MS 1", "preview=true"))
+    expect_refused(submit_title(ann, "nom", "MS 1", "preview=true"), "preview")
     expect submit_title(enter("/join", "bat"), "nom", "MS 1").status() == 403
     expect ann.get("/submissions").int_at("items.size") == 0
   })
@@ -1411,8 +1407,7 @@ test "withdrawing an exception regroups an old title's words in the search" with
     for _ in 0..2 {
       expect found_by("хөххот").is_empty() and found_by("хот") == ["MS 8: 1", "MS 7: 1s"]
       expect bat.get(kept).int_at("answer.parts.size") == 3
-      power_loss()
-      start([])
+      lose_power_and_start()
     }
   })
 }
@@ -1512,8 +1507,7 @@ test "both searches find a word with the script's separators, which is kept as i
           .items()
           .map(it => (it.at("document").text(), it.at("text").text(), it.at("rank").int()))
         == [("MS 2", "ulus\u{202f}un", 1)]
-      power_loss()
-      start([])
+      lose_power_and_start()
     }
   })
 }
@@ -1575,8 +1569,7 @@ test "a number in a word is found in a text, and when an exception joins the wor
     _ = submit_title(bat, "1921-dür 1921", "MS 3")
     for _ in 0..2 {
       expect found_by("1921") == ["MS 3: 1", "MS 1: 1s", "MS 2: 1s"]
-      power_loss()
-      start([])
+      lose_power_and_start()
     }
   })
 }
