@@ -5,263 +5,22 @@ import url
 import server/access_test { Customer }
 import server/request_search
 import server/rules
-import server/scenarios { Reply, TestClient, anonymous, as_user, power_loss, set_disk_fault, start }
+import server/scenarios { Reply, TestClient, anonymous, set_disk_fault, start }
 import server/store
-import ./samples { sample_rulebook }
 import ./answer
 import ./catalog_model { Catalog, Filed, separators }
 import ./comparison
+import ./entry
 import ./letters
 import ./reader
-import ./rulebook
-import ./entry
 import ./replay
+import ./samples { sample_rulebook }
 import ./spelling
-
-fn with_server(scenario: fn()) {
-  scenarios.run(main, settings: ["ADMIN_NAME=root", "ADMIN_PASSWORD=root password"], scenario)
-}
-
-fn lose_power_and_start() {
-  power_loss()
-  start([])
-}
-
-fn enter(path: Str, name: Str) -> TestClient {
-  as_user(name).with_login(anonymous().post(path, "name={name}&password={name}+password", :form))
-}
-
-fn admin() -> TestClient { enter("/login", "root") }
-
-fn set_role(by: TestClient, name: Str, role: access.Role) -> Int {
-  by.put("/members/{name}/role", json.object().put("role", role.name).finish()).status()
-}
-
-fn sign_up(name: Str, role: access.Role) -> TestClient {
-  client = enter("/join", name)
-  expect set_role(admin(), name, role) == 204
-  client
-}
-
-fn submit(client: TestClient, text: Str) -> Reply {
-  client.post("/submissions", json.object().put("text", text).finish())
-}
-
-fn submit_in(client: TestClient, text: Str, document: Str) -> Reply {
-  client.post("/submissions", json.object().put("text", text).put("document", document).finish())
-}
-
-fn spell(client: TestClient, text: Str) -> Reply {
-  client.get("/spellings?text={text.percent_encode()}")
-}
-
-fn revision(client: TestClient) -> Int { client.get("/rulebook").int_at("revision") }
-
-fn put_rulebook(scholar: TestClient, book: Str) -> Reply {
-  scholar.put("/rulebook?base={revision(scholar)}", book)
-}
-
-// Has the rulebook's rule for one letter write something else.
-fn put_rule(scholar: TestClient, letter: Str, to: Str, query: Str) -> Reply {
-  rule = json.object().put("name", letter).put("from", letter).put("to", to).finish()
-  scholar.put("/rulebook/rules/{letter}?{query}", rule)
-}
-
-// `list` is "/examples" or "/exceptions".
-fn propose(client: TestClient, list: Str, word: Str, spelling: Str) -> Reply {
-  client.post(list, json.object().put("word", word).put("spelling", spelling).finish())
-}
-
-// Proposes an entry and approves it, and returns its id.
-fn approved(scholar: TestClient, list: Str, word: Str, spelling: Str) -> Text {
-  id = propose(scholar, list, word, spelling).text_at("id")
-  expect scholar.post("{list}/{id}/approve", "").status() == 200
-  id
-}
-
-// Signs up a scholar, who saves the sample rulebook as revision 1.
-fn first_scholar() -> TestClient {
-  bat = sign_up("bat", :scholar)
-  expect put_rulebook(bat, sample_rulebook()).int_at("revision") == 1
-  bat
-}
-
-test "only an admin gives a role, and it ends when it's taken away" with scenarios {
-  with_server(() => {
-    (ann, bat) = (enter("/join", "ann"), sign_up("bat", :scholar))
-    expect submit(anonymous(), "nom").status() == 401
-    expect submit(ann, "nom").status() == 403
-    expect set_role(ann, "ann", :cataloger) == 403 and set_role(bat, "ann", :cataloger) == 403
-    expect set_role(admin(), "nobody", :cataloger) == 404
-
-    expect set_role(admin(), "ann", :cataloger) == 204
-    expect submit(ann, "nom").status() == 201
-    expect set_role(admin(), "ann", :visitor) == 204
-    expect submit(ann, "nom").status() == 403
-  })
-}
-
-test "a member who was made an admin by mistake can be demoted" with scenarios {
-  with_server(() => {
-    ann = sign_up("ann", :admin)
-    expect set_role(admin(), "ann", :cataloger) == 204
-    expect put_rulebook(ann, `{}`).status() == 403
-  })
-}
-
-test "any role that can be given can be changed to any other, and its rights go with it"
-    with scenarios {
-  with_server(() => {
-    (root, ann, _) = (admin(), enter("/join", "ann"), enter("/join", "bat"))
-    for given in access.Role.all {
-      for role in access.Role.all {
-        expect set_role(root, "ann", given) == 204 and set_role(root, "ann", role) == 204
-        expect (spell(ann, "nom").status() == 200) == (role is not :visitor)
-        preview = ann.put("/rulebook?base=0&preview=true", `{}`)
-        expect (preview.status() == 200) == (role is :scholar | :admin)
-        expect (set_role(ann, "bat", :cataloger) == 204) == (role is :admin)
-        expect set_role(ann, "root", :visitor) == 403
-      }
-    }
-  })
-}
-
-// An empty name leaves ADMIN_NAME unset.
-fn restart_naming(name: Str) {
-  start(["ADMIN_NAME={name}", "ADMIN_PASSWORD={name} password"])
-}
-
-test "a new ADMIN_NAME replaces the admin in charge, who can then be shut out for good"
-    with scenarios {
-  with_server(() => {
-    (root, _) = (admin(), sign_up("bat", :admin))
-    restart_naming("root2")
-    root2 = enter("/login", "root2")
-    expect set_role(root, "bat", :visitor) == 403 and set_role(root, "root2", :visitor) == 403
-    expect set_role(root2, "root", :visitor) == 204
-    expect root.put("/rulebook?base=0", `{}`).status() == 403
-
-    restart_naming("root")
-    expect spell(admin(), "nom").status() == 403 and set_role(root2, "bat", :visitor) == 204
-  })
-}
-
-test "a start without ADMIN_NAME, or with the name of one who joined, changes no role"
-    with scenarios {
-  with_server(() => {
-    (_, dorj) = (sign_up("bat", :admin), enter("/join", "dorj"))
-    for name in ["", "dorj"] { restart_naming(name) }
-    expect spell(dorj, "nom").status() == 403 and set_role(admin(), "bat", :visitor) == 204
-  })
-}
-
-// Whether this caller can demote bat, who's an admin before and after.
-fn can_demote_an_admin(client: TestClient) -> Bool {
-  set_role(client, "bat", :visitor) == 204 and set_role(client, "bat", :admin) == 204
-}
-
-type Person = root | ann | dorj
-type RoleAction = start_naming(Person?) | join(Person) | give(Person, access.Role)
-type RoleActions = List<RoleAction> where it.size <= 8
-
-test "whatever the starts name, only the last admin that one added can demote another" (
-  actions: RoleActions,
-) with scenarios {
-  set_time_limit(120s)
-  with_server(() => {
-    _ = sign_up("bat", :admin)
-    var in_charge = Person.root, clients = Map.of_pairs([(Person.root, admin())])
-    var roles = Map.of_pairs([(Person.root, access.Role.admin)])
-    for action in actions {
-      match action {
-        :start_naming(named) => {
-          restart_naming(named?.name else "")
-          if named is some(person) and not roles.has(person) {
-            clients[person] = enter("/login", person.name)
-            roles[person] = :admin
-            in_charge = person
-          }
-        }
-        :join(person) => if not roles.has(person) {
-          clients[person] = enter("/join", person.name)
-          roles[person] = :visitor
-        }
-        :give(person, role) => if roles.has(person) and person != in_charge {
-          expect set_role(clients[in_charge], person.name, role) == 204
-          roles[person] = role
-        }
-      }
-
-      for person, client in clients {
-        expect can_demote_an_admin(client) == (person == in_charge)
-        expect (set_role(client, "nobody", :visitor) == 404) == (roles[person] is :admin)
-        expect (spell(client, "nom").status() == 403) == (roles[person] is :visitor)
-      }
-    }
-  })
-}
-
-test "whatever fails as an admin is replaced, just one is left in charge" with scenarios {
-  with_server(() => {
-    (root, _) = (admin(), sign_up("bat", :admin))
-    simulate(() => restart_naming("root2"))
-    restart_naming("")
-    login = anonymous().post("/login", "name=root2&password=root2+password", :form)
-    is_replaced = login.status() == 200
-    expect can_demote_an_admin(root) == not is_replaced
-    if is_replaced {
-      expect can_demote_an_admin(as_user("root2").with_login(login))
-    }
-  })
-}
-
-// An earlier release added root and then root2, and left both in charge.
-fn main_after_two_admins() -> u8 {
-  {
-    with saved_state.Store = database.open() {
-      members.add_admin_from_env("FIRST", "FIRST_PASSWORD", database, role: access.operator_level)
-      members.add_admin_from_env("SECOND", "SECOND_PASSWORD", database, role: access.operator_level)
-    }
-  } catch e {
-    panic("the old admins weren't saved: {e}")
-  }
-
-  main()
-}
-
-fn with_two_in_charge(scenario: fn()) {
-  scenarios.run(
-    main_after_two_admins,
-    settings: [
-      "FIRST=root",
-      "FIRST_PASSWORD=root password",
-      "SECOND=root2",
-      "SECOND_PASSWORD=root2 password",
-    ],
-    scenario,
-  )
-}
-
-test "of two admins that an earlier release left in charge, the one who's named stays so"
-    with scenarios {
-  (named, other) = each(("root2", "root"), ("ROOT", "root2"))
-  with_two_in_charge(() => {
-    restart_naming(named)
-    expect set_role(enter("/login", named.lower_ascii()), other, :visitor) == 204
-  })
-}
-
-test "a start that can't save who's in charge doesn't serve, unless it names nobody"
-    with scenarios {
-  with_two_in_charge(() => {
-    set_disk_fault(:full)
-    since = scenarios.checkpoint()
-    restart_naming("root2")
-    expect since.exit_codes() == [0, 1]  // The first is that of the server that was running.
-
-    restart_naming("")
-    expect anonymous().get("/search?words=1").status() == 200
-  })
+import ./scenes/steps {
+  admin, approved, best, enter, expect_refused, first_change, first_scholar, found, found_by,
+  history_title, line_of, lose_power_and_start, marked, marked_fields, parts_in, propose, put_rule,
+  put_rulebook, ranks_in, revision, search_words, sign_up, small_rulebook, spell, spell_title,
+  submit, submit_in, submit_title, with_server,
 }
 
 test "a word has 1 to 64 characters" with scenarios {
@@ -439,15 +198,6 @@ fn sample_without(rule: Str) -> Text {
   json.encode(book)
 }
 
-// These fields of a report's first change, as JSON.
-fn first_change(report: Reply, fields: [Text]) -> Text {
-  fields.map(field => report.json_at("changes.items.0.{field}")).join(" ")
-}
-
-const marked_fields: List<Text> = [
-  "before.marked", "after.marked", "parted.before.marked", "parted.after.marked",
-]
-
 test "a report marks a letter that an edit leaves uncovered" with scenarios {
   with_server(() => {
     bat = first_scholar()
@@ -546,11 +296,6 @@ test "whatever fails, an edit is saved with its report, and a retry saves nothin
   })
 }
 
-fn best(client: TestClient, text: Str) -> Text {
-  reply = spell(client, text)
-  "{reply.text_at("answer.candidates.0.spelling")} by {reply.text_at("answer.candidates.0.basis")}"
-}
-
 test "an exception outranks the rules from its approval until its withdrawal" with scenarios {
   with_server(() => {
     (bat, ann) = (first_scholar(), sign_up("ann", :cataloger))
@@ -598,10 +343,6 @@ test "when two exceptions for a word are approved at once, only one takes effect
     expect best(bat, "tngri") == "{spellings[winner]} by exception"
     expect bat.post("/exceptions/{ids[1 - winner]}/approve", "").text_at("error") == "has_exception"
   })
-}
-
-fn found(spelling: Str) -> Text {
-  anonymous().get("/search?spelling={spelling.percent_encode()}").json_at("items")
 }
 
 test "a reader finds a document by any finished spelling, until it's unlinked" with scenarios {
@@ -906,15 +647,6 @@ test "joining, logging in and logging out ignore what they don't take" with scen
   })
 }
 
-// This has every part of a rulebook, and is quick to apply.
-const small_rulebook = `
-  {"classes":{"v":"ao"},"rules":[{"name":"q","from":"q","to":"х"},
-    {"name":"o","from":"<v>","to":"о","alternatives":[{"to":"у"},{"to":"а"}]}],
-    "suffixes":[{"name":"s","forms":["-un","-u"],"to":"ын"},{"name":"t","forms":["-a"],"to":""}],
-    "harmony":[{"name":"h","vowels":"а","agree":[{"after":"о","to":"о"},{"after":"у","to":"а"}]},
-    {"name":"i","vowels":"ы","agree":[{"after":"э","to":"ий"}]}]}
-  `
-
 type Sample = qo | qo_un | ta
 
 fn Sample.word(self) -> Text { @name.replace("_", "-") }
@@ -1142,23 +874,6 @@ test "whatever fails, the search goes by the edits and the words that were saved
   })
 }
 
-const history_title = "Mongγol ulus-un teüke (1921)."
-
-fn spell_title(client: TestClient, title: Str, limit: Int = 10) -> Reply {
-  client.get("/spellings?title={title.percent_encode()}&limit={limit}")
-}
-
-fn line_of(client: TestClient, title: Str) -> Text {
-  spell_title(client, title).text_at("answer.line")
-}
-
-fn parts_in(reply: Reply) -> List<Text> {
-  List.filled_by(
-    reply.int_at("answer.parts.size"),
-    at => reply.text_at("answer.parts.{at}.kind") + ":" + reply.text_at("answer.parts.{at}.text"),
-  )
-}
-
 test "a title is spelled part by part, and each word as it is alone" with scenarios {
   with_server(() => {
     bat = first_scholar()
@@ -1226,10 +941,6 @@ test "a word without candidates is in brackets in its title's line" with scenari
   })
 }
 
-fn expect_refused(reply: Reply, field: Str) {
-  expect reply.status() == 400 and reply.text_at("field") == field
-}
-
 fn bad_titles() -> List<Text> {
   ["", "...", "a ".repeat(51), "a".repeat(65), "nom" + " ".repeat(498)]
 }
@@ -1242,11 +953,6 @@ test "a spelling is asked for by a text or by a title that's within its limits" 
       expect_refused(ann.get("/spellings?{query}"), "text")
     }
   })
-}
-
-fn submit_title(client: TestClient, title: Str, document: Str, query: Str = "") -> Reply {
-  sent = json.object().put("title", title).put("document", document).finish()
-  client.post("/submissions?{query}", sent)
 }
 
 test "a title is kept exactly, with its answer, through an edit and a power loss" (
@@ -1321,22 +1027,6 @@ test "the search by a spelling leaves out titles" with scenarios {
     }
   })
 }
-
-fn search_words(words: Str, query: Str = "") -> Reply {
-  anonymous().get("/search?words={words.percent_encode()}&{query}")
-}
-
-// Each document of a page with its matches' ranks, and an s after one that's by a stem.
-fn ranks_in(page: Reply) -> List<Text> {
-  json.parse(page.body).at("items").items().map(item => {
-    ranks = item.at("matches")
-      .items()
-      .map(it => "{it.at("rank").int()}{if it.at("stem").bool() { "s" } else { "" }}")
-    "{item.at("document").text()}: {ranks.join(" ")}"
-  })
-}
-
-fn found_by(words: Str) -> List<Text> { ranks_in(search_words(words)) }
 
 // Returns the path of the submission in MS 1.
 fn submit_uluses(cataloger: TestClient) -> Text {
@@ -1446,10 +1136,6 @@ test "a page of documents goes on from its cursor after a removal, and any other
     for at in 0..2 { _ = bat.delete("/submissions/{ids[at]}/document") }
     expect ranks_in(search_words("УС.", "from={cursor}")) == all[2..]
   })
-}
-
-fn marked(client: TestClient, text: Str) -> Text {
-  spell(client, text).text_at("answer.candidates.0.marked")
 }
 
 test "a word with one of the script's separators gets the answer that it gets with a hyphen"
