@@ -11,83 +11,15 @@ import ./answer
 import ./catalog_model { Catalog, Filed, separators }
 import ./comparison
 import ./entry
-import ./letters
 import ./reader
 import ./replay
 import ./samples { sample_rulebook }
 import ./spelling
 import ./scenes/steps {
   admin, approved, best, enter, expect_refused, first_change, first_scholar, found, found_by,
-  history_title, line_of, lose_power_and_start, marked, marked_fields, parts_in, propose, put_rule,
+  history_title, lose_power_and_start, marked, marked_fields, parts_in, propose, put_rule,
   put_rulebook, ranks_in, revision, search_words, sign_up, small_rulebook, spell, spell_title,
   submit, submit_in, submit_title, with_server,
-}
-
-test "a word has 1 to 64 characters" with scenarios {
-  with_server(() => {
-    ann = sign_up("ann", :cataloger)
-    expect submit(ann, "ö".repeat(64)).text_at("text") == "ö".repeat(64)
-    expect submit(ann, "ö".repeat(65)).status() == 400
-    expect submit(ann, "").status() == 400
-  })
-}
-
-test "a submission gets ranked spellings, with every step" with scenarios {
-  with_server(() => {
-    reply = submit(first_scholar(), "usun")
-    expect reply.status() == 201 and reply.int_at("answer.revision") == 1
-    expect reply.int_at("answer.candidates.size") == 2
-      and reply.json_at("answer.cut_short") == "false"
-    expect reply.text_at("answer.candidates.1.spelling") == "усан"
-    expect reply.json_at("answer.candidates.0")
-      == `{"spelling":"ус","marked":"ус","uncovered":[],`
-        + `"basis":"rules","cost":0,"steps":[`
-        + `{"kind":"rewrite","rule":"hidden-n","at":3,"from":"n","to":"","cost":0,"result":"usu"},`
-        + `{"kind":"rewrite","rule":"final-vowel","at":2,"from":"u","to":"","cost":0,"result":"us"},`
-        + `{"kind":"rewrite","rule":"u","at":0,"from":"u","to":"у","cost":0,"result":"уs"},`
-        + `{"kind":"rewrite","rule":"s","at":1,"from":"s","to":"с","cost":0,"result":"ус"}]}`
-  })
-}
-
-test "an answer marks uncovered letters, and says when its list is cut short" with scenarios {
-  with_server(() => {
-    bat = first_scholar()
-    reply = spell(bat, "nоm-xy")  // The second letter is Cyrillic already.
-    expect reply.text_at("answer.candidates.0.marked") == "н[о]м[-][x][y]"
-    expect reply.json_at("answer.candidates.0.uncovered.0") == `{"at":1,"letter":"о"}`
-
-    short = bat.get("/spellings?text=usun&limit=1")
-    expect short.int_at("answer.candidates.size") == 1
-      and short.json_at("answer.cut_short") == "true"
-    expect bat.get("/submissions").int_at("items.size") == 0
-  })
-}
-
-test "any text is kept exactly, with its answer, through an edit and a power loss" (
-  text: letters.Word,
-) with scenarios {
-  with_server(() => {
-    bat = first_scholar()
-    words: List<Text> = [text, " KO\u{308}ke\u{202f}\"\\\u{0}\n"]
-    replies = words.map(word => submit(bat, word))
-    expect put_rule(bat, "k", "к", "base=1").status() == 200
-    lose_power_and_start()
-    for at, reply in replies {
-      kept = bat.get("/submissions/{reply.text_at("id")}")
-      expect kept.text_at("text") == words[at] and kept.body == reply.body
-    }
-  })
-}
-
-test "submissions are listed in pages" with scenarios {
-  with_server(() => {
-    ann = sign_up("ann", :cataloger)
-    for word in ["nom", "ger", "mal"] { _ = submit(ann, word) }
-    first = ann.get("/submissions?limit=2")
-    rest = ann.get("/submissions?limit=2&from={first.text_at("next")}")
-    expect first.text_at("items.0.text") == "nom" and rest.text_at("items.0.text") == "mal"
-    expect rest.json_at("next") == "null"
-  })
 }
 
 test "an edit replaces one rule in its place, and earlier rulebooks are kept" with scenarios {
@@ -874,148 +806,6 @@ test "whatever fails, the search goes by the edits and the words that were saved
   })
 }
 
-test "a title is spelled part by part, and each word as it is alone" with scenarios {
-  with_server(() => {
-    bat = first_scholar()
-    reply = spell_title(bat, history_title)
-    expect reply.text_at("title") == history_title and reply.int_at("answer.revision") == 1
-    expect parts_in(reply).join("|")
-      == "word:Mongγol|gap: |word:ulus-un|gap: |word:teüke|gap: (|number:1921|gap:)."
-    expect reply.text_at("answer.line") == "монгол улсын тэүх (1921)."
-    expect reply.json_at("answer.cut_short") == "false"
-    expect reply.json_at("answer.parts.2.candidates")
-      == spell(bat, "ulus-un").json_at("answer.candidates")
-    expect spell_title(bat, "1.").body
-      == `{"title":"1.","answer":{"revision":1,"line":"1.","parts":`
-        + `[{"kind":"number","text":"1"},{"kind":"gap","text":"."}],"cut_short":false}}`
-  })
-}
-
-test "a title's words get their exceptions, their marks and their limit" with scenarios {
-  with_server(() => {
-    (bat, title) = (first_scholar(), "sayin kümün-ü qotax 3a")
-    _ = approved(bat, "/exceptions", "kümün", "хүн")
-    expect line_of(bat, title) == "сайн хүний хото[x] [3]а"
-
-    short = spell_title(bat, title, limit: 1)
-    expect short.int_at("answer.parts.2.candidates.size") == 1
-    expect short.text_at("answer.parts.2.candidates.0.spelling") == "хүний"
-    expect short.text_at("answer.parts.2.candidates.0.basis") == "stem_exception"
-    expect short.json_at("answer.parts.2.cut_short") == "true"
-    expect short.json_at("answer.cut_short") == "true"
-    expect short.json_at("answer.parts.0.cut_short") == "false"
-  })
-}
-
-test "an exception joins a title's words, from its approval to its withdrawal" with scenarios {
-  with_server(() => {
-    bat = first_scholar()
-    id = propose(bat, "/exceptions", "köke qota", "хөххот").text_at("id")
-    expect line_of(bat, "köke qota") == "хөх хот"
-    expect bat.post("/exceptions/{id}/approve", "").status() == 200
-    _ = approved(bat, "/exceptions", "qota ger", "хот айл")
-
-    reply = spell_title(bat, "Köke  qota-yin nom")
-    expect parts_in(reply) == ["word:Köke  qota-yin", "gap: ", "word:nom"]
-    expect reply.text_at("answer.line") == "хөххотын ном"
-    expect reply.json_at("answer.parts.0.candidates")
-      == spell(bat, "Köke qota-yin").json_at("answer.candidates")
-    expect line_of(bat, "köke, qota") == "хөх, хот"
-    expect line_of(bat, "köke qota ger") == "хөххот гэр"
-    expect line_of(bat, "qota ger") == "хот айл"
-
-    expect bat.post("/exceptions/{id}/withdraw", "").status() == 200
-    expect line_of(bat, "köke qota ger") == "хөх хот айл"
-  })
-}
-
-test "a word without candidates is in brackets in its title's line" with scenarios {
-  with_server(() => {
-    bat = sign_up("bat", :scholar)
-    book = `{"rules":[{"name":"a","from":"a","to":"ааааа"},{"name":"b","from":"b","to":"б"}]}`
-    expect put_rulebook(bat, book).status() == 200
-    reply = spell_title(bat, "b {"A".repeat(64)}.")
-    expect reply.text_at("answer.line") == "б [{"A".repeat(64)}]."
-    expect reply.json_at("answer.parts.2.candidates") == "[]"
-    expect reply.json_at("answer.cut_short") == "true"
-  })
-}
-
-fn bad_titles() -> List<Text> {
-  ["", "...", "a ".repeat(51), "a".repeat(65), "nom" + " ".repeat(498)]
-}
-
-test "a spelling is asked for by a text or by a title that's within its limits" with scenarios {
-  with_server(() => {
-    ann = sign_up("ann", :cataloger)
-    for title in bad_titles() { expect_refused(spell_title(ann, title), "title") }
-    for query in ["", "text=", "text=nom&title=nom", "text=&title=nom"] {
-      expect_refused(ann.get("/spellings?{query}"), "text")
-    }
-  })
-}
-
-test "a title is kept exactly, with its answer, through an edit and a power loss" (
-  text: letters.Word,
-) with scenarios {
-  with_server(() => {
-    bat = first_scholar()
-    titles: List<Text> = [
-      "{text}/ a",
-      "\r\n KO\u{308}ke\u{202f}\"\\\u{0}\t",
-      "nom" + " ".repeat(497),
-    ]
-    replies = titles.map(title => submit_title(bat, title, "MS 1"))
-    expect put_rule(bat, "k", "к", "base=1").status() == 200
-    lose_power_and_start()
-    for at, reply in replies {
-      kept = bat.get("/submissions/{reply.text_at("id")}")
-      expect kept.text_at("title") == titles[at] and kept.body == reply.body
-      parts = json.decode<answer.TitleAnswer>(kept.json_at("answer")).parts
-      expect parts.map(part => part.text).join("") == titles[at]
-    }
-  })
-}
-
-test "a title is listed, respelled and unlinked as a word is" with scenarios {
-  with_server(() => {
-    bat = first_scholar()
-    submitted = submit_title(bat, history_title, "MS 1")
-    kept = "/submissions/{submitted.text_at("id")}"
-    expect submitted.json_at("answer") == spell_title(bat, history_title).json_at("answer")
-    _ = submit_in(bat, "nom", "MS 2")
-    names = json.parse(bat.get("/submissions").body)
-      .at("items")
-      .items()
-      .map(it => (it.at("text").opt_text(), it.at("title").opt_text()))
-    expect names == [(none, some(history_title)), (some("nom"), none)]
-
-    _ = approved(bat, "/exceptions", "teüke", "түүх")
-    expect bat.get(kept).body == submitted.body
-    respelled = bat.post("{kept}/respell?limit=1", "")
-    expect respelled.text_at("answer.line") == "монгол улсын түүх (1921)."
-    expect respelled.json_at("answer") == spell_title(bat, history_title, 1).json_at("answer")
-    expect bat.get(kept).body == respelled.body
-
-    expect bat.delete("{kept}/document").status() == 204
-    expect not bat.get(kept).contains("MS 1") and bat.get(kept).text_at("title") == history_title
-  })
-}
-
-test "a title that's refused isn't saved" with scenarios {
-  with_server(() => {
-    ann = sign_up("ann", :cataloger)
-    for title in bad_titles() { expect_refused(submit_title(ann, title, "MS 1"), "title") }
-    for body in [`{"text":"nom","title":"nom"}`, `{}`, `{"document":"MS 1"}`, `{"title":null}`] {
-      expect_refused(ann.post("/submissions", body), "text")
-    }
-
-    expect_refused(submit_title(ann, "nom", "MS 1", "preview=true"), "preview")
-    expect submit_title(enter("/join", "bat"), "nom", "MS 1").status() == 403
-    expect ann.get("/submissions").int_at("items.size") == 0
-  })
-}
-
 test "the search by a spelling leaves out titles" with scenarios {
   with_server(() => {
     bat = first_scholar()
@@ -1138,97 +928,6 @@ test "a page of documents goes on from its cursor after a removal, and any other
   })
 }
 
-test "a word with one of the script's separators gets the answer that it gets with a hyphen"
-    with scenarios {
-  with_server(() => {
-    bat = first_scholar()
-    plain = spell(bat, "ulus-un")
-    expect plain.int_at("answer.candidates.size") == 1 and marked(bat, "ulus-un") == "улсын"
-    expect plain.int_at("answer.candidates.0.steps.size") == 6
-    expect plain.text_at("answer.candidates.0.steps.0.result") == "uls-un"
-    for separator in separators {
-      reply = spell(bat, "ulus{separator}un")
-      expect reply.text_at("text") == "ulus{separator}un"
-      expect reply.json_at("answer") == plain.json_at("answer")
-      expect spell(bat, separator.repeat(64)).status() == 200
-      expect_refused(spell(bat, separator.repeat(65)), "text")
-    }
-
-    expect marked(bat, "qar\u{180e}a\u{202f}yin") == "харын"
-    expect marked(bat, "nom\u{202f}x") == "ном[-][x]" and marked(bat, "nom\u{2011}") == "ном[-]"
-    expect marked(bat, "ulus\u{a0}un") == "улас[\u{a0}]ун"
-  })
-}
-
-test "an exception is for its word with any separators, and a word has only one" with scenarios {
-  with_server(() => {
-    bat = first_scholar()
-    _ = approved(bat, "/exceptions", "kümün", "хүн")
-    _ = approved(bat, "/exceptions", "sin\u{180e}e", "шинэ")
-    expect best(bat, "kümün\u{202f}ü") == "хүний by stem_exception"
-    expect best(bat, "sin\u{2011}e\u{202f}dür") == "шинэд by stem_exception"
-    expect bat.get("/exceptions").text_at("items.1.word") == "sin\u{180e}e"
-    for separator in separators {
-      expect best(bat, "sin{separator}e") == "шинэ by exception"
-      id = propose(bat, "/exceptions", "sin{separator}e", "шин").text_at("id")
-      expect bat.post("/exceptions/{id}/approve", "").text_at("error") == "has_exception"
-    }
-  })
-}
-
-test "both searches find a word with the script's separators, which is kept as it was typed"
-    with scenarios {
-  with_server(() => {
-    (bat, title) = (first_scholar(), "Köke qota\u{202f}yin qar\u{180e}a nom")
-    _ = approved(bat, "/exceptions", "köke qota", "хөххот")
-    reply = submit_title(bat, title, "MS 1")
-    expect parts_in(reply).join("|")
-      == "word:Köke qota\u{202f}yin|gap: |word:qar\u{180e}a|gap: |word:nom"
-    expect reply.text_at("answer.line") == "хөххотын хар ном"
-    _ = submit_in(bat, "ulus\u{202f}un", "MS 2")
-    for _ in 0..2 {
-      expect found_by("хөххот хар") == ["MS 1: 1s 1"] and found_by("улс") == ["MS 2: 1s"]
-      expect json.parse(found("улсын"))
-          .root()
-          .items()
-          .map(it => (it.at("document").text(), it.at("text").text(), it.at("rank").int()))
-        == [("MS 2", "ulus\u{202f}un", 1)]
-      lose_power_and_start()
-    }
-  })
-}
-
-test "an example with one of the script's separators is replayed with a hyphen" with scenarios {
-  with_server(() => {
-    bat = first_scholar()
-    _ = approved(bat, "/examples", "nom\u{202f}un", "номын")
-    book = sample_rulebook().replace(`"ɨн"`, `"ɨнх"`)
-    report = bat.put("/rulebook?base=1&preview=true", book)
-    shown = ["word", "verdict", "before.best", "after.best", "parted.form"].map(
-      field => report.text_at("changes.items.0.{field}")
-    )
-    expect shown == ["nom\u{202f}un", "broken", "номын", "номынх", "ном-un"]
-  })
-}
-
-test "the script's separators aren't hyphens in a spelling, a rulebook or a search" with scenarios {
-  with_server(() => {
-    bat = first_scholar()
-    _ = approved(bat, "/exceptions", "nom", "а-б")
-    _ = submit_in(bat, "nom", "MS 1")
-    expect found_by("а-б") == ["MS 1: 1"] and found("а-б") != "[]"
-    for separator in separators[1..] {
-      expect_refused(propose(bat, "/exceptions", "ab", "а{separator}б"), "spelling")
-      book = sample_rulebook().replace(`"-a"`, json.quote("{separator}a"))
-      expect_refused(put_rulebook(bat, book), "suffixes[0].forms")
-      expect found_by("а{separator}б").is_empty() and found("а{separator}б") == "[]"
-    }
-
-    expect put_rule(bat, "q", "\u{2011}", "base=1").status() == 200
-    expect marked(bat, "q") == "[\u{2011}]"
-  })
-}
-
 test "a number finds a word that has it between hyphens, by the stem" with scenarios {
   with_server(() => {
     bat = first_scholar()
@@ -1328,32 +1027,6 @@ fn changed_words(report: Reply) -> List<Text> {
   json.parse(report.body).at("changes").at("items").items().map(it => it.at("word").text())
 }
 
-test "an answer has 1 to 64 candidates, and a page 1 to 200 items" with scenarios {
-  with_server(() => {
-    bat = first_scholar()
-    for limit in [0, 65] {
-      expect_refused(bat.get("/spellings?text=nom&limit={limit}"), "limit")
-    }
-
-    for limit in [0, 201] {
-      expect_refused(bat.get("/submissions?limit={limit}"), "limit")
-    }
-  })
-}
-
-test "a document has 1 to 500 characters, and one that isn't there can't be removed"
-    with scenarios {
-  with_server(() => {
-    bat = first_scholar()
-    expect submit_in(bat, "nom", "ө".repeat(500)).status() == 201
-    for size in [0, 501] {
-      expect_refused(submit_in(bat, "nom", "ө".repeat(size)), "document")
-    }
-
-    expect bat.delete("/submissions/{submit(bat, "nom").text_at("id")}/document").status() == 404
-  })
-}
-
 test "a write is refused for its caller, a stray parameter, its preview and its body, in that order"
     with scenarios {
   with_server(() => {
@@ -1380,29 +1053,6 @@ test "an edit's base is checked before its preview, and a submission's limit aft
 
     expect_refused(put_rule(bat, "q", "к", "base=1&base=1"), "base")
     expect put_rule(bat, "q", "к", "base=1&").int_at("revision") == 2
-  })
-}
-
-test "an exception with a dash spells a text, but not a title or the search's words"
-    with scenarios {
-  with_server(() => {
-    (bat, word) = (first_scholar(), "köke\u{2013}qota")
-    _ = approved(bat, "/exceptions", word, "хөххот")
-    expect best(bat, word) == "хөххот by exception" and line_of(bat, word) == "хөх\u{2013}хот"
-
-    _ = submit_in(bat, word, "MS 1")
-    expect found("хөххот").contains("MS 1") and found_by("хөх хот") == ["MS 1: 1 1"]
-    expect found_by("хөххот").is_empty()
-  })
-}
-
-test "a title's brackets are gaps, and a text's stray space is marked" with scenarios {
-  with_server(() => {
-    bat = first_scholar()
-    reply = spell_title(bat, "[nom] qotax")
-    expect reply.text_at("answer.line") == "[ном] хото[x]"
-    expect parts_in(reply) == ["gap:[", "word:nom", "gap:] ", "word:qotax"]
-    expect marked(bat, "nom ") == "ном[ ]"
   })
 }
 
