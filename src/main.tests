@@ -5,7 +5,7 @@ import url
 import server/access_test { Customer }
 import server/request_search
 import server/rules
-import server/scenarios { Reply, TestClient, anonymous, set_disk_fault, start }
+import server/scenarios { TestClient, anonymous, set_disk_fault }
 import server/store
 import ./answer
 import ./catalog_model { Catalog, Filed, separators }
@@ -15,266 +15,12 @@ import ./reader
 import ./replay
 import ./samples { sample_rulebook }
 import ./spelling
+import ./scenes/random_steps { RulesStep, Sample, take_step, toggle }
 import ./scenes/steps {
-  admin, approved, best, enter, expect_refused, first_change, first_scholar, found, found_by,
+  admin, approved, enter, expect_refused, first_change, first_scholar, found, found_by,
   history_title, lose_power_and_start, marked, marked_fields, parts_in, propose, put_rule,
   put_rulebook, ranks_in, revision, search_words, sign_up, small_rulebook, spell, spell_title,
   submit, submit_in, submit_title, with_server,
-}
-
-test "an edit replaces one rule in its place, and earlier rulebooks are kept" with scenarios {
-  with_server(() => {
-    bat = sign_up("bat", :scholar)
-    book = `{"rules":[{"name":"q","from":"q","to":"х"},{"name":"a","from":"a","to":"а"}]}`
-    expect put_rulebook(bat, book).status() == 200
-    expect put_rule(bat, "q", "к", "base=1").text_at("subject.rule") == "q"
-
-    expect bat.get("/rulebook").text_at("rulebook.rules.0.to") == "к"
-    expect bat.get("/rulebook").text_at("rulebook.rules.1.to") == "а"
-    expect bat.get("/rulebook?revision=1").text_at("rulebook.rules.0.to") == "х"
-    expect bat.get("/rulebook?revision=0").int_at("rulebook.rules.size") == 0
-    expect bat.get("/rulebook?revision=3").status() == 404
-  })
-}
-
-test "a bad edit is refused with its reason, and saves nothing" with scenarios {
-  with_server(() => {
-    bat = first_scholar()
-    refusal = put_rulebook(bat, `{"rules":[{"name":"a","from":"<v>","to":"а"}]}`)
-    expect_refused(refusal, "rules[0].from")
-    expect put_rule(bat, "q", "#", "base=1").status() == 400
-    expect put_rule(bat, "x", "х", "base=1").status() == 404
-    expect bat.put("/rulebook/rules/q?base=1", `{"name":"k","from":"k","to":"к"}`).status() == 400
-    expect put_rule(bat, "q", "к", "base=0").text_at("error") == "stale_base"
-    expect put_rule(bat, "q", "к", "base=2").text_at("error") == "stale_base"
-    expect revision(bat) == 1
-  })
-}
-
-test "when scholars edit the same revision at once, only one succeeds" with scenarios {
-  with_server(() => {
-    (bat, letters) = (first_scholar(), ["к", "г", "ф"])
-    statuses = simulate(
-      only: [],
-      () => tasks.map_index(3, i => put_rule(bat, "q", letters[i], "base=1").status()),
-    )
-    expect statuses.sorted() == [200, 409, 409] and revision(bat) == 2
-  })
-}
-
-test "an example is proposed, approved by a scholar, and withdrawn for good" with scenarios {
-  with_server(() => {
-    (ann, bat) = (sign_up("ann", :cataloger), sign_up("bat", :scholar))
-    id = propose(ann, "/examples", "Nom", "Ном").text_at("id")
-    _ = propose(ann, "/examples", "ger", "гэр")
-    expect ann.post("/examples/{id}/approve", "").status() == 403
-    expect bat.post("/examples/{id}/approve", "").text_at("status") == "approved"
-    expect bat.post("/examples/{id}/approve", "").status() == 409
-
-    listed = ann.get("/examples?status=approved")
-    expect listed.int_at("items.size") == 1 and listed.text_at("items.0.word") == "Nom"
-    expect listed.text_at("items.0.proposed.by") == "ann"
-    expect listed.text_at("items.0.approved.by") == "bat"
-    expect ann.get("/examples").int_at("items.size") == 2
-
-    expect bat.post("/examples/{id}/withdraw", "").text_at("status") == "withdrawn"
-    expect bat.post("/examples/{id}/approve", "").status() == 409
-    expect bat.post("/examples/nothing/approve", "").status() == 404
-  })
-}
-
-test "a proposed spelling has to be Cyrillic" with scenarios {
-  with_server(() => {
-    ann = sign_up("ann", :cataloger)
-    for spelling in ["", " ", "ном ", "нoм", "н".repeat(65)] {  // The fourth has a Latin o.
-      expect_refused(propose(ann, "/examples", "nom", spelling), "spelling")
-    }
-  })
-}
-
-test "an edit reports which approved examples changed, and where they parted" with scenarios {
-  with_server(() => {
-    bat = first_scholar()
-    id = approved(bat, "/examples", "Qota", "хот")
-    _ = approved(bat, "/examples", "nom", "ном")
-    _ = propose(bat, "/examples", "aqa", "ах")
-    _ = bat.post("/examples/{approved(bat, "/examples", "qara", "хар")}/withdraw", "")
-
-    preview = put_rule(bat, "q", "к", "base=1&preview=true")
-    expect revision(bat) == 1
-    report = put_rule(bat, "q", "к", "base=1")
-    expect report.json_at("tally") == `{"replayed":2,"passing":1,"changed":1,"broken":1,"fixed":0}`
-    expect report.json_at("changes.items")
-      == `[{"example":"`
-        + id
-        + `","word":"Qota","expected":"хот","verdict":"broken",`
-        + `"before":{"best":"хот","marked":"хот","expected_rank":1,"candidates":1,"cut_short":false},`
-        + `"after":{"best":"кот","marked":"кот","expected_rank":null,"candidates":1,"cut_short":false},`
-        + `"parted":{"shared_steps":2,"form":"qоt","before":{"rank":1,"spelling":"хот",`
-        + `"marked":"хот","step":`
-        + `{"kind":"rewrite","rule":"q","at":0,"from":"q","to":"х","cost":0,"result":"хоt"}},`
-        + `"after":{"rank":1,"spelling":"кот","marked":"кот","step":`
-        + `{"kind":"rewrite","rule":"q","at":0,"from":"q","to":"к","cost":0,"result":"коt"}}}}]`
-    expect preview.json_at("changes") == report.json_at("changes")
-
-    expect put_rule(bat, "q", "х", "base=2").text_at("changes.items.0.verdict") == "fixed"
-    expect bat.get("/revisions/2").body == report.body
-    expect bat.get("/revisions").int_at("items.0.tally.fixed") == 1
-    expect bat.get("/revisions/4").status() == 404
-  })
-}
-
-fn sample_without(rule: Str) -> Text {
-  var book = json.decode<rulebook.Rulebook>(sample_rulebook())
-  book.rules.retain(it => it.name != rule)
-  json.encode(book)
-}
-
-test "a report marks a letter that an edit leaves uncovered" with scenarios {
-  with_server(() => {
-    bat = first_scholar()
-    _ = approved(bat, "/examples", "nom", "ном")
-    preview = bat.put("/rulebook?base=1&preview=true", sample_without("o"))
-    saved = put_rulebook(bat, sample_without("o"))
-    start([])
-    for report in [preview, saved, bat.get("/revisions/2")] {
-      expect first_change(report, marked_fields) == `"ном" "н[o]м" "ном" "н[o]м"`
-      expect first_change(report, ["verdict", "after.best", "parted.after.spelling"])
-        == `"broken" "нoм" "нoм"`  // Each o is Latin.
-    }
-  })
-}
-
-// The verdict, the form at which the derivations parted, and each side's reading and step.
-fn parting_in(report: Reply) -> Text {
-  sides = ["before", "after"].map(
-    side => first_change(
-      report,
-      ["rank", "spelling", "step.rule", "step.to"].map(field => "parted.{side}.{field}"),
-    )
-  )
-
-  "{first_change(report, ["verdict", "parted.form"])}: {sides.join(", ")}".replace(`"`, "'")
-}
-
-test "an edit of the rules isn't reported as an exception taking over" with scenarios {
-  with_server(() => {
-    bat = first_scholar()
-    for list in ["/exceptions", "/examples"] { _ = approved(bat, list, "kümün", "хүн") }
-    (preview, book) = ("/rulebook?base=1&preview=true", sample_rulebook())
-    added = `"rules": [{"name":"final-ün","from":"ün","to":"","right":"#"},`
-    expect parting_in(bat.put(preview, book.replace(`"rules": [`, added)))
-      == "'respelled' 'kümün': 3 'хүмэн' 'hidden-n' 'н', 2 'хүм' 'final-ün' ''"
-    expect parting_in(bat.put(preview, book.replace(`{"to": "н", "cost": 1}`, "")))
-      == "'respelled' 'kümün': 3 'хүмэн' 'hidden-n' 'н', 2 'хүм' 'hidden-n' ''"
-  })
-}
-
-test "an edit that cuts a list short isn't blamed on the rule whose reading was cut"
-    with scenarios {
-  with_server(() => {
-    bat = sign_up("bat", :scholar)
-    book = `{"rules":[{"name":"q","from":"q","to":"х","alternatives":[{"to":"к","cost":9}]},`
-      + `{"name":"a","from":"a","to":"а"},{"name":"l","from":"l","to":"л"}]}`
-    expect put_rulebook(bat, book).status() == 200
-    _ = approved(bat, "/examples", "qalalalalala", "халалалалала")
-    rule = `{"name":"a","from":"a","to":"а","alternatives":[{"to":""}]}`
-    report = bat.put("/rulebook/rules/a?base=1", rule)
-    expect parting_in(report)
-      == "'respelled' 'хalalalalala': 1 'халалалалала' 'a' 'а', 2 'хлалалалала' 'a' ''"
-    expect report.int_at("changes.items.0.parted.shared_steps") == 1
-  })
-}
-
-test "an example that's approved during an edit isn't left out of its report" with scenarios {
-  with_server(() => {
-    bat = first_scholar()
-    id = propose(bat, "/examples", "qota", "хот").text_at("id")
-    replies = simulate(only: [], () => tasks.map_index(2, i => {
-      if i == 0 {
-        put_rule(bat, "q", "к", "base=1")
-      } else {
-        bat.post("/examples/{id}/approve", "")
-      }
-    }))
-
-    // The store refuses a revision that leaves one out, which would get a 500.
-    expect replies[1].status() == 200
-    if replies[0].status() != 200 {
-      expect replies[0].text_at("error") == "overtaken"
-      expect put_rule(bat, "q", "к", "base=1").int_at("tally.broken") == 1
-    }
-  })
-}
-
-// This runs many times, with a crash, a power loss, a full disk or a failed sync at each write.
-test "whatever fails, an edit is saved with its report, and a retry saves nothing twice"
-    with scenarios {
-  with_server(() => {
-    bat = first_scholar()
-    _ = approved(bat, "/examples", "qota", "хот")
-    (editor, cataloger) =
-      (bat.with_header("idempotency-key", "e"), bat.with_header("idempotency-key", "s"))
-    (edited, submitted) =
-      simulate(() => (put_rule(editor, "q", "к", "base=1"), submit(cataloger, "Nom")))
-    if edited.end is :status(200) { expect bat.get("/revisions/2").body == edited.body }
-    if submitted.end is :status(201) {
-      expect bat.get("/submissions/{submitted.text_at("id")}").body == submitted.body
-    }
-
-    expect put_rule(editor, "q", "к", "base=1").int_at("changes.items.size") == 1
-    expect submit(cataloger, "Nom").status() == 201
-    expect revision(bat) == 2 and bat.get("/submissions").int_at("items.size") == 1
-  })
-}
-
-test "an exception outranks the rules from its approval until its withdrawal" with scenarios {
-  with_server(() => {
-    (bat, ann) = (first_scholar(), sign_up("ann", :cataloger))
-    _ = approved(bat, "/examples", "čaγan-u", "цагааны")
-    id = propose(ann, "/exceptions", "C\u{30c}aγan", "Цагаан").text_at("id")
-    expect bat.post("/exceptions/{id}/approve?preview=true", "").int_at("tally.fixed") == 1
-    expect best(ann, "čaγan") == "цаан by rules"
-
-    report = bat.post("/exceptions/{id}/approve", "")
-    expect report.int_at("tally.fixed") == 1
-    expect report.text_at("changes.items.0.parted.after.step.rule") == id
-    expect best(ann, "čaγan") == "цагаан by exception"
-    expect best(ann, "čaγan-ača") == "цагаанаас by stem_exception"
-    expect spell(ann, "čaγan").text_at("answer.candidates.1.spelling") == "цаан"
-    expect ann.get("/exceptions?status=approved").text_at("items.0.id") == id
-
-    // The rulebook is as it was at revision 1, so that's still a good base.
-    expect put_rule(bat, "n", "ң", "base=1").int_at("tally.passing") == 1
-    expect bat.post("/exceptions/{id}/withdraw", "").int_at("tally.broken") == 1
-    expect best(ann, "čaγan") == "цааң by rules"
-  })
-}
-
-test "the longest exception comes first, however its word is typed" with scenarios {
-  with_server(() => {
-    bat = first_scholar()
-    _ = approved(bat, "/exceptions", "Ö".repeat(32), "Ө".repeat(64))
-    expect best(bat, "o\u{308}".repeat(32)) == "{"ө".repeat(64)} by exception"
-    expect best(bat, "ö".repeat(32) + "-TÜR") == "{"ө".repeat(64)}т by stem_exception"
-    expect best(bat, "ö".repeat(33)).ends_with(" by rules")
-  })
-}
-
-test "when two exceptions for a word are approved at once, only one takes effect" with scenarios {
-  with_server(() => {
-    (bat, spellings) = (first_scholar(), ["тэнгэр", "тэнгэрь"])
-    ids = spellings.map(it => propose(bat, "/exceptions", "tngri", it).text_at("id"))
-    statuses = simulate(
-      only: [],
-      () => tasks.map_index(2, i => bat.post("/exceptions/{ids[i]}/approve", "").status()),
-    )
-    expect statuses.sorted() == [200, 409]
-
-    winner = if statuses[0] == 200 { 0 } else { 1 }
-    expect best(bat, "tngri") == "{spellings[winner]} by exception"
-    expect bat.post("/exceptions/{ids[1 - winner]}/approve", "").text_at("error") == "has_exception"
-  })
 }
 
 test "a reader finds a document by any finished spelling, until it's unlinked" with scenarios {
@@ -576,78 +322,6 @@ test "joining, logging in and logging out ignore what they don't take" with scen
     ann = enter("/login?x=1&preview=true", "ann")
     expect ann.post("/logout?x=1&preview=true", `{"preview":true}`).status() < 300
     expect spell(ann, "nom").status() == 401
-  })
-}
-
-type Sample = qo | qo_un | ta
-
-fn Sample.word(self) -> Text { @name.replace("_", "-") }
-
-// Approves an entry for the word, or withdraws the one that it has. `ids` has the approved ones.
-fn toggle(scholar: TestClient, list: Str, edit ids: Map<Text, Text>, word: Str) -> Reply {
-  if ids.swap_remove(word) is some(id) { return scholar.post("{list}/{id}/withdraw", "") }
-  id = propose(scholar, list, word, "хо").text_at("id")
-  ids[word] = id
-  scholar.post("{list}/{id}/approve", "")
-}
-
-// The steps that the random tests of reports and of the search share.
-type RulesStep = toggle_exception(Sample) | edit_rule(Bool) | restore_rulebook | lose_power
-
-// Returns the report, if the step is an edit. `exceptions` is as for `toggle`.
-fn take_step(scholar: TestClient, edit exceptions: Map<Text, Text>, step: RulesStep) -> Reply? {
-  match step {
-    :toggle_exception(sample) => toggle(scholar, "/exceptions", edit exceptions, sample.word())
-    :edit_rule(is_back) =>
-      put_rule(scholar, "q", if is_back { "х" } else { "к" }, "base={revision(scholar)}")
-    :restore_rulebook => put_rulebook(scholar, small_rulebook)
-    :lose_power => {
-      lose_power_and_start()
-      none
-    }
-  }
-}
-
-// An example may be approved or withdrawn before each step.
-data Turn { toggled_example: Sample? = none, step: RulesStep }
-type Turns = List<Turn> where it.size <= 10
-
-// A replay runs on a trial copy of the rules, and this compares it with the ones that are in force.
-test "a report names just the approved examples whose answers a cataloger sees change" (
-  turns: Turns,
-) with scenarios {
-  set_time_limit(120s)
-  with_server(() => {
-    bat = sign_up("bat", :scholar)
-    var examples = Map<Text, Text>(), exceptions = Map<Text, Text>()
-    for sample in Sample.all { _ = toggle(bat, "/examples", edit examples, sample.word()) }
-    for turn in [Turn { step: :restore_rulebook }] + turns {
-      if turn.toggled_example is some(sample) {
-        expect toggle(bat, "/examples", edit examples, sample.word()).status() == 200
-      }
-
-      before =
-        Map.of(examples.keys(), word => (word, spell(bat, word).json_at("answer.candidates")))
-      report = take_step(bat, edit exceptions, turn.step) else continue
-      changed = examples.keys()
-        .filter(word => spell(bat, word).json_at("answer.candidates") != before[word])
-      reported = List.filled_by(
-        report.int_at("changes.items.size"),
-        at => report.text_at("changes.items.{at}.word"),
-      )
-      expect reported.sorted() == changed.sorted()
-      for at, word in reported {
-        was = json.parse(before[word]).root().item(0).at("marked").text()
-        expect report.text_at("changes.items.{at}.before.marked") == was
-        expect report.text_at("changes.items.{at}.after.marked") == marked(bat, word)
-      }
-
-      expect report.int_at("tally.replayed") == examples.size
-      expect report.int_at("tally.changed") == changed.size
-      expect report.int_at("tally.passing") == examples.keys()
-        .count(word => spell(bat, word).text_at("answer.candidates.0.marked") == "хо")
-      expect bat.get("/revisions/{revision(bat)}").body == report.body
-    }
   })
 }
 
@@ -979,52 +653,6 @@ test "ordinary punctuation doesn't hide a title from readers" with scenarios {
     expect_refused(submit_title(bat, "[…]", "MS 6"), "title")
     expect marked(bat, "“nom”") == "[“]ном[”]"
   })
-}
-
-test "withdrawing an exception that's only proposed makes a revision with no changes"
-    with scenarios {
-  with_server(() => {
-    (bat, proposal) =
-      (first_scholar(), `{"word":"ger","spelling":"гэр","note":"from a dictionary"}`)
-    id = bat.post("/exceptions", proposal).text_at("id")
-    report = bat.post("/exceptions/{id}/withdraw", "")
-    expect report.int_at("revision") == 2 and report.text_at("subject.withdrawn_exception") == id
-    expect report.json_at("changes.items") == "[]"
-
-    listed = bat.get("/exceptions?status=withdrawn")
-    expect listed.int_at("items.size") == 1 and listed.text_at("items.0.id") == id
-    expect listed.text_at("items.0.note") == "from a dictionary"
-    expect not listed.body.contains(`"approved"`)
-    expect bat.get("/exceptions?status=proposed").json_at("items") == "[]"
-    expect_refused(bat.get("/exceptions?status=x"), "status")
-  })
-}
-
-test "a report is read in pages, and revisions are listed from the newest" with scenarios {
-  with_server(() => {
-    bat = first_scholar()
-    for (word, spelling) in [("qota", "хот"), ("qar-a", "хар"), ("aqa", "ах")] {
-      _ = approved(bat, "/examples", word, spelling)
-    }
-
-    expect put_rule(bat, "q", "к", "base=1").status() == 200
-    first = bat.get("/revisions/2?limit=2")
-    rest = bat.get("/revisions/2?limit=2&from={first.text_at("changes.next")}")
-    expect changed_words(first) == ["qota", "qar-a"] and changed_words(rest) == ["aqa"]
-    expect rest.json_at("changes.next") == "null"
-    expect first.int_at("tally.broken") == 3 and rest.json_at("tally") == first.json_at("tally")
-
-    again = put_rule(bat, "q", "к", "base=2")
-    expect again.int_at("revision") == 3 and changed_words(again).is_empty()
-    listed = bat.get("/revisions")
-    expect json.parse(listed.body).at("items").items().map(it => it.at("revision").int())
-      == [3, 2, 1]
-    expect not listed.body.contains(`"changes"`) and bat.get("/revisions/0").status() == 404
-  })
-}
-
-fn changed_words(report: Reply) -> List<Text> {
-  json.parse(report.body).at("changes").at("items").items().map(it => it.at("word").text())
 }
 
 test "a write is refused for its caller, a stray parameter, its preview and its body, in that order"
