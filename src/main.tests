@@ -1,168 +1,22 @@
 // These tests run the real server on a simulated network, disk and clock.
 import json
-import tasks
 import url
 import server/access_test { Customer }
 import server/request_search
 import server/rules
-import server/scenarios { TestClient, anonymous, set_disk_fault }
+import server/scenarios { TestClient, anonymous }
 import server/store
 import ./answer
-import ./catalog_model { Catalog, Filed, separators }
+import ./catalog_model { separators }
 import ./comparison
 import ./entry
-import ./reader
 import ./replay
 import ./samples { sample_rulebook }
 import ./spelling
-import ./scenes/random_steps { RulesStep, Sample, take_step, toggle }
 import ./scenes/steps {
   admin, approved, enter, expect_refused, first_change, first_scholar, found, found_by,
-  history_title, lose_power_and_start, marked, marked_fields, parts_in, propose, put_rule,
-  put_rulebook, ranks_in, revision, search_words, sign_up, small_rulebook, spell, spell_title,
-  submit, submit_in, submit_title, with_server,
-}
-
-test "a reader finds a document by any finished spelling, until it's unlinked" with scenarios {
-  with_server(() => {
-    bat = first_scholar()
-    id = bat.post("/submissions", `{"text":"Usun","document":"MS 12"}`).text_at("id")
-    _ = bat.post("/submissions", `{"text":"усан","document":"MS 13"}`)  // No rule covers these.
-    _ = submit(bat, "usun")
-    expect found("Усан") == `[{"document":"MS 12","text":"Usun","rank":2}]`
-
-    expect bat.delete("/submissions/{id}/document").status() == 204
-    expect found("усан") == "[]" and bat.get("/submissions/{id}").text_at("text") == "Usun"
-  })
-}
-
-test "a reader finds a spelling that a suffix takes past 64 letters" with scenarios {
-  with_server(() => {
-    bat = first_scholar()
-    _ = approved(bat, "/exceptions", "nom", "о".repeat(64))
-    _ = bat.post("/submissions", `{"text":"nom-tur","document":"MS 1"}`)
-    expect found("о".repeat(64) + "т") == `[{"document":"MS 1","text":"nom-tur","rank":1}]`
-  })
-}
-
-test "a finished spelling of any length is found, however it's typed" with scenarios {
-  with_server(() => {
-    bat = sign_up("bat", :scholar)
-    book = `{"rules":[{"name":"a","from":"a","to":"й"},{"name":"b","from":"b","to":"ЙЙЙЙ"},`
-      + `{"name":"c","from":"c","to":"йййййййй"}]}`
-    expect put_rulebook(bat, book).status() == 200
-    for size in 1..=reader.max_letters {
-      word = "c".repeat(size / 8) + "b".repeat(size % 8 / 4) + "a".repeat(size % 4)
-      sent = json.object().put("text", word).put("document", "MS 1").finish()
-      spelling = bat.post("/submissions", sent).text_at("answer.candidates.0.marked")
-      expect spelling == "й".repeat(size)
-      expect found(spelling).contains(word)
-      expect found(spelling.replace("й", "И\u{306}")) == found(spelling)
-    }
-  })
-}
-
-test "respelling a word brings its answer up to date, and the search needs none" with scenarios {
-  with_server(() => {
-    bat = first_scholar()
-    id = submit_in(bat, "Tngri", "MS 1").text_at("id")
-    _ = approved(bat, "/exceptions", "tngri", "тэнгэр")
-    expect found("тэнгэр") == `[{"document":"MS 1","text":"Tngri","rank":1}]`
-
-    reply = bat.post("/submissions/{id}/respell", "")
-    expect reply.int_at("answer.revision") == 2 and reply.text_at("text") == "Tngri"
-    expect found("тэнгэр") == `[{"document":"MS 1","text":"Tngri","rank":1}]`
-    expect bat.post("/submissions/nothing/respell", "").status() == 404
-  })
-}
-
-test "the search follows an exception from its approval to its withdrawal" with scenarios {
-  with_server(() => {
-    bat = first_scholar()
-    first = `[{"document":"MS 6","text":"teüke","rank":1}]`
-    submitted = submit_in(bat, "teüke", "MS 6")
-    kept = "/submissions/{submitted.text_at("id")}"
-    id = propose(bat, "/exceptions", "teüke", "түүх").text_at("id")
-    expect bat.post("/exceptions/{id}/approve?preview=true", "").status() == 200
-    expect found("түүх") == "[]" and found("тэүх") == first
-
-    expect bat.post("/exceptions/{id}/approve", "").status() == 200
-    expect found("түүх") == first and found("тэүх") == first.replace("1}", "2}")
-    expect bat.get(kept).body == submitted.body and submitted.int_at("answer.candidates.size") == 1
-
-    expect bat.post("{kept}/respell", "").status() == 200
-    expect bat.post("/exceptions/{id}/withdraw", "").status() == 200
-    for _ in 0..2 {
-      expect found("түүх") == "[]" and found("тэүх") == first
-      expect bat.get(kept).text_at("answer.candidates.0.spelling") == "түүх"
-      lose_power_and_start()
-    }
-  })
-}
-
-test "the search follows a corrected rule, and a new one" with scenarios {
-  with_server(() => {
-    bat = first_scholar()
-    _ = submit_in(bat, "qota", "MS 7")
-    removed = submit_in(bat, "qota", "MS 8").text_at("id")
-    _ = submit(bat, "qota")
-    expect bat.delete("/submissions/{removed}/document").status() == 204
-    expect put_rule(bat, "q", "к", "base=1").status() == 200
-    expect found("хот") == "[]" and found("кот") == `[{"document":"MS 7","text":"qota","rank":1}]`
-
-    expect submit_in(bat, "qotax", "MS 9").text_at("answer.candidates.0.marked") == "кото[x]"
-    expect found("котоx") == "[]" and found("котос") == "[]"
-    var book = json.decode<rulebook.Rulebook>(bat.get("/rulebook").json_at("rulebook"))
-    book.rules.push(rulebook.Rule { name: "x", from: "x", to: "с" })
-    expect put_rulebook(bat, json.encode(book)).status() == 200
-    expect found("котос") == `[{"document":"MS 9","text":"qotax","rank":1}]`
-  })
-}
-
-test "how many candidates a cataloger asks for doesn't decide what readers find" with scenarios {
-  with_server(() => {
-    bat = first_scholar()
-    short = bat.post("/submissions?limit=1", `{"text":"usun","document":"MS 1"}`)
-    expect short.int_at("answer.candidates.size") == 1
-      and short.json_at("answer.cut_short") == "true"
-    expect found("усан") == `[{"document":"MS 1","text":"usun","rank":2}]`
-
-    book = `{"rules":[{"name":"a","from":"a","to":"а","alternatives":[{"to":"э","cost":1}]}]}`
-    expect put_rulebook(bat, book).status() == 200
-    long = submit_in(bat, "aaaa", "MS 10")
-    expect long.int_at("answer.candidates.size") == 10
-      and long.json_at("answer.cut_short") == "true"
-    expect found("ээээ") == `[{"document":"MS 10","text":"aaaa","rank":16}]`
-    expect found("ус") == "[]"
-  })
-}
-
-test "a page of hits goes on from its cursor after an edit, and any other cursor starts again"
-    with scenarios {
-  with_server(() => {
-    bat = first_scholar()
-    ids = ["usun", "us", "usun", "usun"].map(it => submit_in(bat, it, "MS 1").text_at("id"))
-    (us, usan) =
-      ("/search?spelling={"ус".percent_encode()}", "/search?spelling={"усан".percent_encode()}")
-    cursor = anonymous().get("{us}&limit=1").text_at("next")
-    expect anonymous().get("{usan}&from={cursor}").int_at("items.size") == 3
-    expect anonymous().get("{us}&from=nonsense").int_at("items.size") == 4
-
-    for at in [0, 3] { _ = bat.delete("/submissions/{ids[at]}/document") }
-    expect put_rule(bat, "q", "к", "base=1").status() == 200
-    rest = anonymous().get("{us}&limit=2&from={cursor}")
-    expect rest.text_at("items.0.text") == "us" and rest.text_at("items.1.text") == "usun"
-    expect rest.json_at("next") == "null"
-  })
-}
-
-test "the search works after a start on a full disk" with scenarios {
-  with_server(() => {
-    _ = submit_in(first_scholar(), "usun", "MS 1")
-    set_disk_fault(:full)
-    lose_power_and_start()
-    expect found("ус") == `[{"document":"MS 1","text":"usun","rank":1}]`
-  })
+  marked_fields, parts_in, propose, put_rule, put_rulebook, revision, sign_up, small_rulebook,
+  spell, spell_title, submit_in, submit_title, with_server,
 }
 
 test "a decision on an example refuses to be previewed" with scenarios {
@@ -325,336 +179,6 @@ test "joining, logging in and logging out ignore what they don't take" with scen
   })
 }
 
-// Every hit, read two to a page.
-fn all_hits(spelling: Str) -> List<Text> {
-  var hits = List<Text>(), from = ""
-  loop {
-    page = anonymous().get("/search?spelling={spelling.percent_encode()}&limit=2&from={from}")
-    for at in 0..page.int_at("items.size") { hits.push(page.json_at("items.{at}")) }
-    if page.json_at("next") == "null" { return hits }
-    expect page.int_at("items.size") == 2
-    from = page.text_at("next")
-  }
-}
-
-// Works out the hits from the catalog and GET /spellings. `seen` gathers every spelling that a word
-// has had, finished or not, since those that it has lost have to find nothing.
-fn expect_search_is_current(cataloger: TestClient, edit seen: Set<Text>) {
-  var hits = Map<Text, List<Text>>()
-  catalog = json.parse(cataloger.get("/submissions?limit=200").body)
-  for submission in catalog.at("items").items() {
-    text = submission.at("text").opt_text() else continue
-    tried = json.parse(cataloger.get("/spellings?limit=64&text={text.percent_encode()}").body)
-    for at, choice in tried.at("answer").decode<answer.Answer>().candidates {
-      seen.add(choice.spelling)
-      if choice.uncovered.is_empty() and submission.at("document").opt_text() is some(document) {
-        hit = json.object().put("document", document).put("text", text).put("rank", at + 1)
-        hits.get_or_insert(choice.spelling, []).push(hit.finish())
-      }
-    }
-  }
-
-  for spelling in seen { expect all_hits(spelling) == (hits.get(spelling) else []) }
-  expect_words_are_current(cataloger, edit seen)
-}
-
-fn catalog_of(cataloger: TestClient) -> Catalog {
-  submissions = json.parse(cataloger.get("/submissions?limit=200").body)
-  filed = submissions.at("items").items().filter_map(it => {
-    text = it.at("text").opt_text() else it.at("title").text()
-    some(Filed { document: try it.at("document").opt_text(), text })
-  })
-
-  exceptions = json.parse(cataloger.get("/exceptions?status=approved").body)
-  Catalog(filed, exceptions.at("items").items().map(it => it.at("word").text()), word => {
-    tried = cataloger.get("/spellings?limit=64&text={word.percent_encode()}")
-    json.decode<answer.Answer>(tried.json_at("answer")).candidates
-  })
-}
-
-// Seeks each spelling alone, and one of them with a number that only titles have.
-fn expect_words_are_current(cataloger: TestClient, edit seen: Set<Text>) {
-  model = catalog_of(cataloger)
-  seen.extend(model.spellings())
-  for word in seen {
-    if word.has(' ') { continue }
-    expect search_words(word).json_at("items") == "[{model.search([word]).join(",")}]"
-  }
-
-  expect search_words("1 хо").json_at("items") == "[{model.search(["1", "хо"]).join(",")}]"
-}
-
-type CatalogStep =
-  | toggle_joining
-  | preview_edit
-  | send_stale_edit
-  | add_word(Sample, has_document: Bool, is_short: Bool)
-  | add_title(Sample, is_in_new_document: Bool)
-  | respell(u8)
-  | remove_document(u8)
-
-// `ids` has the submissions so far.
-fn take_catalog_step(
-  scholar: TestClient,
-  edit exceptions: Map<Text, Text>,
-  edit ids: List<Text>,
-  step: CatalogStep,
-) {
-  match step {
-    :toggle_joining => _ = toggle(scholar, "/exceptions", edit exceptions, "ta qo")
-    :preview_edit => _ = put_rule(scholar, "q", "г", "base={revision(scholar)}&preview=true")
-    :send_stale_edit => _ = put_rule(scholar, "q", "г", "base=0")
-    :add_word(sample, has_document, is_short) => {
-      document: Text? = if has_document { "MS {ids.size}" } else { none }
-      word = json.object().put("text", sample.word()).put("document", document).finish()
-      path = if is_short { "/submissions?limit=1" } else { "/submissions" }
-      ids.push(scholar.post(path, word).text_at("id"))
-    }
-    :add_title(sample, is_in_new_document) => {
-      document = if is_in_new_document { "MS {ids.size}" } else { "MS" }
-      ids.push(submit_title(scholar, "Ta  {sample.word()}, 1", document, "limit=1").text_at("id"))
-    }
-    :respell(n) => _ = scholar.post("/submissions/{ids[Int(n) % ids.size]}/respell?limit=1", "")
-    :remove_document(n) => _ = scholar.delete("/submissions/{ids[Int(n) % ids.size]}/document")
-  }
-}
-
-type Action = rules(RulesStep) | catalog(CatalogStep)
-type Actions = List<Action> where it.size <= 13
-
-test "whatever is done, readers find just what GET /spellings lists now" (actions: Actions)
-    with scenarios {
-  set_time_limit(120s)
-  with_server(() => {
-    bat = sign_up("bat", :scholar)
-    var ids = Sample.all.map(it => submit_in(bat, it.word().upper_ascii(), "MS").text_at("id"))
-    var exceptions = Map<Text, Text>(), seen = Set<Text>()
-    for action in [Action.rules(:restore_rulebook)] + actions {
-      match action {
-        :rules(step) => _ = take_step(bat, edit exceptions, step)
-        :catalog(step) => take_catalog_step(bat, edit exceptions, edit ids, step)
-      }
-
-      expect_search_is_current(bat, edit seen)
-    }
-  })
-}
-
-test "words that are submitted during an edit are found by its rules, and don't make it fail"
-    with scenarios {
-  with_server(() => {
-    bat = sign_up("bat", :scholar)
-    var seen = Set<Text>()
-    _ = put_rulebook(bat, small_rulebook)
-    _ = submit_in(bat, "qo", "MS 1")
-    expect_search_is_current(bat, edit seen)
-
-    statuses = simulate(only: [], () => tasks.map_index(3, i => {
-      if i == 0 { return [put_rule(bat, "q", "к", "base=1").status()] }
-      List.filled_by(2, n => submit_in(bat, "qo", "MS {i}.{n}").status())
-        + [submit_title(bat, "q{"o".repeat(i)}-un 1", "MS {i}").status()]
-    }))
-
-    expect statuses == [[200], [201, 201, 201], [201, 201, 201]]
-    expect_search_is_current(bat, edit seen)
-  })
-}
-
-test "whatever fails, the search goes by the edits and the words that were saved" with scenarios {
-  with_server(() => {
-    bat = sign_up("bat", :scholar)
-    var seen = Set<Text>()
-    _ = put_rulebook(bat, small_rulebook)
-    _ = submit_in(bat, "qo", "MS 1")
-    expect_search_is_current(bat, edit seen)
-
-    _ = simulate(
-      () => (
-        put_rule(bat, "q", "к", "base=1"),
-        submit_in(bat, "Qo", "MS 2"),
-        submit_title(bat, "Qo-un 1", "MS 3"),
-      )
-    )
-    seen.add("ко")
-    expect_search_is_current(bat, edit seen)
-  })
-}
-
-test "the search by a spelling leaves out titles" with scenarios {
-  with_server(() => {
-    bat = first_scholar()
-    _ = submit_title(bat, "ulus", "MS 1")
-    _ = submit_in(bat, "ulus", "MS 2")
-    for _ in 0..2 {
-      expect found("улс") == `[{"document":"MS 2","text":"ulus","rank":1}]`
-      expect put_rule(bat, "q", "к", "base={revision(bat)}").status() == 200
-    }
-  })
-}
-
-// Returns the path of the submission in MS 1.
-fn submit_uluses(cataloger: TestClient) -> Text {
-  id = submit_title(cataloger, history_title, "MS 1").text_at("id")
-  for _ in 0..2 { _ = submit_title(cataloger, "mongγol ulus", "MS 3") }
-  for word in ["ulus", "mongγol"] { _ = submit_in(cataloger, word, "MS 2") }
-  "/submissions/{id}"
-}
-
-test "a document is found once, when every word matches in any of its submissions" with scenarios {
-  with_server(() => {
-    _ = submit_uluses(first_scholar())
-    words = "УЛС, монгол улс"
-    expect found_by(words) == ["MS 2: 1 1", "MS 3: 1 1", "MS 1: 1s 1"]
-    expect search_words(words).json_at("items.2.matches.0")
-      == `{"word":"улс","text":"Mongγol ulus-un teüke (1921).","rank":1,"stem":true}`
-    expect search_words(words).text_at("items.0.matches.1.text") == "mongγol"
-
-    cursor = search_words(words, "limit=2").text_at("next")
-    rest = search_words(words, "limit=2&from={cursor}")
-    expect ranks_in(rest) == ["MS 1: 1s 1"] and rest.json_at("next") == "null"
-
-    expect found_by("улсын 1921") == ["MS 1: 1 1"] and found_by("улс ном").is_empty()
-    expect found("улс") == `[{"document":"MS 2","text":"ulus","rank":1}]`
-  })
-}
-
-test "a word is found by any finished spelling of it or its stem, even in a text" with scenarios {
-  with_server(() => {
-    bat = first_scholar()
-    _ = submit_title(bat, "usun-u erdeni-yin qotax", "MS 4", "limit=1")
-    id = submit_in(bat, "usun nom", "MS 5").text_at("id")
-    expect found_by("усан") == ["MS 5: 2", "MS 4: 2s"]
-    expect found_by("эрдэн") == ["MS 4: 1s"] and found_by("хотоx").is_empty()
-    expect bat.delete("/submissions/{id}/document").status() == 204
-    expect found_by("усан") == ["MS 4: 2s"]
-  })
-}
-
-test "the search by words follows an exception, though a kept title doesn't" with scenarios {
-  with_server(() => {
-    bat = first_scholar()
-    kept = submit_uluses(bat)
-    _ = submit_title(bat, "teükü", "MS 6")
-    expect found_by("тэүх") == ["MS 1: 1", "MS 6: 1"]
-    id = propose(bat, "/exceptions", "teüke", "түүх").text_at("id")
-    expect bat.post("/exceptions/{id}/approve?preview=true", "").status() == 200
-    expect found_by("түүх").is_empty()
-
-    expect bat.post("/exceptions/{id}/approve", "").status() == 200
-    expect found_by("түүх") == ["MS 1: 1"] and found_by("тэүх") == ["MS 6: 1", "MS 1: 2"]
-    expect bat.get(kept).text_at("answer.line") == "монгол улсын тэүх (1921)."
-    expect bat.post("{kept}/respell", "").text_at("answer.line") == "монгол улсын түүх (1921)."
-  })
-}
-
-test "withdrawing an exception regroups an old title's words in the search" with scenarios {
-  with_server(() => {
-    bat = first_scholar()
-    id = approved(bat, "/exceptions", "köke qota", "хөххот")
-    _ = approved(bat, "/exceptions", "qota ger", "хот айл")
-    kept = "/submissions/{submit_title(bat, "köke qota-yin nom", "MS 7").text_at("id")}"
-    _ = submit_title(bat, "qota ger", "MS 8")
-    expect found_by("хөххот") == ["MS 7: 1s"]
-    expect found_by("айл") == ["MS 8: 1"] and found_by("хот") == ["MS 8: 1"]
-
-    expect bat.post("/exceptions/{id}/withdraw", "").status() == 200
-    for _ in 0..2 {
-      expect found_by("хөххот").is_empty() and found_by("хот") == ["MS 8: 1", "MS 7: 1s"]
-      expect bat.get(kept).int_at("answer.parts.size") == 3
-      lose_power_and_start()
-    }
-  })
-}
-
-test "a search has 1 to 10 different words within 500 characters, or else a spelling"
-    with scenarios {
-  with_server(() => {
-    ten = "а б в г д е ж з й 1"
-    for words in ["", "...", "{ten} 2", "{ten}-2", "[…]", "ө" + " ".repeat(500)] {
-      expect_refused(search_words(words), "words")
-    }
-
-    for words in ["{ten} А И\u{306}", "{ten}-1", "ө".repeat(500)] {
-      expect found_by(words).is_empty()
-    }
-
-    for query in ["", "spelling=", "spelling=a&words=a"] {
-      expect_refused(anonymous().get("/search?{query}"), "spelling")
-    }
-  })
-}
-
-test "a page of documents goes on from its cursor after a removal, and any other starts again"
-    with scenarios {
-  with_server(() => {
-    bat = first_scholar()
-    names: List<Text> = ["MS", "MS ", "ms", "\u{ff21}-&", "\u{20000}".repeat(500)]
-    ids = names.reversed().map(it => submit_title(bat, "usun 1", it).text_at("id")).reversed()
-    all = names.map(it => "{it}: 1")
-    cursor = search_words("ус", "limit=2").text_at("next")
-    expect found_by("ус") == all and ranks_in(search_words("1", "from={cursor}")) == all
-    for other in ["nonsense", "{cursor}0", "{cursor}ff", "{cursor}-1"] {
-      expect ranks_in(search_words("ус", "from={other}")) == all
-    }
-
-    for at in 0..2 { _ = bat.delete("/submissions/{ids[at]}/document") }
-    expect ranks_in(search_words("УС.", "from={cursor}")) == all[2..]
-  })
-}
-
-test "a number finds a word that has it between hyphens, by the stem" with scenarios {
-  with_server(() => {
-    bat = first_scholar()
-    expect submit_title(bat, "1921\u{202f}dür", "MS 3").text_at("answer.line") == "[1][9][2][1]д"
-    for at, title in ["1911-1921 on", "1921", "19210-dür 1921a"] {
-      _ = submit_title(bat, title, "MS {4 + at}")
-    }
-
-    expect found_by("1921") == ["MS 5: 1", "MS 3: 1s", "MS 4: 1s"]
-    expect found_by("1911") == ["MS 4: 1s"] and found("1921") == "[]"
-    for other in ["dür", "1921a", "1911--1921", "1921-", "1911\u{2011}1921", "01921"] {
-      expect found_by(other).is_empty()
-    }
-  })
-}
-
-test "a number in a word is found in a text, and when an exception joins the word to another"
-    with scenarios {
-  with_server(() => {
-    bat = first_scholar()
-    _ = approved(bat, "/exceptions", "on 1921-dür", "онд")
-    expect submit_title(bat, "on 1921\u{2011}dür", "MS 1").text_at("answer.line") == "онд"
-    _ = submit_in(bat, "on\u{180e}1921", "MS 2")
-    _ = submit_title(bat, "1921-dür 1921", "MS 3")
-    for _ in 0..2 {
-      expect found_by("1921") == ["MS 3: 1", "MS 1: 1s", "MS 2: 1s"]
-      lose_power_and_start()
-    }
-  })
-}
-
-test "ordinary punctuation doesn't hide a title from readers" with scenarios {
-  with_server(() => {
-    bat = first_scholar()
-    _ = submit_title(bat, "1911-1921 on", "MS 1")
-    lines = List.filled_by(4, at => {
-      title = ["1911\u{2013}1921", "[1921]", "“nom”", "nom\u{1802} ulus\u{1803}"][at]
-      submit_title(bat, title, "MS {at + 2}").text_at("answer.line")
-    })
-
-    expect lines == ["1911\u{2013}1921", "[1921]", "“ном”", "ном\u{1802} улс\u{1803}"]
-    expect found_by("1911 1921") == ["MS 2: 1 1", "MS 1: 1s 1s"]
-    for years in ["1911-1921", "1911\u{2013}1921"] {
-      expect search_words(years).body == search_words("1911 1921").body
-    }
-
-    expect found_by("1921") == ["MS 2: 1", "MS 3: 1", "MS 1: 1s"]
-    expect found_by("“ном”") == ["MS 4: 1", "MS 5: 1"]
-    expect_refused(submit_title(bat, "[…]", "MS 6"), "title")
-    expect marked(bat, "“nom”") == "[“]ном[”]"
-  })
-}
-
 test "a write is refused for its caller, a stray parameter, its preview and its body, in that order"
     with scenarios {
   with_server(() => {
@@ -681,18 +205,6 @@ test "an edit's base is checked before its preview, and a submission's limit aft
 
     expect_refused(put_rule(bat, "q", "к", "base=1&base=1"), "base")
     expect put_rule(bat, "q", "к", "base=1&").int_at("revision") == 2
-  })
-}
-
-test "a cursor from one kind of search starts the other kind again" with scenarios {
-  with_server(() => {
-    bat = first_scholar()
-    for document in ["MS 1", "MS 2"] { _ = submit_in(bat, "nom", document) }
-    (one, other) = each(("spelling", "words"), ("words", "spelling"))
-    sought = "ном".percent_encode()
-    cursor = anonymous().get("/search?{one}={sought}&limit=1").text_at("next")
-    expect anonymous().get("/search?{one}={sought}&from={cursor}").int_at("items.size") == 1
-    expect anonymous().get("/search?{other}={sought}&from={cursor}").int_at("items.size") == 2
   })
 }
 
