@@ -1,4 +1,4 @@
-import ./samples { grammar_of }
+import ./samples { spelled }
 
 const book = `
   {"rules":[
@@ -6,8 +6,6 @@ const book = `
     {"name":"o","from":"o","to":"о","alternatives":[{"to":"у","cost":1}]},
     {"name":"m","from":"m","to":"м"}]}
   `
-
-fn spelled(rules: Str, word: Str) -> Spellings { spelling.spell(grammar_of(rules), word, _ => []) }
 
 fn describe(branch: Branch?) -> Text {
   side = branch else return "nothing"
@@ -52,7 +50,7 @@ test "a reading that harmony merges with a better one parts at that harmony rule
 
 test "an exception that agrees with the rules parts from them at its own step" {
   by_rules = spelled(book, "tom")
-  excepted = spelling.spell(grammar_of(book), "tom", _ => [("exception", "том")])
+  excepted = spelled(book, "tom", [("tom", "том")])
   expect parting_between(by_rules, excepted) == "tom: 1.том by t, 1.том by exception"
   expect parting_between(excepted, by_rules) == "tom: 1.том by exception, 1.том by t"
 }

@@ -1,4 +1,4 @@
-import ./state { Stamp }
+import ./samples { long_ago }
 
 test "every submission is found in order, however the blocks fall" {
   count = each(0, 1, block_size - 1, block_size, block_size + 1, 3 * block_size + 2)
@@ -53,9 +53,8 @@ test "a submission's best match is by a whole word if it can be, and then by the
 
 test "a round of work ends with the title that uses it up" {
   var state = State {}, lexicon = Lexicon(0)
-  submitted = Stamp { by: "ann", at: Moment.epoch() }
   for id, text in ["a b-c", "a a", "b", "d e f g h", "i"] {
-    state.submissions.insert("{id}", Submission { text, submitted, is_title: true })
+    state.submissions.insert("{id}", Submission { text, submitted: long_ago, is_title: true })
     state.documents.put("{id}", "MS 1")
   }
 

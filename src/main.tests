@@ -1,4 +1,6 @@
-// These tests run the real server on a simulated network, disk and clock.
+// These tests try every route of the real server, on a simulated network, disk and clock. The
+// scenes about each feature are in scenes/, and the steps that they share are in
+// scenes/steps.tests.
 import server/access_test { Customer }
 import server/request_search
 import server/scenarios

@@ -1,15 +1,17 @@
 // Compares the answers with a slow model, which carries every reading along at once and shares none
 // of their code. The rulebooks are random, and use so few letters that their rules often meet. The
 // model gets its letters in lower case and composed, and the speller gets them typed in any way.
+import json
 import random
 import ./answer { Answer, Choice, Mark, ShownStep }
 import ./derivation { Kind }
 import ./entry { Entry }
 import ./grammar
 import ./rulebook { Agreement, Alternative, Harmony, Rule, Rulebook, Suffix }
+import ./samples { draw, long_ago, spelled }
 import ./speller { Speller }
 import ./spelling
-import ./state { Stamp, State }
+import ./state { State }
 import ./comparison
 
 type Origin = submitted | rule | exception
@@ -114,9 +116,9 @@ fn every_reading(book: Rulebook, word: Str, exceptions: Map<Text, Text>) -> List
       readings = readings.flat_map(it => suffixed(it, "-{piece}", rest, book))
     }
 
-    if exceptions.get(stem) is some(spelled) {
+    if exceptions.get(stem) is some(excepted) {
       site = Site { kind: :exception, rule: stem, from: stem, rest }
-      readings.push(extended(Reading { cells: [], excepted: stem.char_count() }, site, spelled))
+      readings.push(extended(Reading { cells: [], excepted: stem.char_count() }, site, excepted))
     }
   }
 
@@ -153,14 +155,8 @@ fn Reading.choice(self, word: Str) -> Choice {
 
 fn Reading.rank(self) -> (Int, Int, Int) { (-@excepted, @cost, @marks().size) }
 
-// One of the texts between the commas.
-fn draw(edit rng: random.Rng, texts: Str) -> Text {
-  choices = texts.split(',').list()
-  choices[rng.below(choices.size)]
-}
-
-const outputs = "а,б,э,а,б,a,b,,аб,ba,й,ö"
-const left_contexts = ",,,,#,a,б,<v>,#<v>,<v>b,й"
+const outputs = "а|б|э|а|б|a|b||аб|ba|й|ö"
+const left_contexts = "||||#|a|б|<v>|#<v>|<v>b|й"
 
 fn random_alternatives(edit rng: random.Rng) -> List<Alternative> {
   List.filled_by(rng.below(3), _ => Alternative { to: draw(edit rng, outputs), cost: rng.below(3) })
@@ -169,16 +165,16 @@ fn random_alternatives(edit rng: random.Rng) -> List<Alternative> {
 fn random_rulebook(edit rng: random.Rng) -> Rulebook {
   rules = List.filled_by(rng.below(4), at => Rule {
     name: "rule {at}",
-    from: draw(edit rng, "a,b,a,b,<v>,ab,b<v>,а,ö"),
+    from: draw(edit rng, "a|b|a|b|<v>|ab|b<v>|а|ö"),
     to: draw(edit rng, outputs),
     left: draw(edit rng, left_contexts),
-    right: draw(edit rng, ",,,,#,b,<v>,<v>#"),
+    right: draw(edit rng, "||||#|b|<v>|<v>#"),
     alternatives: random_alternatives(edit rng),
   })
 
   suffixes = List.filled_by(rng.below(4), at => Suffix {
     name: "suffix {at}",
-    forms: [draw(edit rng, "-a,-b"), draw(edit rng, "-a,-ab,-ö")],
+    forms: [draw(edit rng, "-a|-b"), draw(edit rng, "-a|-ab|-ö")],
     to: draw(edit rng, outputs),
     left: draw(edit rng, left_contexts),
     alternatives: random_alternatives(edit rng),
@@ -186,7 +182,7 @@ fn random_rulebook(edit rng: random.Rng) -> Rulebook {
 
   harmony = List.filled_by(rng.below(3), at => Harmony {
     name: "harmony {at}",
-    vowels: draw(edit rng, "аэ,a,э"),
+    vowels: draw(edit rng, "аэ|a|э"),
     agree: [
       Agreement { after: "а", to: draw(edit rng, outputs) },
       Agreement { after: "эb", to: "э" },
@@ -199,12 +195,12 @@ fn random_rulebook(edit rng: random.Rng) -> Rulebook {
 
 // The ways in which a letter may be typed.
 table typings(letter: Char) -> Str {
-  'a'  => "a,A"
-  'b'  => "b,B"
-  'ö'  => "ö,Ö,o\u{308},O\u{308}"
-  'а'  => "а,А"
-  'э'  => "э,Э"
-  'й'  => "й,Й,и\u{306},И\u{306}"
+  'a'  => "a|A"
+  'b'  => "b|B"
+  'ö'  => "ö|Ö|o\u{308}|O\u{308}"
+  'а'  => "а|А"
+  'э'  => "э|Э"
+  'й'  => "й|Й|и\u{306}|И\u{306}"
   else => ""
 }
 
@@ -213,7 +209,7 @@ fn typed_word(edit rng: random.Rng, word: Str) -> Text {
   typed(edit rng, word)
     .char_list()
     .map(it => if it == '-' {
-      draw(edit rng, "-,\u{202f},\u{180e},\u{2010},\u{2011}")
+      draw(edit rng, "-|\u{202f}|\u{180e}|\u{2010}|\u{2011}")
     } else {
       "{it}"
     })
@@ -262,16 +258,15 @@ fn typed_state(
 ) -> State {
   var state = State {}
   state.rulebooks.insert(1, typed_rulebook(edit rng, book))
-  stamp = Stamp { by: "bat", at: Moment.epoch() }
-  proposal = Entry { word, spelling: "ббб", note: "", proposed: stamp }
+  proposal = Entry { word, spelling: "ббб", note: "", proposed: long_ago }
   state.exceptions.insert("0", proposal)
-  state.exceptions.insert("1", Entry { ..proposal, approved: stamp, withdrawn: stamp })
-  for stem, spelled in exceptions {
+  state.exceptions.insert("1", Entry { ..proposal, approved: long_ago, withdrawn: long_ago })
+  for stem, excepted in exceptions {
     state.exceptions.insert(stem, Entry {
       ..proposal,
       word: typed_word(edit rng, stem),
-      spelling: typed(edit rng, spelled),
-      approved: stamp,
+      spelling: typed(edit rng, excepted),
+      approved: long_ago,
     })
   }
 
@@ -312,19 +307,15 @@ test "the spellings, marks and steps are those of a model that tries every readi
   var rng = random.new(seed)
   for _ in 0..20 {
     book = random_rulebook(edit rng)
-    stem = draw(edit rng, "a,b,ab,ba,aab,bab,aа,x,,ö,bö,b\u{308}")  // b's accent doesn't compose.
-    word = stem + draw(edit rng, ",a,b") + draw(edit rng, "b,a,-a,-b,-ab,-a-b,-x-a,--a,-ö")
+    stem = draw(edit rng, "a|b|ab|ba|aab|bab|aа|x||ö|bö|b\u{308}")  // b's accent doesn't compose.
+    word = stem + draw(edit rng, "|a|b") + draw(edit rng, "b|a|-a|-b|-ab|-a-b|-x-a|--a|-ö")
     var exceptions = Map<Text, Text>()
     for _ in 0..rng.below(3) {
-      exceptions[draw(edit rng, "{word},a,ab,ba,ab-a,ö")] = draw(edit rng, "а,эб,аэ,ай")
+      exceptions[draw(edit rng, "{word}|a|ab|ba|ab-a|ö")] = draw(edit rng, "а|эб|аэ|ай")
     }
 
     compare(edit rng, book, word, exceptions)
   }
-}
-
-fn spelled(book: Rulebook, word: Str) -> spelling.Spellings {
-  spelling.spell(grammar.compile(book), word, _ => [])
 }
 
 // The shared steps of each reading that's as this side of the parting says.
@@ -358,8 +349,8 @@ test "after any edit, two derivations agree up to where they're said to part, an
       edited.suffixes = other.suffixes
     }
 
-    word = draw(edit rng, "ab,bab,aab-a,ba-a-b")
-    (before, after) = (spelled(book, word), spelled(edited, word))
+    word = draw(edit rng, "ab|bab|aab-a|ba-a-b")
+    (before, after) = (spelled(json.encode(book), word), spelled(json.encode(edited), word))
     parted = comparison.compare(before, after, "аб")?.parted else continue
     (some(earlier), some(later)) = (parted.before, parted.after) else panic("a side is missing")
     expect earlier.step != later.step
@@ -407,12 +398,12 @@ test "after an edit of one rule or exception, derivations are said to part at th
   for _ in 0..20 {
     (book, other) = (random_rulebook(edit rng), random_rulebook(edit rng))
     (before, after) = edited_books(edit rng, book, other)
-    word = draw(edit rng, "ab,bab,aab-a,ba-a-b")
-    expect_blame_on_edit(spelled(before, word), spelled(after, word))
+    word = draw(edit rng, "ab|bab|aab-a|ba-a-b")
+    expect_blame_on_edit(spelled(json.encode(before), word), spelled(json.encode(after), word))
 
     // The exception's spelling is one that the rules give too, for the word or for its stem.
     stem = if rng.below(2) == 0 { word[..] } else { word.cut('-').0 }
-    readings = spelled(book, stem).candidates
+    readings = spelled(json.encode(book), stem).candidates
     agreed = readings[rng.below(readings.size)].spelling
     excepted = spelling.spell(grammar.compile(book), word, it => if it == stem {
       [("edited", copy agreed)]
@@ -420,7 +411,7 @@ test "after an edit of one rule or exception, derivations are said to part at th
       []
     })
 
-    expect_blame_on_edit(spelled(book, word), excepted)
+    expect_blame_on_edit(spelled(json.encode(book), word), excepted)
   }
 }
 
@@ -442,7 +433,7 @@ fn reported_position(before: spelling.Spellings, after: spelling.Spellings) -> I
 // Adds a rule named "edited" to both, with the same usual output, so that most readings stay.
 fn books_with_other_alternatives(edit rng: random.Rng, book: Rulebook) -> (Rulebook, Rulebook) {
   var before = copy book, after = copy book
-  rule = Rule { name: "edited", from: draw(edit rng, "a,b"), to: draw(edit rng, outputs) }
+  rule = Rule { name: "edited", from: draw(edit rng, "a|b"), to: draw(edit rng, outputs) }
   at = rng.below(book.rules.size + 1)
   before.rules.insert(at, Rule { ..rule, alternatives: random_alternatives(edit rng) })
   after.rules.insert(at, Rule { ..rule, alternatives: random_alternatives(edit rng) })
@@ -464,9 +455,9 @@ test "a reading that an edit surely added or removed parts at that edit, whateve
       books_with_other_alternatives(edit rng, book)
     }
 
-    word = draw(edit rng, "a,b,b-a,ab,ba-a-b,xab,xaaaaaa,xbbbbbb-a,xabababab")
+    word = draw(edit rng, "a|b|b-a|ab|ba-a-b|xab|xaaaaaa|xbbbbbb-a|xabababab")
     exceptions = List.filled_by(rng.below(3), at => {
-      (draw(edit rng, "{word},{word.cut('-').0},ba-a"), "exception {at}", draw(edit rng, "а,аб,эб"))
+      (draw(edit rng, "{word}|{word.cut('-').0}|ba-a"), "exception {at}", draw(edit rng, "а|аб|эб"))
     })
 
     lists = [one, edited].map(rules => spelling.spell(grammar.compile(rules), word, stem => {

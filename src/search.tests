@@ -5,8 +5,9 @@ import ./answer { Answer }
 import ./catalog_model { Catalog, Filed, gap_characters, separators }
 import ./entry { Entry }
 import ./rulebook { Rulebook }
+import ./samples { draw, long_ago }
 import ./speller { Speller }
-import ./state { Stamp, Submission }
+import ./state { Submission }
 
 // Words often share a spelling by these, and some spellings have a space, a hyphen or a mark.
 const book = `
@@ -16,14 +17,6 @@ const book = `
     "suffixes":[{"name":"a","forms":["-a"],"to":" а"},{"name":"b","forms":["-b"],"to":"-б"},
     {"name":"o","forms":["-ö"],"to":""}]}
   `
-
-const long_ago = Stamp { by: "bat", at: Moment.epoch() }
-
-// One of the texts between the bars.
-fn draw(edit rng: random.Rng, texts: Str) -> Text {
-  choices = texts.split('|').list()
-  choices[rng.below(choices.size)]
-}
 
 fn with_any_separators(edit rng: random.Rng, text: Str) -> Text {
   text.char_list()

@@ -1,14 +1,8 @@
-import ./samples { grammar_of }
+import ./samples { spelled }
 
 // Each spelling with its cost, and then … if the list was cut short.
 fn Spellings.summary(self) -> Text {
   @candidates.map(it => "{it.spelling}:{it.cost}").join(" ") + if @is_cut_short { " …" } else { "" }
-}
-
-fn spelled(book: Str, word: Str, exceptions: [(Str, Str)] = []) -> Spellings {
-  spell(grammar_of(book), word, stem => {
-    exceptions.filter(it => it.0 == stem).map(it => ("id", "{it.1}"))
-  })
 }
 
 fn listed(book: Str, word: Str, exceptions: [(Str, Str)] = []) -> Text {

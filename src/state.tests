@@ -1,8 +1,7 @@
 // These tests break each rule in `State.rules` on purpose. The routes never do, so nothing else
 // would notice if a rule were weakened or removed.
 import ./comparison
-
-const long_ago = Stamp { by: "ann", at: Moment.epoch() }
+import ./samples { long_ago }
 
 fn proposal() -> entry.Entry {
   entry.Entry { word: "nom", spelling: "ном", note: "", proposed: long_ago }

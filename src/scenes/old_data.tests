@@ -11,8 +11,7 @@ import ../entry
 import ../main
 import ../replay
 import ../rulebook
-import ../samples { sample_rulebook }
-import ../spelling
+import ../samples { long_ago, sample_rulebook, spelled }
 import ../state
 import ./steps { first_change, found, found_by, marked_fields, parts_in, propose, sign_up, spell }
 
@@ -69,35 +68,34 @@ OldState is saved_state.Stored {
 
 fn old_part(text: Str) -> answer.ShownPart {
   if text == " " { return answer.ShownPart { kind: :gap, text } }
-  alone = answer.Answer(1, spelling.spell(samples.grammar_of(sample_rulebook()), text, _ => []))
+  alone = answer.Answer(1, spelled(sample_rulebook(), text))
   answer.ShownPart { kind: :word, text, candidates: alone.candidates, cut_short: alone.cut_short }
 }
 
 // That release took each separator for a letter, so it approved all three of these exceptions.
 fn OldState.fill(edit self) {
-  made = state.Stamp { by: "bat", at: Moment.epoch() }
   tally = replay.Tally { replayed: 0, passing: 0, changed: 0, broken: 0, fixed: 0 }
-  @revisions.insert(1, state.Revision { subject: :rulebook, made, tally })
+  @revisions.insert(1, state.Revision { subject: :rulebook, made: long_ago, tally })
   @rulebooks.insert(1, json.decode<rulebook.Rulebook>(sample_rulebook()))
   @changes.insert((1, "0"), old_change)
 
-  for at, (word, spelled) in [
+  for at, (word, spelling) in [
     ("sin\u{180e}e", "шинээ"),
     ("sin-e", "шинэ"),
     ("Sin\u{2011}e", "шине"),
   ] {
     @exceptions.insert("{at}", entry.Entry {
       word,
-      spelling: spelled,
+      spelling,
       note: "",
-      proposed: made,
-      approved: made,
+      proposed: long_ago,
+      approved: long_ago,
     })
   }
 
   for at, text in ["ulus\u{202f}un", "sin\u{180e}e"] {
-    spellings = spelling.spell(samples.grammar_of(sample_rulebook()), text, _ => [])
-    @submissions.insert("0{at}", state.Submission { text, submitted: made })
+    spellings = spelled(sample_rulebook(), text)
+    @submissions.insert("0{at}", state.Submission { text, submitted: long_ago })
     @answers.insert("0{at}", answer.Answer(1, spellings))
     @documents.insert("0{at}", "MS {at + 1}")
   }
@@ -105,7 +103,7 @@ fn OldState.fill(edit self) {
   // It took this punctuation for letters too. The last title now has 240 numbers.
   for at, text in ["“nom”", "…", "{"1…".repeat(30)} ".repeat(8)] {
     parts = text.char_list().chunks_by(it => it == ' ').map(run => old_part(Text.from_chars(run)))
-    @submissions.insert("0{at + 2}", state.Submission { text, submitted: made, is_title: true })
+    @submissions.insert("0{at + 2}", state.Submission { text, submitted: long_ago, is_title: true })
     @title_answers.insert("0{at + 2}", answer.TitleAnswer(1, parts))
     @documents.insert("0{at + 2}", "MS {at + 3}")
   }
