@@ -15,7 +15,7 @@ pub const admin_level = 3
 
 // The admin in charge, whom the operator names at startup. Only a higher role can change a
 // member's, so this is above every role that can be given.
-pub const operator_level = 4
+pub const in_charge_level = 4
 
 pub table level_of(role: Role) -> Int {
   :visitor   => 0

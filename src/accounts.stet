@@ -7,7 +7,7 @@ import server/members
 import server/rules
 import server/saved_state { Tx }
 import server/verbs { Verbs }
-import ./access { Admin, operator_level, Role }
+import ./access { Admin, in_charge_level, Role }
 import ./preview { NoPreview }
 import ./state { database }
 import ./strict { NoOptions, Only }
@@ -66,7 +66,7 @@ pub fn put_named_admin_in_charge() {
     "ADMIN_NAME",
     "ADMIN_PASSWORD",
     database,
-    role: operator_level,
+    role: in_charge_level,
     (draft, added) => replace_others(edit draft.tx, added.id),
   )
 
@@ -74,7 +74,7 @@ pub fn put_named_admin_in_charge() {
   name = settings.text("ADMIN_NAME") else return
   known = database.members()
   named = known.by_name(name) else return
-  if named.role == operator_level and ids_in_charge(known.value).size > 1 {
+  if named.role == in_charge_level and ids_in_charge(known.value).size > 1 {
     database.change(rules.no_caller(), (_, tx) => {
       tx.allow_when_full()
       replace_others(edit tx, named.id)
@@ -83,7 +83,7 @@ pub fn put_named_admin_in_charge() {
 }
 
 fn ids_in_charge(known: members.Members) -> List<Text> {
-  known.list().items.filter(it => it.role == operator_level).map(it => it.id)
+  known.list().items.filter(it => it.role == in_charge_level).map(it => it.id)
 }
 
 // Everyone else who's in charge becomes an ordinary admin.

@@ -5,6 +5,7 @@ import json { Json }
 import server/store
 import ./letters { hyphenated, normalized_word, Spelling, Word }
 import ./rulebook { Note }
+import ./spelling { ApprovedException }
 import ./state { Stamp }
 
 pub type Status = proposed | approved | withdrawn
@@ -52,24 +53,25 @@ pub fn approved_ids(entries: Entries) -> List<Text> {
   entries.all_with_key(it => it.status, Status.approved.name).keys()
 }
 
-// The id and the spelling of each approved entry for a word that has been normalized. A word has
-// several exceptions only if they were approved while its separators made them different words. One
-// that was typed with `-` comes first, so that the word typed that way keeps its first spelling.
-pub fn approved_for(entries: Entries, word: Str) -> List<(Text, Text)> {
+// The approved exceptions for a word that has been normalized. It has several only if they were
+// approved while its separators made them different words. One that was typed with `-` comes first,
+// so that the word typed that way keeps its first spelling.
+pub fn approved_for(entries: Entries, word: Str) -> List<ApprovedException> {
   claim every it in result {
-    entries.row(it.0) is some(row) and row.is_approved_for(word) and row.spelling == it.1
+    entries.row(it.id) is some(row) and row.is_approved_for(word) and row.spelling == it.spelling
   }
 
   claim every id: Text {
     if entries.row(id) is some(row) and row.is_approved_for(word) {
-      any it in result { it.0 == id }
+      any it in result { it.id == id }
     }
   }
 
-  var found = List<(Text, Text)>()
+  var found = List<ApprovedException>()
   for id in entries.all_with_key(it => it.approved_word, word).keys() {
     row = entries.get(id) else panic("an index only has stored rows")
-    found.insert(if hyphenated(row.word) == row.word { 0 } else { found.size }, (id, row.spelling))
+    at = if hyphenated(row.word) == row.word { 0 } else { found.size }
+    found.insert(at, ApprovedException { id, spelling: row.spelling })
   }
 
   found

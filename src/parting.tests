@@ -8,7 +8,7 @@ import ./grammar
 import ./random_rulebooks { outputs, random_alternatives, random_rulebook }
 import ./rulebook { Alternative, Harmony, Rule, Rulebook, Suffix }
 import ./samples { draw, spelled }
-import ./spelling { Candidate, Spellings }
+import ./spelling { ApprovedException, Candidate, Spellings }
 
 // The shared steps of each reading that's as this side of the parting says.
 fn routes_to(parted: Parting, side: Branch, spellings: Spellings) -> List<List<ShownStep>> {
@@ -94,7 +94,7 @@ test "after an edit of one rule or exception, derivations are said to part at th
     readings = spelled(json.encode(book), stem).candidates
     agreed = readings[rng.below(readings.size)].spelling
     excepted = spelling.spell(grammar.compile(book), word, it => if it == stem {
-      [("edited", copy agreed)]
+      [ApprovedException { id: "edited", spelling: agreed }]
     } else {
       []
     })
@@ -145,11 +145,12 @@ test "a reading that an edit surely added or removed parts at that edit, whateve
 
     word = draw(edit rng, "a|b|b-a|ab|ba-a-b|xab|xaaaaaa|xbbbbbb-a|xabababab")
     exceptions = List.filled_by(rng.below(3), at => {
-      (draw(edit rng, "{word}|{word.cut('-').0}|ba-a"), "exception {at}", draw(edit rng, "а|аб|эб"))
+      stem = draw(edit rng, "{word}|{word.cut('-').0}|ba-a")
+      (stem, ApprovedException { id: "exception {at}", spelling: draw(edit rng, "а|аб|эб") })
     })
 
     lists = [one, edited].map(rules => spelling.spell(grammar.compile(rules), word, stem => {
-      exceptions.filter(it => it.0 == stem).map(it => (it.1, it.2))
+      exceptions.filter(it => it.0 == stem).map(it => it.1)
     }))
 
     for from in 0..2 {

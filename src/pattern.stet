@@ -1,5 +1,5 @@
 // The notation in which a rule says what it applies to. A letter stands for itself, <name> for any
-// letter of that class, and # for the edge of the word.
+// letter of that class, and # for the edge of the stem.
 import ./allowed
 import ./letters { letters_of }
 

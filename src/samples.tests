@@ -3,7 +3,7 @@ import json
 import random
 import ./grammar { Grammar }
 import ./rulebook { Rulebook }
-import ./spelling { Spellings }
+import ./spelling { ApprovedException, Spellings }
 import ./state { Stamp }
 
 pub const long_ago = Stamp { by: "ann", at: Moment.epoch() }
@@ -19,7 +19,9 @@ pub fn grammar_of(book: Str) -> Grammar { grammar.compile(json.decode_strict<Rul
 // Each exception is a word and its spelling, and has the id "exception".
 pub fn spelled(book: Str, word: Str, exceptions: [(Str, Str)] = []) -> Spellings {
   spelling.spell(grammar_of(book), word, stem => {
-    exceptions.filter(it => it.0 == stem).map(it => ("exception", "{it.1}"))
+    exceptions
+      .filter(it => it.0 == stem)
+      .map(it => ApprovedException { id: "exception", spelling: it.1 })
   })
 }
 

@@ -5,7 +5,7 @@ import error
 import json { Json }
 import server/http { Anyone, Request, Response }
 import server/verbs { Verbs }
-import ./finding { Finding, Lead, Standing }
+import ./finding { Finding, MatchedSubmission, Standing }
 import ./letters { letters_of, normalized }
 import ./lexicon { Lexicon }
 import ./paging { Page, Wanted }
@@ -30,7 +30,7 @@ fn words_in(text: Str) -> List<Text> {
 // A word that's only numbers, joined by single hyphens, counts as those numbers.
 fn counted_as(word: Str) -> List<Text> {
   numbers = word.split('-').list()
-  if numbers.all(it => not it.is_empty() and it.bytes.all(byte => byte.is_digit())) {
+  if numbers.all(it => title.is_number(it.char_list())) {
     numbers.map(it => copy it)
   } else {
     [word]
@@ -77,31 +77,36 @@ data ShownMatch { word: Text, text: Text, rank: Int, stem: Bool }
 // A cursor is a tag and the last document's standing, so it still works if that document has gone.
 fn documents(state: State, words: [Text], wanted: Wanted) -> Page<FoundDocument> {
   tag = "{crc.crc32(0, words.join(" ")).hex(8)}w-"
-  leads = leads_for(state, words)
-  var rest = finding.findings(leads, words.size)
+  submissions = matched_submissions(state, words)
+  var rest = finding.findings(submissions, words.size)
   if standing_in(wanted.from, tag) is some(after) { rest.retain(it => it.standing > after) }
 
   page = rest.first_items(wanted.limit)
   Page {
-    items: page.map(it => shown(state, words, leads, it)),
+    items: page.map(it => shown(state, words, submissions, it)),
     next: if page.size < rest.size { cursor_at(page[page.size - 1].standing, tag) } else { none },
   }
 }
 
-fn leads_for(state: State, words: [Text]) -> List<Lead> {
-  var found = List<Lead>()
+fn matched_submissions(state: State, words: [Text]) -> List<MatchedSubmission> {
+  var found = List<MatchedSubmission>()
   for (id, matches) in take Lexicon.in_force(state).find_words(words) {
     document = state.documents.get(id) else continue  // It has been removed.
-    found.push(Lead { id, document, matches })
+    found.push(MatchedSubmission { id, document, matches })
   }
 
   found
 }
 
-fn shown(state: State, words: [Text], leads: [Lead], found: Finding) -> FoundDocument {
+fn shown(
+  state: State,
+  words: [Text],
+  submissions: [MatchedSubmission],
+  found: Finding,
+) -> FoundDocument {
   matches = List.filled_by(words.size, at => {
-    finding.Evidence { lead, how } = found.evidence[at]
-    text = state.linked_submission(leads[lead].id).text
+    finding.Evidence { source, how } = found.evidence[at]
+    text = state.linked_submission(submissions[source].id).text
     ShownMatch { word: words[at], text, rank: how.rank, stem: how.stem }
   })
 

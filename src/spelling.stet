@@ -10,6 +10,9 @@ import ./reader { Exception, Fork }
 // The number of readings doubles with each fork, so only this many are worked out.
 pub const max_readings = 64
 
+// The spelling that a scholar approved for some word, and the id of that entry.
+pub data ApprovedException { id: Text, spelling: Text }
+
 // `excepted` counts the letters of the word that an exception spelled.
 pub type Candidate {
   pub readonly spelling: Text,
@@ -71,20 +74,20 @@ pub spec fn Candidate.is_reading(
 pub spec fn may_start(
   word: [Char],
   exception: Exception?,
-  exceptions_for: fn(Str) -> List<(Text, Text)>,
+  exceptions_for: fn(Str) -> List<ApprovedException>,
 ) -> Bool {
   it = exception else return true
   0 < it.covers <= word.size
     and (it.covers == word.size or word[it.covers] == '-')
     and any found in exceptions_for(text_of(word[..it.covers])) {
-      it.id == found.0 and it.letters == letters_of(found.1)
+      it.id == found.id and it.letters == letters_of(found.spelling)
     }
 }
 
 pub spec fn is_longest(
   word: [Char],
   exception: Exception?,
-  exceptions_for: fn(Str) -> List<(Text, Text)>,
+  exceptions_for: fn(Str) -> List<ApprovedException>,
 ) -> Bool {
   may_start(word, exception, exceptions_for) and every other: Exception? {
     if may_start(word, other, exceptions_for) {
@@ -102,9 +105,10 @@ pub spec fn Spellings.begins_with_exception(self, letters: [Char]) -> Bool {
 }
 
 // It begins with one of these exceptions, if there are any and they fit in a reading.
-pub spec fn Spellings.begins_with_one_of(self, exceptions: [(Text, Text)]) -> Bool {
+pub spec fn Spellings.begins_with_one_of(self, exceptions: [ApprovedException]) -> Bool {
   exceptions.is_empty() or any it in exceptions {
-    letters_of(it.1).size > reader.max_letters or @begins_with_exception(letters_of(it.1))
+    letters_of(it.spelling).size > reader.max_letters
+      or @begins_with_exception(letters_of(it.spelling))
   }
 }
 
@@ -115,12 +119,11 @@ pub spec fn has_exceptions_first(candidates: [Candidate]) -> Bool {
   }
 }
 
-// `exceptions_for` gives the id and the spelling of each of a normalized word's approved
-// exceptions.
+// `exceptions_for` is asked about a normalized word or stem.
 pub fn spell(
   grammar: Grammar,
   text: Str,
-  exceptions_for: fn(Str) -> List<(Text, Text)>,
+  exceptions_for: fn(Str) -> List<ApprovedException>,
 ) -> Spellings {
   spec letters = letters_of(text)
 
@@ -293,7 +296,7 @@ fn search(grammar: Grammar, word: [Char], starts: [Lead]) -> Spellings {
 
 // An exception may cover the stem and any number of its suffixes. The longest comes first, and the
 // general rules come last.
-fn first_leads(word: [Char], exceptions_for: fn(Str) -> List<(Text, Text)>) -> List<Lead> {
+fn first_leads(word: [Char], exceptions_for: fn(Str) -> List<ApprovedException>) -> List<Lead> {
   claim result.size > 0 and every it in result {
     it.picks.is_empty() and it.excepted() <= result[0].excepted()
   }
@@ -311,8 +314,8 @@ fn first_leads(word: [Char], exceptions_for: fn(Str) -> List<(Text, Text)>) -> L
     invariant if 0 < covers <= word.size { text_of(word[..covers]) returns _ }
 
     covers = next_joint(word, covers + 1)
-    leads = exceptions_for(text_of(word[..covers])).map(((id, spelling)) => Lead {
-      exception: Exception { id, covers, letters: letters_of(spelling) },
+    leads = exceptions_for(text_of(word[..covers])).map(it => Lead {
+      exception: Exception { id: it.id, covers, letters: letters_of(it.spelling) },
     }) + leads
   }
 

@@ -25,6 +25,10 @@ fn is_gap(char: Char) -> Bool {
     or char is '\u{1802}' | '\u{1803}'  // the script's comma and full stop
 }
 
+pub fn is_number(chars: [Char]) -> Bool {
+  not chars.is_empty() and chars.all(it => it is '0'..='9')
+}
+
 // The words and numbers, with none of them joined.
 pub fn between_gaps(text: Str) -> List<Text> {
   chars = text.char_list()
@@ -87,7 +91,7 @@ fn run_end(chars: [Char], start: Int) -> Int {
 }
 
 fn kind_of(run: [Char]) -> PartKind {
-  if is_gap(run[0]) { :gap } else if run.all(it => it is '0'..='9') { :number } else { :word }
+  if is_gap(run[0]) { :gap } else if is_number(run) { :number } else { :word }
 }
 
 // The end of the most words that an exception joins to the one at `start..end`.
@@ -154,6 +158,6 @@ pub fn numbers_in(words: Str) -> List<Text> {
   hyphenated(words)
     .char_list()
     .split_where(it => it is '-' | ' ')
-    .filter(piece => not piece.is_empty() and kind_of(piece) is :number)
+    .filter(piece => is_number(piece))
     .map(piece => text_of(piece))
 }

@@ -113,17 +113,17 @@ proof fn turn_loses_nothing(
 proof fn whole_word_exception(
   word: [Char],
   longest: Exception?,
-  exceptions_for: fn(Str) -> List<(Text, Text)>,
+  exceptions_for: fn(Str) -> List<ApprovedException>,
 ) {
   require word.size <= 1 << 48, is_longest(word, longest, exceptions_for)
   claim if word.size > 0 and not exceptions_for(text_of(word)).is_empty() {
     longest is some(it) and it.covers == word.size
   }
 
-  if word.size > 0 and exceptions_for(text_of(word)).first() is some((id, spelling)) {
+  if word.size > 0 and exceptions_for(text_of(word)).first() is some(it) {
     prove may_start(
       word,
-      Exception { id, covers: word.size, letters: letters_of(spelling) },
+      Exception { id: it.id, covers: word.size, letters: letters_of(it.spelling) },
       exceptions_for,
     )
   }

@@ -27,8 +27,13 @@ type RoleActions = List<RoleAction> where it.size <= 8
 fn main_after_two_admins() -> u8 {
   {
     with saved_state.Store = database.open() {
-      members.add_admin_from_env("FIRST", "FIRST_PASSWORD", database, role: access.operator_level)
-      members.add_admin_from_env("SECOND", "SECOND_PASSWORD", database, role: access.operator_level)
+      members.add_admin_from_env("FIRST", "FIRST_PASSWORD", database, role: access.in_charge_level)
+      members.add_admin_from_env(
+        "SECOND",
+        "SECOND_PASSWORD",
+        database,
+        role: access.in_charge_level,
+      )
     }
   } catch e {
     panic("the old admins weren't saved: {e}")
