@@ -4,6 +4,7 @@
 // which is too many for one change to the store. So it's a single value, which an edit builds
 // beforehand and then puts in the old one's place.
 import settings
+import ./blocks { Blocks }
 import ./letters { hyphenated, normalized_word }
 import ./numbering { Numbering }
 import ./speller { Speller }
@@ -68,14 +69,14 @@ pub fn Terms.to_spell(self) -> List<Text> {
   all
 }
 
-// Copies of a lexicon share their full blocks, so a submission only copies the open ones.
+// Each submission copies the lexicon's open blocks, which have under this many words or listings.
 const block_size = 64
 
 // A word's position among those that the lexicon has spelled.
 type WordId = Int
 
-// The spellings of some words. A search makes one lookup in each block.
-type Block = Map<Text, List<Place>>
+// The spellings of one block of words. A search looks in each block.
+type Places = Map<Text, List<Place>>
 
 // `is_piece` means that it's just one of the pieces between a candidate's spaces.
 type Place { word: WordId, rank: Int, is_piece: Bool }
@@ -96,10 +97,8 @@ pub type Lexicon {
   pub readonly revision: Int,
   last_id: Text = "",
   word_ids: Numbering = Numbering(),
-  full: List<Frozen<Block>> = [],
-  open: Block = Map(),
-  listings: List<Frozen<List<Listing>>> = [],
-  open_listings: List<Listing> = [],
+  places: Blocks<Places> = Blocks(Places()),
+  listings: Blocks<List<Listing>> = Blocks(List<Listing>()),
 }
 
 pub fn Lexicon.new(revision: Int) -> Lexicon { Lexicon { revision } }
@@ -132,11 +131,9 @@ pub fn Lexicon.add(edit self, id: Str, terms: Terms, ranks_for: fn(Str) -> Ranks
   for word in terms.words { listing.words.push(@learn(word, ranks_for)) }
   for stem in terms.stems { listing.stems.push(@learn(stem, ranks_for)) }
 
-  @open_listings.push(listing)
+  @listings.open.push(listing)
   @last_id = id
-  if @open_listings.size == block_size {
-    @listings.push(Frozen.of(replace(edit @open_listings, [])))
-  }
+  if @listings.open.size == block_size { @listings.begin([]) }
 }
 
 // Returns the word's id, and adds its spellings if it's new.
@@ -145,14 +142,14 @@ fn Lexicon.learn(edit self, text: Str, ranks_for: fn(Str) -> Ranks) -> WordId {
   if @word_ids.get(key) is some(known) { return known }
   word = @word_ids.add(key)
   for (spelling, rank) in ranks_for(text) {
-    @open.get_or_insert(spelling, []).push(Place { word, rank, is_piece: false })
+    @places.open.get_or_insert(spelling, []).push(Place { word, rank, is_piece: false })
     if not spelling.has(' ') { continue }
     for piece in spelling.split(' ') {
-      @open.get_or_insert(piece, []).push(Place { word, rank, is_piece: true })
+      @places.open.get_or_insert(piece, []).push(Place { word, rank, is_piece: true })
     }
   }
 
-  if @word_count() % block_size == 0 { @full.push(Frozen.of(replace(edit @open, Map()))) }
+  if @word_count() % block_size == 0 { @places.begin(Places()) }
   word
 }
 
@@ -180,36 +177,44 @@ pub fn Lexicon.add_missing(edit self, state: State, rules: Speller, work: Int) {
   }
 }
 
-// The best rank that the spelling has for each word, by the word's id.
-fn Lexicon.ranks_by_word(self, spelling: Str, with_pieces: Bool) -> List<Int?> {
-  var ranks = List<Int?>.filled(@word_count(), none)
-  for block in @full { note_ranks(edit ranks, block.value, spelling, with_pieces) }
-  note_ranks(edit ranks, @open, spelling, with_pieces)
-  ranks
+// The words that have one sought spelling, by their ids, each with the best rank that it has it at.
+type Lookup { by_word: List<Int?> }
+
+fn Lexicon.look_up(self, spelling: Str, with_pieces: Bool) -> Lookup {
+  var by_word = List<Int?>.filled(@word_count(), none)
+  @places.for_each(block => {
+    // A word's places are in the order of their ranks, so its first is its best.
+    for place in block.get(spelling) else return {
+      if by_word[place.word] is none and (with_pieces or not place.is_piece) {
+        by_word[place.word] = place.rank
+      }
+    }
+  })
+
+  Lookup { by_word }
 }
 
-// A word's places are in the order of their ranks, so its first is its best.
-fn note_ranks(edit ranks: List<Int?>, block: Block, spelling: Str, with_pieces: Bool) {
-  for place in block.get(spelling) else return {
-    if ranks[place.word] is none and (with_pieces or not place.is_piece) {
-      ranks[place.word] = place.rank
-    }
+fn Lookup.best_rank(self, words: [WordId]) -> Int? {
+  var best: Int? = none
+  for word in words {
+    if @by_word[word] is some(rank) { best = min(rank, best else rank) }
   }
+
+  best
 }
 
 // Goes through the listings from the oldest, and returns what `pick` makes of each.
 fn Lexicon.pick<T: Owned>(self, pick: fn(Listing) -> T?) -> List<T> {
   var picked = List<T>()
-  for block in @listings { picked.append(block.value.filter_map(pick)) }
-  picked.append(@open_listings.filter_map(pick))
+  @listings.for_each(block => picked.append(block.filter_map(pick)))
   picked
 }
 
 // The id of each submission whose `text` has this spelling, in order, with its rank.
 pub fn Lexicon.find(self, spelling: Str) -> List<(Text, Int)> {
-  ranks = @ranks_by_word(spelling, with_pieces: false)
+  lookup = @look_up(spelling, with_pieces: false)
   @pick(listing => {
-    rank = try ranks[try listing.text]
+    rank = try lookup.by_word[try listing.text]
     some((listing.id, rank))
   })
 }
@@ -220,25 +225,16 @@ pub data Match { stem: Bool, rank: Int }
 
 // Each submission that matches any of these words, in order, with its best match for each of them.
 pub fn Lexicon.find_words(self, sought: [Text]) -> List<(Text, List<Match?>)> {
-  ranks = sought.map(word => @ranks_by_word(word, with_pieces: true))
+  lookups = sought.map(word => @look_up(word, with_pieces: true))
   @pick(listing => {
-    matches = List.filled_by(sought.size, at => listing.best_match(sought[at], ranks[at]))
+    matches = List.filled_by(sought.size, at => listing.best_match(sought[at], lookups[at]))
     if matches.any(it => it is not none) { some((listing.id, matches)) } else { none }
   })
 }
 
-fn Listing.best_match(self, sought: Str, ranks: [Int?]) -> Match? {
+fn Listing.best_match(self, sought: Str, lookup: Lookup) -> Match? {
   if @numbers.any(it => it == sought) { return Match { stem: false, rank: 1 } }
-  if best_rank(@words, ranks) is some(rank) { return Match { stem: false, rank } }
+  if lookup.best_rank(@words) is some(rank) { return Match { stem: false, rank } }
   if @inner_numbers.any(it => it == sought) { return Match { stem: true, rank: 1 } }
-  Match { stem: true, rank: try best_rank(@stems, ranks) }
-}
-
-fn best_rank(words: [WordId], ranks: [Int?]) -> Int? {
-  var best: Int? = none
-  for word in words {
-    if ranks[word] is some(rank) { best = min(rank, best else rank) }
-  }
-
-  best
+  Match { stem: true, rank: try lookup.best_rank(@stems) }
 }

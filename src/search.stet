@@ -48,13 +48,22 @@ fn search(_: Anyone, request: Request, sought: Sought, wanted: Wanted) -> Respon
   })
 }
 
+// Both searches may be for the same word, so the mark keeps one from taking the other's cursor.
+table Search  | mark: Str {
+  by_spelling | ""
+  by_words    | "w"
+}
+
+// Each of a search's cursors begins with this. As in the store's own lists, one that came from
+// anywhere else gets the first page.
+fn Search.cursor_tag(self, sought: Str) -> Text { "{crc.crc32(0, sought).hex(8)}{@mark}-" }
+
 // `rank` is the spelling's place among the word's candidates, counting from 1.
 data Hit is Json { document: Text, text: Text, rank: Int }
 
-// A cursor is a tag and the last hit's id. As in the store's own lists, one that came from anywhere
-// else gets the first page.
+// A cursor is a tag and the last hit's id.
 fn hits(state: State, spelling: Str, wanted: Wanted) -> Page<Hit> {
-  tag = "{crc.crc32(0, spelling).hex(8)}-"
+  tag = Search.by_spelling.cursor_tag(spelling)
   after = wanted.from.strip_prefix(tag) else ""
   lexicon = Lexicon.in_force(state)
   var items = List<Hit>(), last = after
@@ -76,7 +85,7 @@ data ShownMatch { word: Text, text: Text, rank: Int, stem: Bool }
 
 // A cursor is a tag and the last document's standing, so it still works if that document has gone.
 fn documents(state: State, words: [Text], wanted: Wanted) -> Page<FoundDocument> {
-  tag = "{crc.crc32(0, words.join(" ")).hex(8)}w-"
+  tag = Search.by_words.cursor_tag(words.join(" "))
   submissions = matched_submissions(state, words)
   var rest = finding.findings(submissions, words.size)
   if standing_in(wanted.from, tag) is some(after) { rest.retain(it => it.standing > after) }
