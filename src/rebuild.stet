@@ -70,28 +70,51 @@ fn Draft.after_round(self, request: Request, work: Int = round_size) -> Draft {
   })
 }
 
-// Leaves about one round's work. Submissions may undo half of the work, and past that they wait.
+// Leaves about one round's work. Submissions may undo half of what's done, and past that they wait.
+// So the work that's `allowed` to be left falls with every round, however fast they come.
 pub fn Draft.nearly_finish(edit self, request: Request) {
-  var on_schedule = @work_left(), left_when_closed: Int? = none
-  while @work_left() > round_size and left_when_closed != some(0) {
-    var work = round_size
-    if @work_left() > on_schedule {
-      left_when_closed = with_intake_closed(() => {
-        // It has to outdo the submissions that waited for the round before, however many they are.
-        if left_when_closed is some(left) { work = max(work, 2 * (@work_left() - left)) }
-        self = @after_round(request, work)
-        @work_left()
-      })
-    } else {
-      self = @after_round(request)
-      left_when_closed = none
-    }
+  var allowed = @work_left()
+  while allowed > round_size and @work_left() > round_size {
+    decreases allowed
 
-    on_schedule -= work / 2
+    self = @after_round(request)
+    allowed = @regain_schedule(request, allowed - round_size / 2)
   }
 }
 
-// When `save` is called, the lexicon has every submission.
+// Does rounds with the intake closed for as long as too much is left, and returns what's allowed
+// after those. The submissions that waited for one round get in before the next, so this ends only
+// because each round outdoes them.
+fn Draft.regain_schedule(edit self, request: Request, allowed: Int) -> Int {
+  claim if succeeds { result <= allowed }
+
+  var still_allowed = allowed, left_before: Int? = none
+  while @work_left() > max(still_allowed, round_size) {
+    invariant still_allowed <= allowed
+
+    (work, left) = with_intake_closed(() => {
+      size = size_to_outdo(arrived: left_before.map(it => @work_left() - it) else 0)
+      self = @after_round(request, size)
+      (size, @work_left())
+    })
+
+    // It had caught up, so only the submissions that waited for this round are left.
+    if left == 0 { return min(still_allowed, 0) }
+    still_allowed -= work / 2
+    left_before = left
+  }
+
+  still_allowed
+}
+
+fn size_to_outdo(arrived: Int) -> Size {
+  claim result - arrived >= round_size / 2 and result >= round_size
+
+  max(round_size, 2 * arrived)
+}
+
+// When `save` is called, the lexicon has every submission that's known to have been saved. One that
+// was cut off during its write has given up its lane, and may yet be saved ahead of the edit.
 pub fn Draft.finish<R: Owned>(
   edit self,
   request: Request,

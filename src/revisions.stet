@@ -159,6 +159,8 @@ fn commit(edit state: State, change: Edit, report: Report, take lexicon: Lexicon
     state.changes.insert((number, example), difference)
   }
 
+  // This usually adds nothing. But `Draft.finish` can't wait for a submission that was cut off
+  // during its write, and the store would refuse a lexicon that lacked it.
   lexicon.catch_up(state)
   state.set_lexicon(lexicon)
 }
