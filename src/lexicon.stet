@@ -9,7 +9,7 @@ import ./letters { hyphenated, normalized_word }
 import ./numbering { Numbering }
 import ./speller { Speller }
 import ./spelling { Spellings }
-import ./state { State, Submission }
+import ./state { Sent, State }
 import ./title { numbers_in, single_spaced, stems_of }
 
 // A word's finished spellings, each with its place among all of the candidates, counting from 1.
@@ -44,8 +44,15 @@ pub data Terms {
   inner_numbers: List<Text> = [],
 }
 
-pub fn Terms.new(rules: Speller, text: Str, is_title: Bool) -> Terms {
-  var terms = Terms { text: if is_title { none } else { text } }
+pub fn Terms.new(rules: Speller, sent: Sent) -> Terms {
+  match sent {
+    :word(text) => Terms { ..terms_of_parts(rules, text), text }
+    :title(text) => terms_of_parts(rules, text)
+  }
+}
+
+fn terms_of_parts(rules: Speller, text: Str) -> Terms {
+  var terms = Terms {}
   for part in rules.parts_of(text) {
     match part.kind {
       :word => {
@@ -172,8 +179,8 @@ pub fn Lexicon.add_missing(edit self, state: State, rules: Speller, work: Int) {
   known = @word_count()
   for added, id in state.documents.all().after(@last_id).limit(work).keys() {
     if added + @word_count() - known >= work { break }
-    Submission { text, is_title, .. } = state.linked_submission(id)
-    @add(id, Terms(rules, text, is_title), word => ranks_of(rules.spell(word)))
+    terms = Terms(rules, state.linked_submission(id).sent())
+    @add(id, terms, word => ranks_of(rules.spell(word)))
   }
 }
 

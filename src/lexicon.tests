@@ -1,4 +1,5 @@
 import ./samples { long_ago }
+import ./state { Submission }
 
 test "every submission is found in order, however the blocks fall" {
   count = each(0, 1, block_size - 1, block_size, block_size + 1, 3 * block_size + 2)

@@ -27,8 +27,22 @@ pub fn scholars_stamp(tx: Tx) -> Stamp {
 }
 
 // A word or a title, exactly as a cataloger sent it.
-pub data Submission { text: SubmittedText, submitted: Stamp, is_title: Bool = false }
+pub type Sent = word(SubmittedText) | title(SubmittedText)
 pub type SubmittedText = Text where 1 <= it.char_count() <= 500
+
+// The flag is only how a `Sent` is saved, since the oldest rows have a bare word.
+pub data Submission { text: SubmittedText, submitted: Stamp, is_title: Bool = false }
+
+pub fn Submission.new(sent: Sent, submitted: Stamp) -> Submission {
+  match sent {
+    :word(text) => Submission { text, submitted }
+    :title(text) => Submission { text, submitted, is_title: true }
+  }
+}
+
+pub fn Submission.sent(take self) -> Sent {
+  if @is_title { :title(@text) } else { :word(@text) }
+}
 
 // What a revision changed.
 pub type Subject = rulebook | rule(Text) | approved_exception(Text) | withdrawn_exception(Text)

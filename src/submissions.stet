@@ -1,5 +1,6 @@
 // The words and titles that catalogers submit, and the answers that they get.
 import error
+import format { Flat }
 import json { Json, RawJson }
 import server/http { Created, Reply, Request, Response }
 import server/verbs { Verbs }
@@ -12,7 +13,7 @@ import ./preview { NoPreview }
 import ./rebuild
 import ./speller { Speller }
 import ./spelling { max_readings }
-import ./state { database, stamp, Stamp, State, Submission, SubmittedText }
+import ./state { database, Sent, stamp, Stamp, State, Submission }
 import ./strict { NoBody, NoOptions, Only }
 import ./title { Part, single_spaced, Title }
 
@@ -135,14 +136,21 @@ fn keep_answer(edit state: State, id: Str, take new: AnyAnswer) {
   }
 }
 
-// What a cataloger sent, as `text` or as `title`.
-data Sent { text: SubmittedText, is_title: Bool }
-
-fn Sent.new(text: Word?, title: Title?) -> Sent {
+// In a request or a response, what was sent is in one of the fields `text` and `title`.
+fn sent_as(text: Word?, title: Title?) -> Sent {
   match (text, title) {
-    (some(word), none) => Sent { text: word, is_title: false }
-    (none, some(whole)) => Sent { text: whole, is_title: true }
+    (some(word), none) => :word(word)
+    (none, some(whole)) => :title(whole)
     else => fail error.with_field(error.bad_request("give either text or title"), "text")
+  }
+}
+
+data SentFields { text: Text? = none, title: Text? = none }
+
+fn fields_of(sent: Sent) -> Flat<SentFields> {
+  match sent {
+    :word(text) => Flat(SentFields { text })
+    :title(title) => Flat(SentFields { title })
   }
 }
 
@@ -151,16 +159,19 @@ data Answered { answer: AnyAnswer, known: Known, terms: Terms? = none }
 
 fn answer_to(state: State, sent: Sent, wanted: HowMany, is_searched: Bool = false) -> Answered {
   (rules, revision) = (Speller(state), state.revision())
-  var answered = if sent.is_title {
-    (answer, known) = spell_title(rules, revision, sent.text, wanted)
-    Answered { answer: :title(answer), known }
-  } else {
-    Spelled { answer, ranks } = spell(rules, revision, sent.text, wanted)
-    Answered { answer: :word(answer), known: Map.of_pairs([(sent.text, ranks)]) }
+  var answered = match sent {
+    :word(text) => {
+      Spelled { answer, ranks } = spell(rules, revision, text, wanted)
+      Answered { answer: :word(answer), known: Map.of_pairs([(text, ranks)]) }
+    }
+    :title(text) => {
+      (answer, known) = spell_title(rules, revision, text, wanted)
+      Answered { answer: :title(answer), known }
+    }
   }
 
   if is_searched {
-    terms = Terms(rules, sent.text, sent.is_title)
+    terms = Terms(rules, sent)
     for word in terms.to_spell() {
       if not answered.known.has(word) { answered.known[word] = ranks_of(rules.spell(word)) }
     }
@@ -174,14 +185,13 @@ fn answer_to(state: State, sent: Sent, wanted: HowMany, is_searched: Bool = fals
 data Asked { text: Word? = none, title: Title? = none }
 Asked is http.Query { null_is_none = false }
 
-data Tried is Json { text: Text?, title: Text?, answer: RawJson }
+data Tried is Json { sent: Flat<SentFields>, answer: RawJson }
 
 // Answers without saving anything.
 fn try_spelling(_: Cataloger, request: Request, asked: Asked, wanted: HowMany) -> Tried {
-  sent = Sent(asked.text, asked.title)
+  sent = sent_as(asked.text, asked.title)
   database.read(request, state => Tried {
-    text: asked.text,
-    title: asked.title,
+    sent: fields_of(sent),
     answer: answer_to(state, sent, wanted).answer.shown(),
   })
 }
@@ -189,21 +199,19 @@ fn try_spelling(_: Cataloger, request: Request, asked: Asked, wanted: HowMany) -
 // A list leaves out the answers.
 data SubmissionView is Json {
   id: Text,
-  text: Text?,
-  title: Text?,
+  sent: Flat<SentFields>,
   document: Text?,
   submitted: Stamp,
   answer: RawJson?,
 }
 
 fn summary(state: State, id: Str) -> SubmissionView {
-  Submission { text, submitted, is_title } = error.found(state.submissions.get(id))
+  submission = error.found(state.submissions.get(id))
   SubmissionView {
     id,
-    text: if is_title { none } else { text },
-    title: if is_title { text } else { none },
+    sent: fields_of(submission.sent()),
     document: state.documents.get(id),
-    submitted,
+    submitted: submission.submitted,
     answer: none,
   }
 }
@@ -231,7 +239,7 @@ fn submit(
   wanted: HowMany,
   new: NewSubmission,
 ) -> Response {
-  sent = Sent(new.text, new.title)
+  sent = sent_as(new.text, new.title)
   if new.document is none { return save(cataloger, request, sent, none, wanted) }
   rebuild.with_intake_open(() => save(cataloger, request, sent, new.document, wanted))
 }
@@ -248,8 +256,7 @@ fn save(
   answered = database.read(request, state => answer_to(state, sent, wanted, document is not none))
   database.write(request, cataloger.caller, (state, tx) => {
     id = tx.new_id()
-    submission = Submission { text: sent.text, submitted: stamp(tx), is_title: sent.is_title }
-    state.submissions.insert(id, submission)
+    state.submissions.insert(id, Submission(sent, stamp(tx)))
     keep_answer(edit state, id, answered.answer)
     if document is some(name) { link(edit state, id, name, answered) }
     Created(view(state, id)).respond()
@@ -281,8 +288,7 @@ fn respell(
   _: NoBody,
 ) -> Response {
   answer = database.read(request, state => {
-    Submission { text, is_title, .. } = error.found(state.submissions.get(id))
-    answer_to(state, Sent { text, is_title }, wanted).answer
+    answer_to(state, error.found(state.submissions.get(id)).sent(), wanted).answer
   })
 
   database.write(request, cataloger.caller, (state, _) => {
