@@ -35,24 +35,25 @@ pub fn ranks_of(spellings: Spellings) -> Ranks {
 }
 
 // What a submission is found by. The search by a spelling takes its `text`, which a title doesn't
-// have, and the search by words takes the rest. `inner_numbers` are pieces of its words.
-pub data Terms {
-  text: Text? = none,
-  words: List<Text> = [],
-  stems: List<Text> = [],
+// have, and the search by words takes the rest. `inner_numbers` are pieces of its words. A W is a
+// word that has to be spelled: first its text, and in the end its id in a lexicon.
+pub data Terms<W> {
+  text: W? = none,
+  words: List<W> = [],
+  stems: List<W> = [],
   numbers: List<Text> = [],
   inner_numbers: List<Text> = [],
 }
 
-pub fn Terms.new(rules: Speller, sent: Sent) -> Terms {
+pub fn terms_of(rules: Speller, sent: Sent) -> Terms<Text> {
   match sent {
     :word(text) => Terms { ..terms_of_parts(rules, text), text }
     :title(text) => terms_of_parts(rules, text)
   }
 }
 
-fn terms_of_parts(rules: Speller, text: Str) -> Terms {
-  var terms = Terms {}
+fn terms_of_parts(rules: Speller, text: Str) -> Terms<Text> {
+  var terms = Terms<Text> {}
   for part in rules.parts_of(text) {
     match part.kind {
       :word => {
@@ -69,12 +70,17 @@ fn terms_of_parts(rules: Speller, text: Str) -> Terms {
   terms
 }
 
-// All of them but the numbers.
-pub fn Terms.to_spell(self) -> List<Text> {
-  var all = @words + @stems
-  if @text is some(text) { all.push(text) }
-  all
+pub fn Terms.map<W, New: Owned>(self, convert: fn(W) -> New) -> Terms<New> {
+  Terms {
+    text: @text.map(convert),
+    words: @words.map(convert),
+    stems: @stems.map(convert),
+    numbers: @numbers,
+    inner_numbers: @inner_numbers,
+  }
 }
+
+pub data RankedWord { text: Text, ranks: Ranks }
 
 // Each submission copies the lexicon's open blocks, which have under this many words or listings.
 const block_size = 64
@@ -88,15 +94,8 @@ type Places = Map<Text, List<Place>>
 // `is_piece` means that it's just one of the pieces between a candidate's spaces.
 type Place { word: WordId, rank: Int, is_piece: Bool }
 
-// A submission's terms, with an id for each that's spelled.
-type Listing {
-  id: Text,
-  text: WordId?,
-  words: List<WordId>,
-  stems: List<WordId>,
-  numbers: List<Text>,
-  inner_numbers: List<Text>,
-}
+// `id` is the submission's.
+type Listing { id: Text, terms: Terms<WordId> }
 
 // It has each submission that named a document, up to `last_id`. The document may be gone by now.
 // Titles repeat their words a great deal, so it spells each word once, and listings refer to that.
@@ -123,22 +122,19 @@ pub fn Lexicon.in_force(state: State) -> Frozen<Lexicon> {
 }
 
 // `ranks_for` is only asked about the words that are new.
-pub fn Lexicon.add(edit self, id: Str, terms: Terms, ranks_for: fn(Str) -> Ranks) {
+fn Lexicon.add(edit self, id: Str, terms: Terms<Text>, ranks_for: fn(Str) -> Ranks) {
+  learned = terms.map(word => @learn(word, ranks_for))
+  @add_listing(id, learned)
+}
+
+pub fn Lexicon.add_ranked(edit self, id: Str, terms: Terms<RankedWord>) {
+  learned = terms.map(word => @learn(word.text, _ => word.ranks))
+  @add_listing(id, learned)
+}
+
+fn Lexicon.add_listing(edit self, id: Str, take terms: Terms<WordId>) {
   if id <= @last_id { panic("later submissions have later ids") }
-  var listing = Listing {
-    id,
-    text: none,
-    words: [],
-    stems: [],
-    numbers: terms.numbers,
-    inner_numbers: terms.inner_numbers,
-  }
-
-  if terms.text is some(text) { listing.text = @learn(text, ranks_for) }
-  for word in terms.words { listing.words.push(@learn(word, ranks_for)) }
-  for stem in terms.stems { listing.stems.push(@learn(stem, ranks_for)) }
-
-  @listings.open.push(listing)
+  @listings.open.push(Listing { id, terms })
   @last_id = id
   if @listings.open.size == block_size { @listings.begin([]) }
 }
@@ -179,7 +175,7 @@ pub fn Lexicon.add_missing(edit self, state: State, rules: Speller, work: Int) {
   known = @word_count()
   for added, id in state.documents.all().after(@last_id).limit(work).keys() {
     if added + @word_count() - known >= work { break }
-    terms = Terms(rules, state.linked_submission(id).sent())
+    terms = terms_of(rules, state.linked_submission(id).sent())
     @add(id, terms, word => ranks_of(rules.spell(word)))
   }
 }
@@ -221,7 +217,7 @@ fn Lexicon.pick<T: Owned>(self, pick: fn(Listing) -> T?) -> List<T> {
 pub fn Lexicon.find(self, spelling: Str) -> List<(Text, Int)> {
   lookup = @look_up(spelling, with_pieces: false)
   @pick(listing => {
-    rank = try lookup.by_word[try listing.text]
+    rank = try lookup.by_word[try listing.terms.text]
     some((listing.id, rank))
   })
 }
@@ -234,14 +230,14 @@ pub data Match { stem: Bool, rank: Int }
 pub fn Lexicon.find_words(self, sought: [Text]) -> List<(Text, List<Match?>)> {
   lookups = sought.map(word => @look_up(word, with_pieces: true))
   @pick(listing => {
-    matches = List.filled_by(sought.size, at => listing.best_match(sought[at], lookups[at]))
+    matches = List.filled_by(sought.size, at => best_match(listing.terms, sought[at], lookups[at]))
     if matches.any(it => it is not none) { some((listing.id, matches)) } else { none }
   })
 }
 
-fn Listing.best_match(self, sought: Str, lookup: Lookup) -> Match? {
-  if @numbers.any(it => it == sought) { return Match { stem: false, rank: 1 } }
-  if lookup.best_rank(@words) is some(rank) { return Match { stem: false, rank } }
-  if @inner_numbers.any(it => it == sought) { return Match { stem: true, rank: 1 } }
-  Match { stem: true, rank: try lookup.best_rank(@stems) }
+fn best_match(terms: Terms<WordId>, sought: Str, lookup: Lookup) -> Match? {
+  if terms.numbers.any(it => it == sought) { return Match { stem: false, rank: 1 } }
+  if lookup.best_rank(terms.words) is some(rank) { return Match { stem: false, rank } }
+  if terms.inner_numbers.any(it => it == sought) { return Match { stem: true, rank: 1 } }
+  Match { stem: true, rank: try lookup.best_rank(terms.stems) }
 }

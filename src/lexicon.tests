@@ -19,7 +19,7 @@ test "every submission is found in order, however the blocks fall" {
 test "a word is spelled once, however it's typed and wherever it's used" {
   var lexicon = Lexicon(1)
   lexicon.add("1", Terms { words: ["köke"] }, _ => [("хөх", 2)])
-  again = Terms { text: "KO\u{308}KE", stems: ["Köke"] }
+  again = Terms<Text> { text: "KO\u{308}KE", stems: ["Köke"] }
   lexicon.add("2", again, _ => panic("it was spelled again"))
   expect lexicon.find("хөх") == [("2", 2)]
   expect lexicon.find_words(["хөх"])
@@ -38,7 +38,7 @@ test "a copy of a lexicon doesn't change the one that it came from" {
 
 test "a submission's best match is by a whole word if it can be, and then by the lowest rank" {
   var lexicon = Lexicon(1)
-  terms = Terms { text: "a", words: ["a", "b"], stems: ["c"], numbers: ["07"] }
+  terms = Terms<Text> { text: "a", words: ["a", "b"], stems: ["c"], numbers: ["07"] }
   lexicon.add("1", terms, word => match word {
     "a" => [("хот айл", 2), ("хот", 3), ("ус", 5)]
     "b" => [("ус", 4)]

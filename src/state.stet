@@ -40,7 +40,7 @@ pub fn Submission.new(sent: Sent, submitted: Stamp) -> Submission {
   }
 }
 
-pub fn Submission.sent(take self) -> Sent {
+pub fn Submission.sent(self) -> Sent {
   if @is_title { :title(@text) } else { :word(@text) }
 }
 
