@@ -8,9 +8,8 @@ import server/rules
 import server/saved_state { Tx }
 import server/verbs { Verbs }
 import ./access { Admin, in_charge_level, Role }
-import ./preview { NoPreview }
 import ./state { database }
-import ./strict { NoOptions, Only }
+import ./write_inputs { NoOptions, WriteQuery }
 
 pub fn add_routes(edit router: http.Router<Text>) {
   router.write("POST /logout", log_out)
@@ -41,9 +40,8 @@ pub data NewRole is Json { role: Role }
 fn set_role(
   admin: Admin,
   request: Request,
-  _: Only<NoOptions>,
-  _: NoPreview,
   name: Str,
+  _: WriteQuery<NoOptions>,
   new: NewRole,
 ) -> Response {
   database.write(request, admin, (_, tx) => {

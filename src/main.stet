@@ -14,30 +14,29 @@ import ./access
 import ./accounts
 import ./history
 import ./lexicon { Lexicon }
-import ./preview { NoPreview, Previewing }
 import ./proposals
 import ./rebuild
 import ./revisions
 import ./rulebook
 import ./search
 import ./state { database }
-import ./strict
 import ./submissions
+import ./write_inputs { NoPreview, Previewing }
 
 // No route saves anything before it has read that its request isn't a preview.
 claim before saved_state.Database.write(_, _, _, _) inside http.run_route {
-  (any http.has_read<Previewing>(_, _, asked) returned _ { not asked.preview })
-    or any http.has_read<NoPreview>(_, _, asked) returned _ { not asked.preview }
+  (any http.Sent.read<Previewing>(_, _) returned asked { not asked.preview })
+    or any http.Sent.read<NoPreview>(_, _) returned asked { not asked.preview }
 }
 
 // Nor before it has refused any parameter that it doesn't take.
 claim before saved_state.Database.write(_, _, _, _) inside http.run_route {
-  strict.check_parameters returned _
+  write_inputs.check_parameters returned _
 }
 
 // Nor before it has read its body, as nothing or as a record that has no room for unknown fields.
 claim before saved_state.Database.write(_, _, _, _) inside http.run_route {
-  http.has_read<strict.NoBody> returned _
+  http.has_read<write_inputs.NoBody> returned _
     or http.has_read<accounts.NewRole> returned _
     or http.has_read<proposals.Proposal> returned _
     or http.has_read<rulebook.Rule> returned _

@@ -3,16 +3,53 @@
 // scenes/steps.tests.
 import server/access_test { Customer }
 import server/request_search
-import server/scenarios
+import server/scenarios { TestClient }
 import ./scenes/steps {
   admin, approved, propose, put_rule, put_rulebook, revision, sign_up, small_rulebook, spell_title,
   submit_title, with_server,
 }
 import ./scenes/writes { other_writes }
 
+const full_rule = `
+  {"name":"q","from":"q","to":"х","left":"#","right":"<v>","note":"n",
+    "alternatives":[{"to":"г","cost":2},{"to":"к"}]}
+  `
+
+const full_rulebook = `
+  {"classes":{"v":"ao","w":"e"},
+    "rules":[{"name":"q","from":"q","to":"х","left":"#","right":"<v>","note":"n",
+    "alternatives":[{"to":"г","cost":2},{"to":"к"}]}],
+    "suffixes":[{"name":"s","forms":["-u"],"to":"ы","left":"н","note":"n",
+    "alternatives":[{"to":"и","cost":2},{"to":"ий"}]}],
+    "harmony":[{"name":"h","vowels":"а","agree":[{"after":"о","to":"о"}],"otherwise":"э",
+    "note":"n"}]}
+  `
+
+// The tests can't see inside write_inputs.stet's queries. They vary the parameters that are sent
+// here, and an edit needs its `base` before they can try its body's fields.
+fn send_every_option(scholar: TestClient, name: Str) {
+  previews = ["preview=true", "preview=false"]
+  for (path, body) in [("/rulebook", full_rulebook), ("/rulebook/rules/q", full_rule)] {
+    for preview in previews {
+      _ = scholar.put("{path}?base={revision(scholar)}&{preview}", body)
+    }
+  }
+
+  exception = propose(scholar, "/exceptions", "{name}-a", "ном").text_at("id")
+  for decision in ["approve", "withdraw"] {
+    for preview in previews {
+      _ = scholar.post("/exceptions/{exception}/{decision}?{preview}", "")
+    }
+  }
+
+  id = submit_title(scholar, "qo 2", "MS 3", "limit=1").text_at("id")
+  _ = scholar.post("/submissions/{id}/respell?limit=1", "")
+}
+
 fn set_up_customer(name: Str) -> Customer {
   (scholar, cataloger) = (sign_up(name, :scholar), sign_up("{name}-cataloger", :cataloger))
   visitor = sign_up("{name}-visitor", :visitor)
+  send_every_option(scholar, name)
   _ = put_rulebook(scholar, small_rulebook)
   _ = approved(scholar, "/examples", "qota", "хот")
   _ = propose(cataloger, "/examples", "nom", "ном")

@@ -8,10 +8,9 @@ import ./access { Cataloger, Scholar }
 import ./entry { Decision, Entries, Entry, Status }
 import ./letters { Spelling, Word }
 import ./paging { Page, Wanted }
-import ./preview { NoPreview }
 import ./rulebook { Note }
 import ./state { database, scholars_stamp, stamp, Stamp }
-import ./strict { NoBody, NoOptions, Only }
+import ./write_inputs { NoBody, NoOptions, WriteQuery }
 
 pub fn add_routes(edit router: http.Router<Text>) {
   router.write("POST /exceptions", propose_exception)
@@ -61,8 +60,7 @@ fn list(entries: Entries, filter: Filter, wanted: Wanted) -> Page<EntryView> {
 fn propose_exception(
   cataloger: Cataloger,
   request: Request,
-  _: Only<NoOptions>,
-  _: NoPreview,
+  _: WriteQuery<NoOptions>,
   proposal: Proposal,
 ) -> Response {
   database.write(
@@ -84,8 +82,7 @@ fn list_exceptions(
 fn propose_example(
   cataloger: Cataloger,
   request: Request,
-  _: Only<NoOptions>,
-  _: NoPreview,
+  _: WriteQuery<NoOptions>,
   proposal: Proposal,
 ) -> Response {
   database.write(
@@ -107,9 +104,8 @@ fn list_examples(
 fn approve_example(
   scholar: Scholar,
   request: Request,
-  _: Only<NoOptions>,
-  _: NoPreview,
   id: Str,
+  _: WriteQuery<NoOptions>,
   _: NoBody,
 ) -> Response {
   decide_example(scholar, request, id, :approve)
@@ -118,9 +114,8 @@ fn approve_example(
 fn withdraw_example(
   scholar: Scholar,
   request: Request,
-  _: Only<NoOptions>,
-  _: NoPreview,
   id: Str,
+  _: WriteQuery<NoOptions>,
   _: NoBody,
 ) -> Response {
   decide_example(scholar, request, id, :withdraw)

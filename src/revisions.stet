@@ -10,12 +10,11 @@ import ./grammar
 import ./history
 import ./lexicon { Lexicon }
 import ./paging
-import ./preview { Previewing }
 import ./rebuild { Draft }
 import ./replay { Report }
 import ./rulebook { Rule, Rulebook }
 import ./state { database, scholars_stamp, Revision, Stamp, State }
-import ./strict { NoBody, NoOptions, Only }
+import ./write_inputs { EditQuery, NoBody, NoOptions }
 
 // With the most rules and examples, a replay takes seconds, or minutes if every word has dozens of
 // readings. The body has room for any rulebook, so one that grew rule by rule can be sent back.
@@ -52,47 +51,41 @@ type Edit = rulebook(Size, Rulebook) | rule(Size, Rule) | exception(Text, Decisi
 fn put_rulebook(
   scholar: Scholar,
   request: Request,
-  _: Only<EditOptions>,
-  options: EditOptions,
-  dry: Previewing,
+  query: EditQuery<EditOptions>,
   book: Rulebook,
 ) -> Response {
-  revise(scholar, request, :rulebook(options.base, book), dry.preview)
+  revise(scholar, request, :rulebook(query.options.base, book), query.is_preview)
 }
 
 fn put_rule(
   scholar: Scholar,
   request: Request,
-  _: Only<EditOptions>,
   name: Str,
-  options: EditOptions,
-  dry: Previewing,
+  query: EditQuery<EditOptions>,
   rule: Rule,
 ) -> Response {
   error.check(rule.name == name, "the rule's name isn't the one in the path")
-  revise(scholar, request, :rule(options.base, rule), dry.preview)
+  revise(scholar, request, :rule(query.options.base, rule), query.is_preview)
 }
 
 fn approve_exception(
   scholar: Scholar,
   request: Request,
-  _: Only<NoOptions>,
   id: Str,
-  dry: Previewing,
+  query: EditQuery<NoOptions>,
   _: NoBody,
 ) -> Response {
-  revise(scholar, request, :exception(id, :approve), dry.preview)
+  revise(scholar, request, :exception(id, :approve), query.is_preview)
 }
 
 fn withdraw_exception(
   scholar: Scholar,
   request: Request,
-  _: Only<NoOptions>,
   id: Str,
-  dry: Previewing,
+  query: EditQuery<NoOptions>,
   _: NoBody,
 ) -> Response {
-  revise(scholar, request, :exception(id, :withdraw), dry.preview)
+  revise(scholar, request, :exception(id, :withdraw), query.is_preview)
 }
 
 fn revise(scholar: Scholar, request: Request, change: Edit, is_preview: Bool) -> Response {

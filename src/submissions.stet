@@ -10,11 +10,10 @@ import ./answering { answer_to, AnyAnswer, CandidateCount }
 import ./letters { Word }
 import ./linking
 import ./paging { Page, Wanted }
-import ./preview { NoPreview }
 import ./rebuild
 import ./state { database, Sent, stamp, Stamp, State, Submission }
-import ./strict { NoBody, NoOptions, Only }
 import ./title { Title }
+import ./write_inputs { NoBody, NoOptions, WriteQuery }
 
 // A title's answer has every step of up to 50 words, which can come to tens of megabytes.
 const large_answers = http.Options { memory: 1 << 30, cpu: 2s }
@@ -116,16 +115,14 @@ pub data NewSubmission is Json {
 fn submit(
   cataloger: Cataloger,
   request: Request,
-  _: Only<HowMany>,
-  _: NoPreview,
-  wanted: HowMany,
+  query: WriteQuery<HowMany>,
   new: NewSubmission,
 ) -> Response {
-  sent = sent_as(new.text, new.title)
+  (sent, limit) = (sent_as(new.text, new.title), query.options.limit)
   match new.document {
-    some(document) => submit_for_search(cataloger, request, sent, wanted.limit, document)
+    some(document) => submit_for_search(cataloger, request, sent, limit, document)
     none => {
-      answer = database.read(request, state => answer_to(state, sent, wanted.limit))
+      answer = database.read(request, state => answer_to(state, sent, limit))
       database.write(request, cataloger.caller, (state, tx) => {
         id = save(edit state, edit tx, sent, answer)
         Created(view(state, id)).respond()
@@ -163,14 +160,12 @@ fn save(edit state: State, edit tx: Tx, sent: Sent, answer: AnyAnswer) -> Text {
 fn respell(
   cataloger: Cataloger,
   request: Request,
-  _: Only<HowMany>,
-  _: NoPreview,
   id: Str,
-  wanted: HowMany,
+  query: WriteQuery<HowMany>,
   _: NoBody,
 ) -> Response {
   answer = database.read(request, state => {
-    answer_to(state, error.found(state.submissions.get(id)).sent(), wanted.limit)
+    answer_to(state, error.found(state.submissions.get(id)).sent(), query.options.limit)
   })
 
   database.write(request, cataloger.caller, (state, _) => {
@@ -187,9 +182,8 @@ fn respell(
 fn unlink(
   cataloger: Cataloger,
   request: Request,
-  _: Only<NoOptions>,
-  _: NoPreview,
   id: Str,
+  _: WriteQuery<NoOptions>,
   _: NoBody,
 ) -> Response {
   database.write(request, cataloger.caller, (state, _) => {
