@@ -180,7 +180,7 @@ pub fn Lexicon.add_missing(edit self, state: State, rules: Speller, work: Int) {
   }
 }
 
-// The words that have one sought spelling, by their ids, each with the best rank that it has it at.
+// One sought spelling's best rank in each word that has it, by the word's id.
 type Lookup { by_word: List<Int?> }
 
 fn Lexicon.look_up(self, spelling: Str, with_pieces: Bool) -> Lookup {
