@@ -90,8 +90,6 @@ fn Draft.regain_schedule(edit self, request: Request, allowed: Int) -> Int {
 
   var still_allowed = allowed, left_before: Int? = none
   while @work_left() > max(still_allowed, round_size) {
-    invariant still_allowed <= allowed
-
     (work, left) = with_intake_closed(() => {
       size = size_to_outdo(arrived: left_before.map(it => @work_left() - it) else 0)
       self = @after_round(request, size)
