@@ -58,7 +58,7 @@ pub fn findings(submissions: [MatchedSubmission], word_count: Size) -> List<Find
 }
 
 // `own` has the positions of just this document's submissions.
-spec fn are_leads_of(document: Text, submissions: [MatchedSubmission], own: [Int]) -> Bool {
+spec fn are_positions_of(document: Text, submissions: [MatchedSubmission], own: [Int]) -> Bool {
   (every at in own {
     0 <= at < submissions.size and submissions[at].document == document
   }) and every at, submission in submissions { submission.document != document or own.has(at) }
@@ -66,12 +66,12 @@ spec fn are_leads_of(document: Text, submissions: [MatchedSubmission], own: [Int
 
 fn by_document(submissions: [MatchedSubmission]) -> Map<Text, List<Int>> {
   claim every submission in submissions { result.has(submission.document) }
-  claim every document, own in result { are_leads_of(document, submissions, own) }
+  claim every document, own in result { are_positions_of(document, submissions, own) }
 
   var groups = Map<Text, List<Int>>()
   for at, submission in submissions {
     invariant every earlier in submissions[..at] { groups.has(earlier.document) }
-    invariant every document, own in groups { are_leads_of(document, submissions[..at], own) }
+    invariant every document, own in groups { are_positions_of(document, submissions[..at], own) }
 
     groups.get_or_insert(submission.document, []).push(at)
   }
@@ -85,7 +85,7 @@ fn finding_for(
   own: [Int],
   word_count: Size,
 ) -> Finding? {
-  proved require are_leads_of(document, submissions, own)
+  proved require are_positions_of(document, submissions, own)
   claim (result is not none) == matches_all(document, submissions, word_count)
   claim if result is some(it) { it.standing.document == document }
 
